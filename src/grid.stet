@@ -49,6 +49,15 @@ pub fn Cell.is_in_junction(self) -> Bool {
   junction_start <= @x < junction_end and junction_start <= @y < junction_end
 }
 
+// Returns the side whose road this cell is on or beside, or none if it's in the junction.
+pub fn Cell.road(self) -> Side? {
+  if @y < junction_start { return :north }
+  if @y >= junction_end { return :south }
+  if @x < junction_start { return :west }
+  if @x >= junction_end { return :east }
+  none
+}
+
 pub fn Cell.is_on_screen(self) -> Bool { 0 <= @x < map_size and 0 <= @y < map_size }
 
 pub fn Cell.is_paved(self) -> Bool {
@@ -83,7 +92,7 @@ test "each lane in starts at the junction, and lines up with the lane out across
   side = each(Side.all)
   lane = each(Lane.all)
   var cell = way_in(side, lane, 0)
-  expect cell.is_paved() and not cell.is_in_junction()
+  expect cell.is_paved() and not cell.is_in_junction() and cell.road() == side
   expect cell.direction_to(way_in(side, lane, 1)) == side
   for _ in 0..junction_size {
     cell = cell.step(side.opposite())

@@ -1,6 +1,6 @@
 // Who is standing where. Nothing takes up a cell except through this module, so its claims hold for
 // the whole game, whatever the drivers and the cow decide.
-import ./grid { Cell }
+import ./grid { Cell, junction_end, junction_start }
 import ./vehicle { Driver, Vehicle }
 
 pub const cow_width = 3
@@ -11,6 +11,16 @@ pub data Spot { x: Int, y: Int }
 
 pub fn Spot.covers(self, cell: Cell) -> Bool {
   @x <= cell.x < @x + cow_width and @y <= cell.y < @y + cow_height
+}
+
+// Lists the places where the cow may be. Each leaves room to drive all the way around her.
+pub fn spots() -> List<Spot> {
+  var all = List<Spot>()
+  for y in junction_start + 1..junction_end - cow_height {
+    for x in junction_start + 1..junction_end - cow_width { all.push(Spot { x, y }) }
+  }
+
+  all
 }
 
 pub type Street { pub readonly cow: Spot, pub readonly vehicles: List<Vehicle> = [] }

@@ -8,7 +8,7 @@ pub table Kind | length: Size | pace: Size | lane: Lane {
   bus          | 4            | 3          | :inner
 }
 
-pub data Trip { kind: Kind, from: Side, to: Side }
+pub data Trip { kind: Kind, from: Side, to: Side } where from != to
 
 // All that can change about a vehicle without any risk of a collision.
 pub data Driver {
@@ -22,3 +22,20 @@ pub data Driver {
 pub data Vehicle { cells: Body, driver: Driver }
 
 pub type Body = List<Cell> where it.size > 0
+
+// Makes a vehicle in its lane, `back` cells short of the stop line.
+pub fn Vehicle.new(id: Int, trip: Trip, back: Int) -> Vehicle {
+  cells = List.filled_by(trip.kind.length, i => grid.way_in(trip.from, trip.kind.lane, back + i))
+  Vehicle { cells, driver: Driver { id, trip } }
+}
+
+// Returns the way that its leading end points. A scooter turns on the spot, to face its route.
+pub fn Vehicle.heading(self) -> Side {
+  direction = match (@cells.get(1), @driver.route.first()) {
+    (some(behind), _) => behind.direction_to(@cells[0])
+    (none, some(next)) => @cells[0].direction_to(next)
+    (none, none) => @driver.trip.from.opposite()
+  }
+
+  direction else panic("a vehicle's cells and its route are joined up")
+}

@@ -1,0 +1,117 @@
+// How each kind of driver finds a way across the junction.
+import ./grid { Cell, Side, junction_size, junction_start, map_size }
+import ./street { Spot, Street }
+import ./vehicle { Kind, Vehicle }
+
+// A driver takes the cheapest route. Each cell of it costs this much, plus what `dislikes` adds.
+const step_cost = 10
+
+data Dislikes { turn: Size, wrong_side: Size, beside_cow: Size, traffic: Size }
+
+// Scooters shave past the cow and dart through gaps, carts plod the long way round to keep left,
+// and buses swing wide with as few turns as they can.
+table dislikes(kind: Kind) -> Dislikes {
+  :scooter => Dislikes { turn: 1, wrong_side: 0, beside_cow: 0, traffic: 60 }
+  :cart    => Dislikes { turn: 4, wrong_side: 25, beside_cow: 2, traffic: 0 }
+  :bus     => Dislikes { turn: 30, wrong_side: 4, beside_cow: 15, traffic: 0 }
+}
+
+// Returns the cells that take a vehicle from where it is until it's off the screen, or none if the
+// cow and its own body leave it no way through.
+pub fn plan(street: Street, vehicle: Vehicle) -> List<Cell>? {
+  trip = vehicle.driver.trip
+  gate = grid.way_out(trip.to, trip.kind.lane, 0)
+  end = grid.way_out(trip.to, trip.kind.lane, junction_start + trip.kind.length - 1)
+
+  var route = List<Cell>(), cell = vehicle.cells[0]
+  if cell.road() == trip.from {
+    stop_line = grid.way_in(trip.from, trip.kind.lane, 0)
+    route = straight(cell, stop_line)
+    cell = stop_line
+  }
+
+  if cell.road() != trip.to {
+    route += try crossing(street, vehicle, cell, gate)
+    cell = gate
+  }
+
+  route + straight(cell, end)
+}
+
+// Returns the cells after `from`, up to and including `to`, which is in the same row or column.
+fn straight(from: Cell, to: Cell) -> List<Cell> {
+  (dx, dy) = ((to.x - from.x).sign(), (to.y - from.y).sign())
+  List.filled_by(from.distance(to), i => Cell {
+    x: from.x + dx * (i + 1),
+    y: from.y + dy * (i + 1),
+  })
+}
+
+// A route that the search has tried. `previous` is the position of the one that it extends.
+data Trial { cell: Cell, heading: Side, cost: Int, previous: Size? }
+
+// Finds the cheapest cells from `start` to `gate`, by Dijkstra's algorithm.
+fn crossing(street: Street, vehicle: Vehicle, start: Cell, gate: Cell) -> List<Cell>? {
+  tolls = entry_costs(street, vehicle)
+  taste = dislikes(vehicle.driver.trip.kind)
+  var trials = [Trial { cell: start, heading: vehicle.heading(), cost: 0, previous: none }].list()
+  var open = Heap.of([(0, 0)], (a, b) => a < b), seen = Set<(Cell, Side)>()
+
+  while open.pop((a, b) => a < b) is some((_, index)) {
+    trial = trials[index]
+    if trial.cell == gate { return cells_of(trials, index) }
+    if not seen.add((trial.cell, trial.heading)) { continue }
+
+    for heading in Side.all {
+      cell = trial.cell.step(heading)
+      toll = (if cell == gate { 0 } else { tolls.get(cell) }) else continue
+      cost = trial.cost
+        + toll
+        + (if heading != trial.heading { taste.turn } else { 0 })
+        + (if is_on_wrong_side(cell, heading) { taste.wrong_side } else { 0 })
+      open.push((cost, trials.size), (a, b) => a < b)
+      trials.push(Trial { cell, heading, cost, previous: index })
+    }
+  }
+
+  none
+}
+
+// Returns the cost of each cell of the junction that this vehicle could drive into.
+fn entry_costs(street: Street, vehicle: Vehicle) -> Map<Cell, Int> {
+  taste = dislikes(vehicle.driver.trip.kind)
+  var costs = Map<Cell, Int>()
+  for y in junction_start..junction_start + junction_size {
+    for x in junction_start..junction_start + junction_size {
+      cell = Cell { x, y }
+      if street.cow.covers(cell) or vehicle.cells.has(cell) { continue }
+      costs[cell] = step_cost + (if is_beside(street.cow, cell) { taste.beside_cow } else { 0 })
+    }
+  }
+
+  for other in street.vehicles {
+    for cell in other.cells {
+      if edit costs.get(cell) is some(cost) { cost += taste.traffic }
+    }
+  }
+
+  costs
+}
+
+fn is_beside(cow: Spot, cell: Cell) -> Bool { Side.all.any(side => cow.covers(cell.step(side))) }
+
+// Traffic that keeps left has the middle of the junction on its right.
+fn is_on_wrong_side(cell: Cell, heading: Side) -> Bool {
+  right = grid.clockwise(heading)
+  (map_size - 1 - 2 * cell.x) * right.dx + (map_size - 1 - 2 * cell.y) * right.dy < 0
+}
+
+fn cells_of(trials: [Trial], last: Size) -> List<Cell> {
+  var cells = List<Cell>(), index = last
+  while trials[index].previous is some(previous) {
+    cells.push(trials[index].cell)
+    index = previous
+  }
+
+  cells.reversed()
+}
