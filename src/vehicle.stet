@@ -16,6 +16,13 @@ pub data Driver {
   trip: Trip,
   // The cells that it means to move into, in order.
   route: List<Cell> = [],
+  // The ticks until it can move again.
+  rest: Size = 0,
+}
+
+pub fn Driver.note_move(edit self) {
+  _ = @route.remove(0)
+  @rest = @trip.kind.pace - 1
 }
 
 // The first of its cells is the end that leads, and the others follow in its track.
@@ -38,4 +45,11 @@ pub fn Vehicle.heading(self) -> Side {
   }
 
   direction else panic("a vehicle's cells and its route are joined up")
+}
+
+// Says whether all of it is still behind its stop line.
+pub fn Vehicle.is_queued(self) -> Bool { @cells[0].road() == @driver.trip.from }
+
+pub fn Vehicle.is_at_stop_line(self) -> Bool {
+  @cells[0] == grid.way_in(@driver.trip.from, @driver.trip.kind.lane, 0)
 }

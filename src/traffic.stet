@@ -1,0 +1,90 @@
+// How vehicles arrive, queue, cross and leave, under the officer's signals.
+import ./grid { Cell, Lane, Side, junction_start }
+import ./routes
+import ./street { Spot, Street }
+import ./vehicle { Trip, Vehicle }
+
+pub type Traffic {
+  pub readonly street: Street,
+  // The approaches that may go. The others are halted.
+  pub readonly beckoned: Set<Side> = Set(),
+  // Those who have arrived, but whose queue reaches past the edge of the screen.
+  pub readonly backlog: List<Trip> = [],
+  pub readonly arrived: Int = 0,
+  pub readonly cleared: Int = 0,
+}
+  // No vehicle vanishes, or is counted twice.
+  claim @arrived == @backlog.size + @street.vehicles.size + @cleared
+
+pub fn Traffic.new(cow: Spot) -> Traffic { Traffic { street: Street(cow) } }
+
+pub fn Traffic.beckon(edit self, side: Side) { @beckoned.add(side) }
+
+pub fn Traffic.halt(edit self, side: Side) { _ = @beckoned.swap_remove(side) }
+
+pub fn Traffic.arrive(edit self, trip: Trip) {
+  @backlog.push(trip)
+  @arrived += 1
+}
+
+// Counts those who have yet to reach the junction from this side.
+pub fn Traffic.queue_size(self, side: Side) -> Int {
+  @backlog.count(trip => trip.from == side)
+    + @street.vehicles.count(queued => queued.is_queued() and queued.driver.trip.from == side)
+}
+
+pub fn Traffic.tick(edit self) {
+  for side in Side.all {
+    for lane in Lane.all { @admit(side, lane) }
+  }
+
+  // The oldest goes first, so that a queue moves off together.
+  for index in 0..@street.vehicles.size { @drive(index) }
+
+  for index in reverse 0..@street.vehicles.size {
+    if @street.vehicles[index].driver.route.is_empty() {
+      _ = @street.remove(index)
+      @cleared += 1
+    }
+  }
+}
+
+// Brings the next vehicle for this lane to the edge of the screen, if there's room.
+fn Traffic.admit(edit self, side: Side, lane: Lane) {
+  index = @backlog.find_where(trip => trip.from == side and trip.kind.lane == lane) else return
+  admitted = @arrived - @backlog.size
+  var newcomer = Vehicle(id: admitted, trip: @backlog[index], back: junction_start)
+  if not newcomer.cells.all(cell => @street.is_free(cell)) { return }
+
+  newcomer.driver.route = routes.plan(@street, newcomer) else panic("there's room around the cow")
+  if @street.add(newcomer) { _ = @backlog.remove(index) }
+}
+
+// Says whether the officer's signal is what keeps this vehicle still.
+pub fn Traffic.is_held(self, driven: Vehicle) -> Bool {
+  driven.is_at_stop_line() and not @beckoned.has(driven.driver.trip.from)
+}
+
+fn Traffic.drive(edit self, index: Size) {
+  require index < @street.vehicles.size
+  claim @street.vehicles.size == old @street.vehicles.size
+
+  if @street.vehicles[index].driver.rest > 0 {
+    return @street.edit_driver(index, (edit driver) => driver.rest -= 1)
+  }
+
+  if @is_held(@street.vehicles[index]) { return }
+  if @street.vehicles[index].is_at_stop_line() { @replan(index) }
+
+  if @street.advance(index, @street.vehicles[index].driver.route[0]) {
+    @street.edit_driver(index, (edit driver) => driver.note_move())
+  }
+}
+
+// Looks for a better route. If there's none at all, the old one is still good.
+fn Traffic.replan(edit self, index: Size) {
+  require index < @street.vehicles.size
+
+  route = routes.plan(@street, @street.vehicles[index]) else return
+  @street.edit_driver(index, (edit driver) => driver.route = route)
+}
