@@ -1,0 +1,121 @@
+// Draws the junction from above. A cell is two columns wide, which makes it about square.
+import extra/tui { Color, Frame, Style }
+import ./game { Game }
+import ./grid { Cell, Lane, Side, map_size }
+import ./palette { asphalt, black, bold, pavement, plain, white }
+import ./street { Spot }
+import ./traffic { Traffic }
+import ./vehicle { Kind, Vehicle }
+
+pub const columns = 2 * map_size
+pub const rows = map_size
+
+pub fn draw(game: Game) -> Frame {
+  var frame = Frame((columns, rows))
+  draw_roads(edit frame)
+  vehicles = game.traffic.street.vehicles
+  for driven in vehicles { draw_route(edit frame, driven) }
+  for side in Side.all { draw_signal(edit frame, game.traffic, side) }
+  for driven in vehicles { draw_vehicle(edit frame, driven) }
+  draw_cow(edit frame, game.traffic.street.cow)
+  frame
+}
+
+fn paint(edit frame: Frame, cell: Cell, text: Str, style: Style) {
+  frame.put(2 * cell.x, cell.y, text, style)
+}
+
+fn draw_roads(edit frame: Frame) {
+  for y in 0..map_size {
+    for x in 0..map_size {
+      cell = Cell { x, y }
+      paint(edit frame, cell, "  ", plain(white, if cell.is_paved() { asphalt } else { pavement }))
+    }
+  }
+
+  for side in Side.all {
+    for back in 0..grid.junction_start by 2 {
+      center_line = edge(grid.clockwise(side.opposite()))
+      paint(edit frame, grid.way_in(side, :inner, back), center_line, plain(palette.gray, asphalt))
+    }
+  }
+}
+
+// A line along one edge of a cell.
+table edge(side: Side) -> Str {
+  :north => "▔▔"
+  :east  => " ▕"
+  :south => "▁▁"
+  :west  => "▏ "
+}
+
+// Each approach has a sign on the pavement beside its stop line.
+data Sign { title: Str, column: Int, row: Int }
+
+table sign_for(side: Side) -> Sign {
+  :north => Sign { title: "↑ North", column: 27, row: 3 }
+  :east  => Sign { title: "→ East ", column: 31, row: 13 }
+  :south => Sign { title: "↓ South", column: 4, row: 16 }
+  :west  => Sign { title: "← West ", column: 0, row: 6 }
+}
+
+fn draw_signal(edit frame: Frame, flow: Traffic, side: Side) {
+  sign = sign_for(side)
+  frame.put(sign.column, sign.row, sign.title, bold(white, pavement))
+  frame.put(sign.column, sign.row + 1, "{flow.queue_size(side)} waiting", plain(white, pavement))
+  if flow.beckoned.has(side) {
+    return frame.put(sign.column + 8, sign.row, " GO ", bold(black, palette.green))
+  }
+
+  frame.put(sign.column + 8, sign.row, "HALT", bold(white, palette.red))
+  for lane in Lane.all {
+    paint(edit frame, grid.way_in(side, lane, -1), edge(side), bold(palette.red, asphalt))
+  }
+}
+
+pub table color_of(kind: Kind) -> Color {
+  :scooter => palette.cyan
+  :cart    => palette.tan
+  :bus     => palette.blue
+}
+
+// Dots show where each driver in the junction, or next into it, means to go.
+fn draw_route(edit frame: Frame, driven: Vehicle) {
+  if driven.is_queued() and not driven.is_at_stop_line() { return }
+  style = plain(color_of(driven.driver.trip.kind), asphalt)
+  for cell in driven.driver.route {
+    if cell.is_in_junction() { paint(edit frame, cell, "· ", style) }
+  }
+}
+
+pub table nose(kind: Kind, heading: Side) -> Str {
+  _        | :north => `/\`
+  _        | :south => `\/`
+  :scooter | :east  => "o>"
+  :scooter | :west  => "<o"
+  _        | :east  => "=>"
+  _        | :west  => "<="
+}
+
+pub table body(kind: Kind) -> Str {
+  :bus => "[]"
+  else => "##"
+}
+
+pub table paintwork(kind: Kind) -> Style {
+  :scooter => bold(palette.cyan, asphalt)
+  :cart    => bold(black, palette.tan)
+  :bus     => bold(white, palette.blue)
+}
+
+fn draw_vehicle(edit frame: Frame, driven: Vehicle) {
+  kind = driven.driver.trip.kind
+  for cell in driven.cells { paint(edit frame, cell, body(kind), paintwork(kind)) }
+  paint(edit frame, driven.cells[0], nose(kind, driven.heading()), paintwork(kind))
+}
+
+fn draw_cow(edit frame: Frame, spot: Spot) {
+  for row, line in ["^__^ z", "(--)_)"] {
+    paint(edit frame, Cell { x: spot.x, y: spot.y + row }, line, bold(black, white))
+  }
+}

@@ -1,0 +1,58 @@
+// One rush hour: its clock, and the traffic that it brings.
+import random
+import ./grid { Side }
+import ./street { Spot }
+import ./traffic { Traffic }
+import ./vehicle { Kind, Trip }
+
+pub const ticks_per_second = 10
+pub const rush_ticks = 180 * ticks_per_second
+
+const first_spot = Spot { x: 10, y: 10 }
+
+// One approach at a time is twice as busy as the others, for this long.
+const surge_ticks = 20 * ticks_per_second
+
+pub type Game {
+  pub traffic: Traffic,
+  pub readonly ticks: Size = 0,
+  // Nothing that the player does draws from this, so a seed always brings the same traffic.
+  arrivals: random.Rng,
+  busiest: Side = :north,
+}
+
+pub fn Game.new(seed: Int) -> Game {
+  Game { traffic: Traffic(first_spot), arrivals: random.stream(seed, 0) }
+}
+
+pub fn Game.is_over(self) -> Bool { @ticks >= rush_ticks }
+
+pub fn Game.tick(edit self) {
+  if @is_over() { return }
+  if @ticks % surge_ticks == 0 { @busiest = Side.all[@arrivals.below(Side.all.size)] }
+  if @arrivals.chance(vehicles_per_second(@ticks) / F64(ticks_per_second)) {
+    trip = @next_trip()
+    @traffic.arrive(trip)
+  }
+
+  @traffic.tick()
+  @ticks += 1
+}
+
+// The traffic builds for two thirds of the rush, and then eases a little.
+fn vehicles_per_second(ticks: Size) -> F64 {
+  progress = F64(ticks) / F64(rush_ticks)
+  2.0 - 1.8 * (progress - 2.0 / 3.0).abs()
+}
+
+fn Game.next_trip(edit self) -> Trip {
+  from = @arrivals.choice(Side.all[..] + [@busiest]) else panic("there are four sides")
+  to = @arrivals.choice(Side.all.filter(side => side != from)) else panic("three sides are left")
+  Trip { kind: kind_for(@arrivals.below(100)), from, to }
+}
+
+table kind_for(percentile: Int) -> Kind {
+  0..=57  => :scooter
+  58..=83 => :cart
+  else    => :bus
+}

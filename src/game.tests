@@ -1,0 +1,38 @@
+fn Game.run(edit self, ticks: Int) {
+  for _ in 0..ticks { @tick() }
+}
+
+test "the rush brings every kind of vehicle from every side" {
+  var game = Game(1)
+  game.run(rush_ticks)
+  for kind in Kind.all {
+    for side in Side.all {
+      expect game.traffic.backlog.any(trip => trip.kind == kind and trip.from == side)
+    }
+  }
+}
+
+test "a seed brings the same traffic, whatever the officer does" {
+  var idle = Game(5), busy = Game(5), other = Game(6)
+  busy.traffic.beckon(:east)
+  idle.run(900)
+  busy.run(900)
+  other.run(900)
+  expect busy.traffic.cleared > 0 and idle.traffic.cleared == 0
+  expect busy.traffic.arrived == idle.traffic.arrived
+  expect busy.traffic.queue_size(:west) == idle.traffic.queue_size(:west)
+  expect other.traffic.backlog != idle.traffic.backlog
+}
+
+test "nothing moves once the rush is over" {
+  var game = Game(2)
+  game.run(rush_ticks - 1)
+  expect not game.is_over()
+  game.tick()
+  expect game.is_over()
+
+  game.traffic.beckon(:north)
+  before = game.traffic
+  game.run(50)
+  expect game.traffic == before and game.ticks == rush_ticks
+}

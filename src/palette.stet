@@ -1,0 +1,21 @@
+// The game's colors. Everything that a color shows is also shown by a shape or a word.
+import extra/tui { Color, Style }
+
+pub const night: Color = :numbered(233)
+pub const asphalt: Color = :numbered(236)
+pub const pavement: Color = :numbered(58)
+pub const black: Color = :numbered(16)
+pub const white: Color = :numbered(231)
+pub const gray: Color = :numbered(246)
+pub const red: Color = :numbered(160)
+pub const green: Color = :numbered(77)
+pub const yellow: Color = :numbered(220)
+pub const cyan: Color = :numbered(87)
+pub const tan: Color = :numbered(179)
+pub const blue: Color = :numbered(26)
+
+pub fn plain(color: Color, background: Color = night) -> Style { Style { color, background } }
+
+pub fn bold(color: Color, background: Color = night) -> Style {
+  Style { color, background, bold: true }
+}
