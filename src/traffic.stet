@@ -1,4 +1,5 @@
 // How vehicles arrive, queue, cross and leave, under the officer's signals.
+import ./chains
 import ./grid { Cell, Lane, Side, junction_start }
 import ./routes
 import ./street { Spot, Street }
@@ -74,11 +75,20 @@ fn Traffic.drive(edit self, index: Size) {
   }
 
   if @is_held(@street.vehicles[index]) { return }
-  if @street.vehicles[index].is_at_stop_line() { @replan(index) }
+  if @street.vehicles[index].is_at_stop_line() or @wants_to_weave(index) { @replan(index) }
 
   if @street.advance(index, @street.vehicles[index].driver.route[0]) {
     @street.edit_driver(index, (edit driver) => driver.note_move())
   }
+}
+
+// A scooter that's blocked looks for a gap, unless it's gridlocked. That's for the officer to undo.
+fn Traffic.wants_to_weave(self, index: Size) -> Bool {
+  driven = @street.vehicles[index]
+  driven.driver.trip.kind is :scooter
+    and not driven.is_queued()
+    and @blocker(driven) is not none
+    and chains.through(@waits(), index) is none
 }
 
 // Looks for a better route. If there's none at all, the old one is still good.
@@ -87,4 +97,51 @@ fn Traffic.replan(edit self, index: Size) {
 
   route = routes.plan(@street, @street.vehicles[index]) else return
   @street.edit_driver(index, (edit driver) => driver.route = route)
+}
+
+// Returns the position of the vehicle that's on the cell that this one needs next.
+pub fn Traffic.blocker(self, driven: Vehicle) -> Size? {
+  if @is_held(driven) { return none }
+  @street.occupant(try driven.driver.route.first())
+}
+
+fn Traffic.waits(self) -> List<Size?> { @street.vehicles.map(driven => @blocker(driven)) }
+
+// The vehicle at position `a` isn't held by the officer, and the one at `b` is where it's going.
+spec fn Traffic.is_waiting_on(self, a: Size, b: Size) -> Bool {
+  vehicles = @street.vehicles
+  a < vehicles.size
+    and b < vehicles.size
+    and not @is_held(vehicles[a])
+    and vehicles[a].driver.route.size > 0
+    and vehicles[b].cells.has(vehicles[a].driver.route[0])
+}
+
+pub spec fn Traffic.is_gridlock(self, chain: [Size]) -> Bool {
+  chain.size > 0
+    and (every i in 1..chain.size { @is_waiting_on(chain[i - 1], chain[i]) })
+    and @is_waiting_on(chain[chain.size - 1], chain[0])
+    and every i in 0..chain.size {
+      every j in 0..i { chain[i] != chain[j] }
+    }
+}
+
+// Returns the positions of a closed chain of vehicles, each of which waits on the next. If the
+// vehicle whose id is `first` is in one, the chain begins with it.
+pub fn Traffic.gridlock(self, first: Int? = none) -> List<Size>? {
+  claim if result is some(chain) { @is_gridlock(chain) }
+  claim if result is none {
+    every chain: List<Size> { not @is_gridlock(chain) }
+  }
+
+  waits = @waits()
+  prove every a in 0..waits.size {
+    every b in 0..waits.size { @is_waiting_on(a, b) == (waits[a] == b) }
+  }
+
+  prove every chain: List<Size> {
+    if @is_gridlock(chain) { chains.is_closed(waits, chain) }
+  }
+
+  chains.find(waits, @street.vehicles.find_where(driven => driven.driver.id == first))
 }

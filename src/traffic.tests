@@ -64,3 +64,40 @@ test "scooters are the quickest, and carts the slowest" {
 
   expect ticks[0] < ticks[1] < ticks[2]
 }
+
+// Two buses swing around the same corner of the cow, in opposite directions.
+fn head_on() -> Traffic {
+  var traffic = Traffic(middle)
+  traffic.arrive(Trip { kind: :bus, from: :north, to: :west })
+  traffic.arrive(Trip { kind: :bus, from: :west, to: :east })
+  traffic.beckon(:north)
+  traffic.beckon(:west)
+  traffic
+}
+
+test "two buses that meet nose to nose are gridlocked, and those behind them aren't in the chain" {
+  var traffic = head_on()
+  traffic.arrive(Trip { kind: :bus, from: :north, to: :west })
+  traffic.run(200)
+  expect traffic.gridlock() == [0, 1] and traffic.gridlock(first: 1) == [1, 0]
+  expect traffic.blocker(traffic.street.vehicles[2]) == 0
+  expect traffic.gridlock(first: 2) == [0, 1]
+}
+
+test "a long queue at a halt isn't gridlock" {
+  var traffic = Traffic(middle)
+  for from in Side.all {
+    for kind in Kind.all[..] + Kind.all { traffic.arrive(Trip { kind, from, to: from.opposite() }) }
+  }
+
+  traffic.run(200)
+  expect traffic.gridlock() is none
+}
+
+test "a scooter weaves past a gridlock that it isn't part of" {
+  var traffic = head_on()
+  traffic.run(200)
+  traffic.arrive(Trip { kind: :scooter, from: :north, to: :west })
+  traffic.run(200)
+  expect traffic.cleared == 1 and traffic.gridlock() == [0, 1]
+}
