@@ -1,7 +1,7 @@
 // How each kind of driver finds a way across the junction.
 import ./grid { Cell, Side, junction_size, junction_start, map_size }
 import ./street { Spot, Street }
-import ./vehicle { Kind, Vehicle }
+import ./vehicle { Driver, Kind, Trip, Vehicle }
 
 // A driver takes the cheapest route. Each cell of it costs this much, plus what `dislikes` adds.
 const step_cost = 10
@@ -16,21 +16,38 @@ table dislikes(kind: Kind) -> Dislikes {
   :bus     => Dislikes { turn: 30, wrong_side: 4, beside_cow: 15, traffic: 0 }
 }
 
-// Returns the cells that take a vehicle from where it is until it's off the screen, or none if the
-// cow and its own body leave it no way through.
+// In reverse, every kind just wants a clear way out.
+const backing_dislikes = Dislikes { turn: 4, wrong_side: 0, beside_cow: 0, traffic: 20 }
+
+fn taste_of(driver: Driver) -> Dislikes {
+  if driver.is_backing { backing_dislikes } else { dislikes(driver.trip.kind) }
+}
+
+// Returns the cell by which a driver leaves the junction, and the one where the route ends. That's
+// where all of the vehicle is off the screen, or behind its stop line if it's backing out.
+fn goal_of(driver: Driver) -> (Cell, Cell) {
+  Trip { kind, from, to } = driver.trip
+  if driver.is_backing {
+    (grid.way_in(from, kind.lane, 0), grid.way_in(from, kind.lane, kind.length - 1))
+  } else {
+    (grid.way_out(to, kind.lane, 0), grid.way_out(to, kind.lane, junction_start + kind.length - 1))
+  }
+}
+
+// Returns the cells that take a vehicle from where it is to its goal, or none if the cow and its
+// own body leave it no way through.
 pub fn plan(street: Street, vehicle: Vehicle) -> List<Cell>? {
   trip = vehicle.driver.trip
-  gate = grid.way_out(trip.to, trip.kind.lane, 0)
-  end = grid.way_out(trip.to, trip.kind.lane, junction_start + trip.kind.length - 1)
+  (gate, end) = goal_of(vehicle.driver)
 
   var route = List<Cell>(), cell = vehicle.cells[0]
-  if cell.road() == trip.from {
+  if vehicle.is_queued() {
     stop_line = grid.way_in(trip.from, trip.kind.lane, 0)
     route = straight(cell, stop_line)
     cell = stop_line
   }
 
-  if cell.road() != trip.to {
+  if cell.road() != gate.road() {
     route += try crossing(street, vehicle, cell, gate)
     cell = gate
   }
@@ -53,7 +70,7 @@ data Trial { cell: Cell, heading: Side, cost: Int, previous: Size? }
 // Finds the cheapest cells from `start` to `gate`, by Dijkstra's algorithm.
 fn crossing(street: Street, vehicle: Vehicle, start: Cell, gate: Cell) -> List<Cell>? {
   tolls = entry_costs(street, vehicle)
-  taste = dislikes(vehicle.driver.trip.kind)
+  taste = taste_of(vehicle.driver)
   var trials = [Trial { cell: start, heading: vehicle.heading(), cost: 0, previous: none }].list()
   var open = Heap.of([(0, 0)], (a, b) => a < b), seen = Set<(Cell, Side)>()
 
@@ -79,7 +96,7 @@ fn crossing(street: Street, vehicle: Vehicle, start: Cell, gate: Cell) -> List<C
 
 // Returns the cost of each cell of the junction that this vehicle could drive into.
 fn entry_costs(street: Street, vehicle: Vehicle) -> Map<Cell, Int> {
-  taste = dislikes(vehicle.driver.trip.kind)
+  taste = taste_of(vehicle.driver)
   var costs = Map<Cell, Int>()
   for y in junction_start..junction_start + junction_size {
     for x in junction_start..junction_start + junction_size {

@@ -1,5 +1,3 @@
-import ./vehicle { Trip }
-
 // Draws the junction, with the cow as C and the route as stars.
 fn picture(road: Street, kind: Kind, from: Side, to: Side) -> Text {
   route = plan(road, Vehicle(0, Trip { kind, from, to }, 0)) else panic("there's no route")

@@ -80,6 +80,13 @@ pub fn Street.advance(edit self, index: Size, cell: Cell) -> Bool {
   true
 }
 
+// Makes the other end of a vehicle its leading end.
+pub fn Street.swap_ends(edit self, index: Size) {
+  require index < @vehicles.size
+
+  @vehicles[index].cells = @vehicles[index].cells.reversed()
+}
+
 // Returns false, and leaves her where she is, if a vehicle is in the way.
 pub fn Street.move_cow(edit self, to: Spot) -> Bool {
   claim result == not @vehicles.any(vehicle => vehicle.cells.any(cell => to.covers(cell)))

@@ -1,4 +1,6 @@
 // How vehicles arrive, queue, cross and leave, under the officer's signals.
+part backing
+
 import ./chains
 import ./grid { Cell, Lane, Side, junction_start }
 import ./routes
@@ -13,6 +15,7 @@ pub type Traffic {
   pub readonly backlog: List<Trip> = [],
   pub readonly arrived: Int = 0,
   pub readonly cleared: Int = 0,
+  next_id: Int = 0,
 }
   // No vehicle vanishes, or is counted twice.
   claim @arrived == @backlog.size + @street.vehicles.size + @cleared
@@ -43,27 +46,39 @@ pub fn Traffic.tick(edit self) {
   for index in 0..@street.vehicles.size { @drive(index) }
 
   for index in reverse 0..@street.vehicles.size {
-    if @street.vehicles[index].driver.route.is_empty() {
-      _ = @street.remove(index)
-      @cleared += 1
-    }
+    if @street.vehicles[index].driver.route.is_empty() { @finish_route(index) }
   }
+
+  @clear_way_back()
+}
+
+fn Traffic.finish_route(edit self, index: Size) {
+  require index < @street.vehicles.size
+
+  if @street.vehicles[index].driver.is_backing { return @rejoin_queue(index) }
+  _ = @street.remove(index)
+  @cleared += 1
 }
 
 // Brings the next vehicle for this lane to the edge of the screen, if there's room.
 fn Traffic.admit(edit self, side: Side, lane: Lane) {
   index = @backlog.find_where(trip => trip.from == side and trip.kind.lane == lane) else return
-  admitted = @arrived - @backlog.size
-  var newcomer = Vehicle(id: admitted, trip: @backlog[index], back: junction_start)
+  var newcomer = Vehicle(id: @next_id, trip: @backlog[index], back: junction_start)
   if not newcomer.cells.all(cell => @street.is_free(cell)) { return }
 
   newcomer.driver.route = routes.plan(@street, newcomer) else panic("there's room around the cow")
-  if @street.add(newcomer) { _ = @backlog.remove(index) }
+  if @street.add(newcomer) {
+    _ = @backlog.remove(index)
+    @next_id += 1
+  }
 }
 
-// Says whether the officer's signal is what keeps this vehicle still.
+// Says whether it's the officer who keeps this vehicle still: by a halt, or to let someone back
+// into its queue.
 pub fn Traffic.is_held(self, driven: Vehicle) -> Bool {
-  driven.is_at_stop_line() and not @beckoned.has(driven.driver.trip.from)
+  side = driven.driver.trip.from
+  (driven.is_at_stop_line() and not @beckoned.has(side))
+    or (driven.is_queued() and @is_backing_into(side))
 }
 
 fn Traffic.drive(edit self, index: Size) {
@@ -76,6 +91,8 @@ fn Traffic.drive(edit self, index: Size) {
 
   if @is_held(@street.vehicles[index]) { return }
   if @street.vehicles[index].is_at_stop_line() or @wants_to_weave(index) { @replan(index) }
+
+  if @street.vehicles[index].driver.is_backing { @make_room_in_queue(index) }
 
   if @street.advance(index, @street.vehicles[index].driver.route[0]) {
     @street.edit_driver(index, (edit driver) => driver.note_move())

@@ -101,3 +101,58 @@ test "a scooter weaves past a gridlock that it isn't part of" {
   traffic.run(200)
   expect traffic.cleared == 1 and traffic.gridlock() == [0, 1]
 }
+
+test "backing either bus out lets the other through, and the first goes when it's beckoned again" {
+  chosen = each(0, 1)
+  var traffic = head_on()
+  traffic.run(200)
+  trip = traffic.street.vehicles[chosen].driver.trip
+  traffic.back_out(chosen)
+  expect traffic.gridlock() is none and traffic.beckoned.size == 1
+
+  traffic.run(200)
+  expect traffic.cleared == 1
+  expect traffic.street.vehicles[0].cells == Vehicle(0, trip, 0).cells
+
+  traffic.beckon(trip.from)
+  traffic.run(200)
+  expect traffic.cleared == 2
+}
+
+test "those behind a bus back out with it, and the queue rolls back and keeps its order" {
+  var traffic = head_on()
+  for _ in 0..9 { traffic.arrive(Trip { kind: :bus, from: :north, to: :west }) }
+  traffic.run(200)
+  traffic.back_out(0)
+  for _ in 0..200 {
+    expect traffic.gridlock() is none
+    traffic.tick()
+  }
+
+  expect traffic.cleared == 1 and traffic.queue_size(:north) == 10
+  expect traffic.street.vehicles[0].driver.id == 0 and traffic.street.vehicles[0].is_at_stop_line()
+}
+
+test "a queue stays put while someone backs into it, even if it's beckoned" {
+  var traffic = head_on()
+  traffic.run(200)
+  traffic.halt(:west)
+  traffic.arrive(Trip { kind: :scooter, from: :west, to: :north })
+  traffic.run(50)
+  traffic.back_out(1)
+  traffic.beckon(:west)
+  traffic.run(5)
+  expect traffic.is_backing_into(:west) and traffic.street.vehicles[2].is_at_stop_line()
+  traffic.run(200)
+  expect traffic.cleared == 3
+}
+
+test "a vehicle that's backed out twice is pushed off the road, and queues again" {
+  var traffic = head_on()
+  traffic.run(200)
+  traffic.back_out(1)
+  traffic.back_out(1)
+  expect traffic.street.vehicles.size == 1 and traffic.queue_size(:west) == 1
+  traffic.run(200)
+  expect traffic.cleared == 1 and traffic.street.vehicles[0].is_at_stop_line()
+}

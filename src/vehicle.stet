@@ -18,6 +18,8 @@ pub data Driver {
   route: List<Cell> = [],
   // The ticks until it can move again.
   rest: Size = 0,
+  // While it's backing out, its rear leads and its route ends behind its own stop line.
+  is_backing: Bool = false,
 }
 
 pub fn Driver.note_move(edit self) {
@@ -48,8 +50,10 @@ pub fn Vehicle.heading(self) -> Side {
 }
 
 // Says whether all of it is still behind its stop line.
-pub fn Vehicle.is_queued(self) -> Bool { @cells[0].road() == @driver.trip.from }
+pub fn Vehicle.is_queued(self) -> Bool {
+  not @driver.is_backing and @cells[0].road() == @driver.trip.from
+}
 
 pub fn Vehicle.is_at_stop_line(self) -> Bool {
-  @cells[0] == grid.way_in(@driver.trip.from, @driver.trip.kind.lane, 0)
+  @is_queued() and @cells[0] == grid.way_in(@driver.trip.from, @driver.trip.kind.lane, 0)
 }
