@@ -2,9 +2,19 @@
 import ./game { Game }
 import ./grid { Side }
 
-pub data App { game: Game }
+pub data App {
+  game: Game,
+  // The id of the vehicle that's number 1 in the gridlock. Keeping it stops the numbers from
+  // changing under the player's fingers when a second chain closes.
+  first_in_chain: Int? = none,
+}
 
 pub fn App.new(seed: Int) -> App { App { game: Game(seed) } }
+
+pub fn App.tick(edit self) {
+  @game.tick()
+  @renumber_from(0)
+}
 
 // Beckons an approach that's halted, or halts one that's going.
 pub fn App.wave(edit self, side: Side) {
@@ -14,4 +24,26 @@ pub fn App.wave(edit self, side: Side) {
 
 pub fn App.halt_all(edit self) {
   for side in Side.all { @game.traffic.halt(side) }
+}
+
+// Returns the gridlock to highlight, in the order of its numbers. It's empty if there's none.
+pub fn App.chain(self) -> List<Size> {
+  claim result.is_empty() or @game.traffic.is_gridlock(result)
+  claim if result.is_empty() {
+    every chain: List<Size> { not @game.traffic.is_gridlock(chain) }
+  }
+
+  @game.traffic.gridlock(@first_in_chain) else []
+}
+
+// Gives the number 1 to the vehicle at this place in the chain, counting from 0.
+pub fn App.renumber_from(edit self, place: Size) {
+  @first_in_chain = @chain().get(place).map(index => @game.traffic.street.vehicles[index].driver.id)
+}
+
+// Does nothing unless a vehicle in the gridlock has this number.
+pub fn App.back_out(edit self, number: Int) {
+  index = @chain().get(number - 1) else return
+  @game.traffic.back_out(index)
+  @renumber_from(0)
 }

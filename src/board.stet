@@ -10,13 +10,18 @@ import ./vehicle { Kind, Vehicle }
 pub const columns = 2 * map_size
 pub const rows = map_size
 
-pub fn draw(game: Game) -> Frame {
+// A vehicle in a gridlock is picked by one digit, so only this many have numbers at a time.
+pub const max_number = 9
+
+// `chain` is the gridlock, as positions in the street's vehicles. It's empty if there's none.
+pub fn draw(game: Game, chain: [Size]) -> Frame {
   var frame = Frame((columns, rows))
   draw_roads(edit frame)
   vehicles = game.traffic.street.vehicles
   for driven in vehicles { draw_route(edit frame, driven) }
   for side in Side.all { draw_signal(edit frame, game.traffic, side) }
   for driven in vehicles { draw_vehicle(edit frame, driven) }
+  for place, index in chain { draw_gridlocked(edit frame, vehicles[index], place + 1) }
   draw_cow(edit frame, game.traffic.street.cow)
   frame
 }
@@ -111,7 +116,29 @@ pub table paintwork(kind: Kind) -> Style {
 fn draw_vehicle(edit frame: Frame, driven: Vehicle) {
   kind = driven.driver.trip.kind
   for cell in driven.cells { paint(edit frame, cell, body(kind), paintwork(kind)) }
-  paint(edit frame, driven.cells[0], nose(kind, driven.heading()), paintwork(kind))
+  if driven.driver.is_backing {
+    // It has reversing lights on its rear. A scooter has no room for more than those.
+    paint(edit frame, driven.cells[0], "!!", bold(black, white))
+  } else {
+    paint(edit frame, driven.cells[0], nose(kind, driven.heading()), paintwork(kind))
+  }
+}
+
+table arrow(heading: Side) -> Str {
+  :north => "↑"
+  :east  => "→"
+  :south => "↓"
+  :west  => "←"
+}
+
+// Its leading end has its number, and an arrow to the vehicle that it waits on.
+fn draw_gridlocked(edit frame: Frame, driven: Vehicle, number: Int) {
+  for cell in driven.cells { paint(edit frame, cell, "XX", plain(black, palette.red)) }
+
+  toward = driven.cells[0].direction_to(driven.driver.route[0]) else panic("a route is joined up")
+  digit = if number <= max_number { "{number}" } else { "+" }
+  label = if toward is :west { "{arrow(toward)}{digit}" } else { "{digit}{arrow(toward)}" }
+  paint(edit frame, driven.cells[0], label, bold(white, palette.red))
 }
 
 fn draw_cow(edit frame: Frame, spot: Spot) {

@@ -1,5 +1,5 @@
 // The game's colors. Everything that a color shows is also shown by a shape or a word.
-import extra/tui { Color, Style }
+import extra/tui { Color, Frame, Style }
 
 pub const night: Color = :numbered(233)
 pub const asphalt: Color = :numbered(236)
@@ -18,4 +18,11 @@ pub fn plain(color: Color, background: Color = night) -> Style { Style { color, 
 
 pub fn bold(color: Color, background: Color = night) -> Style {
   Style { color, background, bold: true }
+}
+
+// Makes a frame with the game's own background, whatever the terminal's is.
+pub fn blank_frame(columns: Size, rows: Size) -> Frame {
+  var frame = Frame((columns, rows))
+  for row in 0..rows { frame.put(0, row, " ".repeat(columns), plain(white)) }
+  frame
 }

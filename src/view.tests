@@ -1,4 +1,5 @@
 // A Session runs the view with no terminal.
+import ./vehicle { Trip }
 
 type Player { state: App, session: ui.Session }
 
@@ -55,4 +56,45 @@ test "time brings traffic up to the cow" {
   player.wait(100)
   expect player.state.game.ticks == 100
   expect player.screen().contains("(--)") and player.screen().count("0 waiting") < 4
+}
+
+// Lets two buses meet nose to nose, with no other traffic.
+fn gridlocked_player() -> Player {
+  var player = Player()
+  edit traffic = player.state.game.traffic
+  for trip in [
+    Trip { kind: :bus, from: :north, to: :west },
+    Trip { kind: :bus, from: :west, to: :east },
+  ] {
+    traffic.arrive(trip)
+    traffic.beckon(trip.from)
+  }
+
+  for _ in 0..100 { traffic.tick() }
+  player
+}
+
+test "a gridlock is announced, and its vehicles are numbered" {
+  var calm = Player(), player = gridlocked_player()
+  expect not calm.screen().contains("GRIDLOCK")
+
+  text = player.screen()
+  expect text.contains("GRIDLOCK") and text.contains("2→←1XXXX") and text.count("XX") == 6
+  expect text.contains("north bus waits on 2") and text.contains("west bus waits on 1")
+}
+
+test "a number backs out the vehicle that shows it" {
+  (keys, side) =
+    each(("1", Side.north), ("2", Side.west), ("\t1", Side.west), ("\t\t1", Side.north))
+  var player = gridlocked_player()
+  player.press(keys)
+  expect Side.all.filter(from => player.state.game.traffic.is_backing_into(from)) == [side]
+  expect not player.screen().contains("GRIDLOCK") and player.screen().contains("!!")
+}
+
+test "a number that no vehicle shows does nothing" {
+  var player = gridlocked_player()
+  before = player.state.game.traffic
+  player.press("39")
+  expect player.state.game.traffic == before
 }
