@@ -2,6 +2,7 @@
 import extra/tui { Color, Frame, Style }
 import ./game { Game }
 import ./grid { Cell, Lane, Side, map_size }
+import ./horns
 import ./palette { asphalt, black, bold, pavement, plain, white }
 import ./street { Spot }
 import ./traffic { Traffic }
@@ -68,6 +69,7 @@ fn draw_signal(edit frame: Frame, flow: Traffic, side: Side) {
   sign = sign_for(side)
   frame.put(sign.column, sign.row, sign.title, bold(white, pavement))
   frame.put(sign.column, sign.row + 1, "{flow.queue_size(side)} waiting", plain(white, pavement))
+  draw_mood(edit frame, flow, side)
   if flow.beckoned.has(side) {
     return frame.put(sign.column + 8, sign.row, " GO ", bold(black, palette.green))
   }
@@ -76,6 +78,27 @@ fn draw_signal(edit frame: Frame, flow: Traffic, side: Side) {
   for lane in Lane.all {
     paint(edit frame, grid.way_in(side, lane, -1), edge(side), bold(palette.red, asphalt))
   }
+}
+
+const mood_width = 12
+
+// Shows how near the most impatient driver from this side is to honking.
+fn draw_mood(edit frame: Frame, flow: Traffic, side: Side) {
+  Sign { column, row, .. } = sign_for(side)
+  drivers =
+    flow.street.vehicles.map(driven => driven.driver).filter(driver => driver.trip.from == side)
+  if drivers.any(driver => driver.temper.is_honking()) {
+    return frame.put(column, row + 2, " HONK HONK! ", bold(black, palette.yellow))
+  }
+
+  strains =
+    drivers.map(driver => driver.temper.waited * mood_width / horns.patience(driver.trip.kind))
+  frame.put(
+    column,
+    row + 2,
+    palette.gauge(strains.max() else 0, mood_width),
+    plain(palette.yellow, pavement),
+  )
 }
 
 pub table color_of(kind: Kind) -> Color {
@@ -116,11 +139,18 @@ pub table paintwork(kind: Kind) -> Style {
 fn draw_vehicle(edit frame: Frame, driven: Vehicle) {
   kind = driven.driver.trip.kind
   for cell in driven.cells { paint(edit frame, cell, body(kind), paintwork(kind)) }
+
+  style = if driven.driver.temper.is_honking() {
+    bold(black, palette.yellow)
+  } else {
+    paintwork(kind)
+  }
+
   if driven.driver.is_backing {
     // It has reversing lights on its rear. A scooter has no room for more than those.
     paint(edit frame, driven.cells[0], "!!", bold(black, white))
   } else {
-    paint(edit frame, driven.cells[0], nose(kind, driven.heading()), paintwork(kind))
+    paint(edit frame, driven.cells[0], nose(kind, driven.heading()), style)
   }
 }
 

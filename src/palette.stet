@@ -26,3 +26,9 @@ pub fn blank_frame(columns: Size, rows: Size) -> Frame {
   for row in 0..rows { frame.put(0, row, " ".repeat(columns), plain(white)) }
   frame
 }
+
+// Returns a bar that's `width` long. It's full for any `filled` from `width` up.
+pub fn gauge(filled: Int, width: Size) -> Text {
+  lit = min(filled, width)
+  "■".repeat(lit) + "·".repeat(width - lit)
+}

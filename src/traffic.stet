@@ -37,19 +37,22 @@ pub fn Traffic.queue_size(self, side: Side) -> Int {
     + @street.vehicles.count(queued => queued.is_queued() and queued.driver.trip.from == side)
 }
 
-pub fn Traffic.tick(edit self) {
+// Returns the noise of the horns that were sounded.
+pub fn Traffic.tick(edit self) -> ignorable Size {
   for side in Side.all {
     for lane in Lane.all { @admit(side, lane) }
   }
 
   // The oldest goes first, so that a queue moves off together.
-  for index in 0..@street.vehicles.size { @drive(index) }
+  var noise: Size = 0
+  for index in 0..@street.vehicles.size { noise += @drive(index) }
 
   for index in reverse 0..@street.vehicles.size {
     if @street.vehicles[index].driver.route.is_empty() { @finish_route(index) }
   }
 
   @clear_way_back()
+  noise
 }
 
 fn Traffic.finish_route(edit self, index: Size) {
@@ -81,22 +84,41 @@ pub fn Traffic.is_held(self, driven: Vehicle) -> Bool {
     or (driven.is_queued() and @is_backing_into(side))
 }
 
-fn Traffic.drive(edit self, index: Size) {
+// Gives one vehicle its turn, and returns the noise that it makes.
+fn Traffic.drive(edit self, index: Size) -> Size {
   require index < @street.vehicles.size
   claim @street.vehicles.size == old @street.vehicles.size
 
   if @street.vehicles[index].driver.rest > 0 {
-    return @street.edit_driver(index, (edit driver) => driver.rest -= 1)
+    @street.edit_driver(index, (edit driver) => driver.note_rest())
+    return 0
   }
 
-  if @is_held(@street.vehicles[index]) { return }
-  if @street.vehicles[index].is_at_stop_line() or @wants_to_weave(index) { @replan(index) }
-
-  if @street.vehicles[index].driver.is_backing { @make_room_in_queue(index) }
-
-  if @street.advance(index, @street.vehicles[index].driver.route[0]) {
+  if @try_to_move(index) {
     @street.edit_driver(index, (edit driver) => driver.note_move())
+    return 0
   }
+
+  // Those who can't be seen are too far away to be heard.
+  front = @street.vehicles[index].cells[0]
+  if not front.is_on_screen() { return 0 }
+
+  var noise: Size = 0
+  @street.edit_driver(index, (edit driver) => {
+    noise = driver.temper.wait(driver.trip.kind, front.is_in_junction())
+  })
+
+  noise
+}
+
+fn Traffic.try_to_move(edit self, index: Size) -> Bool {
+  require index < @street.vehicles.size
+  claim @street.vehicles.size == old @street.vehicles.size
+
+  if @is_held(@street.vehicles[index]) { return false }
+  if @street.vehicles[index].is_at_stop_line() or @wants_to_weave(index) { @replan(index) }
+  if @street.vehicles[index].driver.is_backing { @make_room_in_queue(index) }
+  @street.advance(index, @street.vehicles[index].driver.route[0])
 }
 
 // A scooter that's blocked looks for a gap, unless it's gridlocked. That's for the officer to undo.

@@ -1,3 +1,4 @@
+import ./horns
 import ./vehicle { Kind }
 
 const middle = Spot { x: 10, y: 10 }
@@ -155,4 +156,21 @@ test "a vehicle that's backed out twice is pushed off the road, and queues again
   expect traffic.street.vehicles.size == 1 and traffic.queue_size(:west) == 1
   traffic.run(200)
   expect traffic.cleared == 1 and traffic.street.vehicles[0].is_at_stop_line()
+}
+
+test "a driver who's kept waiting honks, and one who's waved through doesn't" {
+  kind = each(Kind.all)
+  is_beckoned = each(false, true)
+  var traffic = Traffic(middle), noise = 0
+  if is_beckoned { traffic.beckon(:south) }
+  traffic.arrive(Trip { kind, from: :south, to: :east })
+  for _ in 0..horns.patience(kind) { expect traffic.tick() == 0 }
+  for _ in 0..100 { noise += traffic.tick() }
+  expect (noise == 0) == is_beckoned
+}
+
+test "drivers honk sooner in a gridlock than in a queue" {
+  var traffic = head_on(), noise = 0
+  for _ in 0..horns.patience(:bus) { noise += traffic.tick() }
+  expect noise > 0
 }

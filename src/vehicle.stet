@@ -1,5 +1,6 @@
 // The kinds of vehicle, and what's known about each one on the road.
 import ./grid { Cell, Lane, Side }
+import ./horns { Temper }
 
 // `pace` is the number of ticks that it takes to move one cell.
 pub table Kind | length: Size | pace: Size | lane: Lane {
@@ -20,11 +21,20 @@ pub data Driver {
   rest: Size = 0,
   // While it's backing out, its rear leads and its route ends behind its own stop line.
   is_backing: Bool = false,
+  temper: Temper = Temper(),
 }
 
 pub fn Driver.note_move(edit self) {
   _ = @route.remove(0)
   @rest = @trip.kind.pace - 1
+  @temper.roll(has_gained_cell: not @is_backing)
+}
+
+pub fn Driver.note_rest(edit self) {
+  require @rest > 0
+
+  @rest -= 1
+  @temper.roll(has_gained_cell: false)
 }
 
 // The first of its cells is the end that leads, and the others follow in its track.

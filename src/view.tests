@@ -98,3 +98,15 @@ test "a number that no vehicle shows does nothing" {
   player.press("39")
   expect player.state.game.traffic == before
 }
+
+test "an approach that's kept waiting is seen to honk" {
+  var player = Player(), has_honked = false
+  player.wait(100)
+  expect not player.screen().contains("HONK") and player.screen().contains("■")
+  for _ in 0..200 {
+    player.wait(1)
+    has_honked = has_honked or player.screen().contains("HONK")
+  }
+
+  expect has_honked
+}
