@@ -1,20 +1,19 @@
 // One rush hour: its clock, and the traffic that it brings.
 import random
+import ./cow { Cow }
 import ./grid { Side }
-import ./street { Spot }
 import ./traffic { Traffic }
 import ./vehicle { Kind, Trip }
 
 pub const ticks_per_second = 10
 pub const rush_ticks = 180 * ticks_per_second
 
-const first_spot = Spot { x: 10, y: 10 }
-
 // One approach at a time is twice as busy as the others, for this long.
 const surge_ticks = 20 * ticks_per_second
 
 pub type Game {
   pub traffic: Traffic,
+  pub readonly cow: Cow,
   pub readonly ticks: Size = 0,
   // Nothing that the player does draws from this, so a seed always brings the same traffic.
   arrivals: random.Rng,
@@ -22,7 +21,11 @@ pub type Game {
 }
 
 pub fn Game.new(seed: Int) -> Game {
-  Game { traffic: Traffic(first_spot), arrivals: random.stream(seed, 0) }
+  Game {
+    traffic: Traffic(cow.first_spot),
+    cow: Cow(random.stream(seed, 1)),
+    arrivals: random.stream(seed, 0),
+  }
 }
 
 pub fn Game.is_over(self) -> Bool { @ticks >= rush_ticks }
@@ -35,7 +38,8 @@ pub fn Game.tick(edit self) {
     @traffic.arrive(trip)
   }
 
-  @traffic.tick()
+  noise = @traffic.tick()
+  @cow.tick(edit @traffic, noise)
   @ticks += 1
 }
 

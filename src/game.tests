@@ -36,3 +36,9 @@ test "nothing moves once the rush is over" {
   game.run(50)
   expect game.traffic == before and game.ticks == rush_ticks
 }
+
+test "an officer who halts everyone soon wakes the cow" {
+  var game = Game(each(0..3))
+  game.run(60 * ticks_per_second)
+  expect game.cow.times_woken > 0 and game.traffic.street.cow != cow.first_spot
+}

@@ -31,6 +31,25 @@ pub fn Traffic.arrive(edit self, trip: Trip) {
   @arrived += 1
 }
 
+// Moves the cow, and sends everyone around her. Returns false, and changes nothing, if she'd tread
+// on a vehicle or leave one with no way through. So no vehicle ever has to wait on her.
+pub fn Traffic.move_cow(edit self, to: Spot) -> Bool {
+  var moved = @street
+  if not moved.move_cow(to) { return false }
+
+  for index, driven in @street.vehicles {
+    invariant moved.vehicles.size == @street.vehicles.size
+
+    if driven.driver.route.any(cell => to.covers(cell)) {
+      route = routes.plan(moved, driven) else return false
+      moved.edit_driver(index, (edit driver) => driver.route = route)
+    }
+  }
+
+  @street = moved
+  true
+}
+
 // Counts those who have yet to reach the junction from this side.
 pub fn Traffic.queue_size(self, side: Side) -> Int {
   @backlog.count(trip => trip.from == side)

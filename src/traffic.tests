@@ -174,3 +174,23 @@ test "drivers honk sooner in a gridlock than in a queue" {
   for _ in 0..horns.patience(:bus) { noise += traffic.tick() }
   expect noise > 0
 }
+
+test "a bus goes around the cow when she steps into its path" {
+  var traffic = Traffic(Spot { x: 8, y: 11 })
+  traffic.beckon(:north)
+  traffic.arrive(Trip { kind: :bus, from: :north, to: :south })
+  while traffic.queue_size(:north) > 0 { traffic.tick() }
+
+  in_the_way = Spot { x: 10, y: 11 }
+  expect traffic.street.vehicles[0].driver.route.any(cell => in_the_way.covers(cell))
+  expect traffic.move_cow(in_the_way)
+  traffic.run(200)
+  expect traffic.cleared == 1
+}
+
+test "the cow doesn't step on a vehicle" {
+  var traffic = head_on()
+  traffic.run(200)
+  before = traffic
+  expect not traffic.move_cow(Spot { x: 8, y: 10 }) and traffic == before
+}

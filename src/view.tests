@@ -1,4 +1,5 @@
 // A Session runs the view with no terminal.
+import ./street { Spot }
 import ./vehicle { Trip }
 
 type Player { state: App, session: ui.Session }
@@ -62,6 +63,7 @@ test "time brings traffic up to the cow" {
 fn gridlocked_player() -> Player {
   var player = Player()
   edit traffic = player.state.game.traffic
+  expect traffic.move_cow(Spot { x: 10, y: 10 })
   for trip in [
     Trip { kind: :bus, from: :north, to: :west },
     Trip { kind: :bus, from: :west, to: :east },
