@@ -1,5 +1,6 @@
 // Draws the junction from above. A cell is two columns wide, which makes it about square.
 import extra/tui { Color, Frame, Style }
+import ./cow { Mood }
 import ./game { Game }
 import ./grid { Cell, Lane, Side, map_size }
 import ./horns
@@ -20,10 +21,11 @@ pub fn draw(game: Game, chain: [Size]) -> Frame {
   draw_roads(edit frame)
   vehicles = game.traffic.street.vehicles
   for driven in vehicles { draw_route(edit frame, driven) }
+  if game.cow.target is some(target) { draw_target(edit frame, target) }
   for side in Side.all { draw_signal(edit frame, game.traffic, side) }
   for driven in vehicles { draw_vehicle(edit frame, driven) }
   for place, index in chain { draw_gridlocked(edit frame, vehicles[index], place + 1) }
-  draw_cow(edit frame, game.traffic.street.cow)
+  draw_cow(edit frame, game)
   frame
 }
 
@@ -171,8 +173,25 @@ fn draw_gridlocked(edit frame: Frame, driven: Vehicle, number: Int) {
   paint(edit frame, driven.cells[0], label, bold(white, palette.red))
 }
 
-fn draw_cow(edit frame: Frame, spot: Spot) {
-  for row, line in ["^__^ z", "(--)_)"] {
-    paint(edit frame, Cell { x: spot.x, y: spot.y + row }, line, bold(black, white))
+pub table eyes(mood: Mood) -> Str {
+  :deep_asleep  => "--"
+  :stirring     => "~~"
+  :one_eye_open => "o-"
+  :up           => "OO"
+}
+
+fn draw_cow(edit frame: Frame, game: Game) {
+  Spot { x, y } = game.traffic.street.cow
+  beat = game.ticks / 8 % 2
+  snore = if game.cow.is_asleep() { ["z ", "zZ"][beat] } else { "!?" }
+  flank = if game.cow.is_asleep() { "@)" } else { [`/\`, "||"][beat] }
+  paint(edit frame, Cell { x, y }, "^__^{snore}", bold(black, white))
+  paint(edit frame, Cell { x, y: y + 1 }, "({eyes(game.cow.mood())}){flank}", bold(black, white))
+}
+
+// Marks where she's about to lie down.
+fn draw_target(edit frame: Frame, target: Spot) {
+  for row, corners in ["┌    ┐", "└    ┘"] {
+    paint(edit frame, Cell { x: target.x, y: target.y + row }, corners, bold(white, asphalt))
   }
 }

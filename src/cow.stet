@@ -34,6 +34,14 @@ pub fn Cow.new(whims: random.Rng) -> Cow { Cow { whims } }
 
 pub fn Cow.is_asleep(self) -> Bool { @target is none }
 
+pub type Mood = deep_asleep | stirring | one_eye_open | up
+
+pub fn Cow.mood(self) -> Mood {
+  if not @is_asleep() { return :up }
+  if @din < waking_din / 4 { return :deep_asleep }
+  if @din < waking_din * 2 / 3 { :stirring } else { :one_eye_open }
+}
+
 // Passes a tick in which the horns made this much noise.
 pub fn Cow.tick(edit self, edit traffic: Traffic, noise: Size) {
   // She wakes when the din gets too loud, and at no other time.

@@ -30,6 +30,15 @@ pub fn Game.new(seed: Int) -> Game {
 
 pub fn Game.is_over(self) -> Bool { @ticks >= rush_ticks }
 
+const points_per_vehicle = 10
+const points_per_second = 10
+
+pub fn Game.vehicle_points(self) -> Int { points_per_vehicle * @traffic.cleared }
+
+pub fn Game.nap_points(self) -> Int { points_per_second * (@cow.longest_nap / ticks_per_second) }
+
+pub fn Game.score(self) -> Int { @vehicle_points() + @nap_points() }
+
 pub fn Game.tick(edit self) {
   if @is_over() { return }
   if @ticks % surge_ticks == 0 { @busiest = Side.all[@arrivals.below(Side.all.size)] }

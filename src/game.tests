@@ -42,3 +42,11 @@ test "an officer who halts everyone soon wakes the cow" {
   game.run(60 * ticks_per_second)
   expect game.cow.times_woken > 0 and game.traffic.street.cow != cow.first_spot
 }
+
+test "the score is 10 for each vehicle, and 10 for each whole second of the longest nap" {
+  var game = Game(1)
+  for side in Side.all { game.traffic.beckon(side) }
+  game.run(109)
+  expect game.traffic.cleared > 0 and game.cow.times_woken == 0
+  expect game.score() == 10 * game.traffic.cleared + 100
+}

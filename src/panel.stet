@@ -1,19 +1,23 @@
 // Draws the panel beside the junction.
-import extra/tui { Frame }
+import extra/tui { Color, Frame }
 import ./board
-import ./game { Game }
+import ./cow { Mood, waking_din }
+import ./game { Game, rush_ticks, ticks_per_second }
 import ./palette { bold, gray, plain, white }
 import ./vehicle { Kind, Vehicle }
 
 pub const columns = 34
 
-const notice_row = 14
+const gauge_width = 20
+const notice_row = 15
 const max_listed = 4
 
 // `chain` is the gridlock, as positions in the street's vehicles. It's empty if there's none.
 pub fn draw(game: Game, chain: [Size]) -> Frame {
   var frame = palette.blank_frame(columns, board.rows)
   frame.put(0, 0, "LET THE COW SLEEP", bold(palette.yellow))
+  draw_cow(edit frame, game)
+  draw_scores(edit frame, game)
   if chain.is_empty() {
     draw_legend(edit frame)
   } else {
@@ -21,6 +25,60 @@ pub fn draw(game: Game, chain: [Size]) -> Frame {
   }
 
   frame
+}
+
+table caption(mood: Mood) -> Str {
+  :deep_asleep  => "Fast asleep."
+  :stirring     => "Her ears twitch."
+  :one_eye_open => "One eye is open!"
+  :up           => "She's up! Give her room to move."
+}
+
+table alarm(mood: Mood) -> Color {
+  :deep_asleep         => palette.green
+  :stirring            => palette.yellow
+  :one_eye_open or :up => palette.red
+}
+
+const lying = ["", `   ^__^  _________`, `   (EE)\/  @@   @ \`, `   (__)\___@_______)~`]
+
+const standing = [
+  `   ^__^  _________`,
+  `   (EE)\/  @@   @ \  MOO!`,
+  `   (__)\___@_______)\`,
+  `        ||     ww||`,
+]
+
+fn draw_cow(edit frame: Frame, game: Game) {
+  mood = game.cow.mood()
+  for row, line in if mood is :up { standing } else { lying } {
+    frame.put(0, 2 + row, line.replace("EE", board.eyes(mood)), bold(white))
+  }
+
+  if mood is :deep_asleep | :stirring {
+    frame.put(6, 2, "z Z z".first_bytes(1 + 2 * (game.ticks / 8 % 3)), plain(palette.cyan))
+  }
+
+  frame.put(0, 6, caption(mood), bold(alarm(mood)))
+  frame.put(0, 7, "Noise", plain(gray))
+  noise = palette.gauge(game.cow.din * gauge_width / waking_din, gauge_width)
+  frame.put(13, 7, noise, plain(alarm(mood)))
+}
+
+pub fn minutes(seconds: Int) -> Text { "{seconds / 60}:{(seconds % 60).zero_pad(2)}" }
+
+fn draw_scores(edit frame: Frame, game: Game) {
+  lines = [
+    ("Time left", minutes((rush_ticks - game.ticks).ceil_div(ticks_per_second))),
+    ("Cleared", "{game.traffic.cleared}"),
+    ("This nap", minutes(game.cow.nap / ticks_per_second)),
+    ("Longest nap", minutes(game.cow.longest_nap / ticks_per_second)),
+    ("Score", "{game.score()}"),
+  ]
+  for row, (label, value) in lines {
+    frame.put(0, 9 + row, label, plain(gray))
+    frame.put(13, 9 + row, value, bold(white))
+  }
 }
 
 table habit(kind: Kind) -> Str {

@@ -112,3 +112,23 @@ test "an approach that's kept waiting is seen to honk" {
 
   expect has_honked
 }
+
+test "the panel follows the clock, the nap and the score" {
+  var player = Player()
+  player.wait(25)
+  for line in ["Time left    2:58", "Longest nap  0:02", "Score        20", "Fast asleep"] {
+    expect player.screen().contains(line)
+  }
+}
+
+test "the cow is seen to stir before she gets up" {
+  var player = Player()
+  for words in ["Her ears twitch", "One eye is open", "She's up"] {
+    while not player.screen().contains(words) {
+      expect player.state.game.cow.times_woken == 0
+      player.wait(1)
+    }
+  }
+
+  expect player.screen().count("(OO)") == 2
+}
