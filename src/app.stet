@@ -2,18 +2,32 @@
 import ./game { Game }
 import ./grid { Side }
 
+pub type Phase = instructions | playing | paused | over
+
 pub data App {
+  phase: Phase = :instructions,
+  seed: Int,
   game: Game,
   // The id of the vehicle that's number 1 in the gridlock. Keeping it stops the numbers from
   // changing under the player's fingers when a second chain closes.
   first_in_chain: Int? = none,
+  best_score: Int = 0,
 }
 
-pub fn App.new(seed: Int) -> App { App { game: Game(seed) } }
+pub fn App.new(seed: Int) -> App { App { seed, game: Game(seed) } }
+
+// Starts another rush hour, and keeps only the best score.
+pub fn App.restart(edit self, seed: Int) {
+  self = App { ..App(seed), phase: :playing, best_score: @best_score }
+}
 
 pub fn App.tick(edit self) {
   @game.tick()
   @renumber_from(0)
+  if @game.is_over() {
+    @phase = :over
+    @best_score = max(@best_score, @game.score())
+  }
 }
 
 // Beckons an approach that's halted, or halts one that's going.

@@ -13,8 +13,9 @@ with Env = FakeEnv.new(),
 test "q quits, and the terminal is put back" {
   // If the q were lost, the program would rightly keep running.
   run_as_written()
-  Stdin.after(1s, "w")
-  Stdin.after(2s, "q")
+  Stdin.after(1s, "\r")
+  Stdin.after(2s, "w")
+  Stdin.after(3s, "qq")
   expect main() == 0 and Terminal.mode is :normal
   expect Stdout.out.contains(" GO ")
 }
@@ -35,4 +36,12 @@ test "the terminal is put back after SIGTERM" {
 test "it says so if there's no terminal" {
   Terminal.attached = false
   expect main() == 1 and Log.lines.any(line => line.contains("can't use the terminal"))
+}
+
+test "a whole rush takes three minutes, and --seed picks it" {
+  run_as_written()
+  Env.arguments = ["--seed", "77"]
+  Stdin.after(1s, "\r")
+  Stdin.after(182s, "q")
+  expect main() == 0 and Stdout.out.contains("RUSH HOUR 77 IS OVER")
 }

@@ -3,6 +3,7 @@ import extra/term_ui as ui
 import extra/tui { Frame, Key }
 import ./app { App }
 import ./board
+import ./cards
 import ./game
 import ./grid { Side }
 import ./palette { plain }
@@ -12,20 +13,55 @@ const columns = 80
 const rows = 24
 const tick = 1s / game.ticks_per_second
 
-const key_help = "Arrows/WASD beckon or halt   Space halt all   1-9 back out   Q quit"
+const key_help = "Arrows/WASD beckon or halt   Space halt all   1-9 back out   P pause"
 
-table keys_for(side: Side) -> [Key; 2] {
-  :north => [:up, :char('w')]
-  :east  => [:right, :char('d')]
-  :south => [:down, :char('s')]
-  :west  => [:left, :char('a')]
+table keys_for(side: Side) -> (Key, Char) {
+  :north => (:up, 'w')
+  :east  => (:right, 'd')
+  :south => (:down, 's')
+  :west  => (:left, 'a')
 }
 
 // This runs again after every key or timer, so it changes the state only inside a handler.
 pub fn show(edit state: App) {
-  if ui.every("tick", tick) { state.tick() }
+  ui.with_size((width, height) => {
+    fits = width >= columns and height >= rows
+    match state.phase {
+      :playing => play(edit state, fits)
+      :instructions | :paused => if ui.is_pressed(:enter) or is_typed('p') {
+        state.phase = :playing
+      }
+      :over => {
+        if ui.is_pressed(:enter) { state.restart(Int(u32.wrap(state.seed + 1))) }
+        if is_typed('r') { state.restart(state.seed) }
+      }
+    }
+
+    if state.phase is not :playing and is_typed('q') { ui.quit() }
+    if not fits {
+      return ui.text("Make the terminal at least {columns} by {rows}, or press Q to quit.")
+    }
+
+    ui.canvas((edit frame) => {
+      frame = palette.blank_frame(frame.columns, frame.rows)
+      put_centered(edit frame, screen(state))
+    })
+  })
+}
+
+// Takes a letter with or without Caps Lock.
+fn is_typed(letter: Char) -> Bool {
+  ui.is_pressed(:char(letter)) or ui.is_pressed(:char(letter.upper_ascii()))
+}
+
+fn play(edit state: App, can_be_seen: Bool) {
+  if ui.every("tick", tick) {
+    if can_be_seen { state.tick() } else { state.phase = :paused }
+  }
+
   for side in Side.all {
-    if keys_for(side).any(key => ui.is_pressed(key)) { state.wave(side) }
+    (arrow, letter) = keys_for(side)
+    if ui.is_pressed(arrow) or is_typed(letter) { state.wave(side) }
   }
 
   for number in 1..=board.max_number {
@@ -34,13 +70,14 @@ pub fn show(edit state: App) {
 
   if ui.is_pressed(:tab) { state.renumber_from(1) }
   if ui.is_pressed(:char(' ')) { state.halt_all() }
-  if ui.is_pressed(:char('q')) { ui.quit() }
 
-  ui.canvas((edit frame) => {
-    (left, top) = (max(frame.columns - columns, 0) / 2, max(frame.rows - rows, 0) / 2)
-    frame = palette.blank_frame(frame.columns, frame.rows)
-    frame.put_frame(left, top, screen(state))
-  })
+  // Q is next to W and A, so it only pauses. A second one quits.
+  if is_typed('p') or is_typed('q') or ui.is_pressed(:escape) { state.phase = :paused }
+}
+
+fn put_centered(edit frame: Frame, inner: Frame) {
+  (left, top) = (max(frame.columns - inner.columns, 0) / 2, max(frame.rows - inner.rows, 0) / 2)
+  frame.put_frame(left, top, inner)
 }
 
 fn screen(state: App) -> Frame {
@@ -49,5 +86,12 @@ fn screen(state: App) -> Frame {
   frame.put_frame(0, 0, board.draw(state.game, chain))
   frame.put_frame(columns - panel.columns, 0, panel.draw(state.game, chain))
   frame.put(0, rows - 1, key_help, plain(palette.gray))
+  match state.phase {
+    :playing => {}
+    :instructions => put_centered(edit frame, cards.instructions())
+    :paused => put_centered(edit frame, cards.pause())
+    :over => put_centered(edit frame, cards.result(state))
+  }
+
   frame
 }

@@ -4,9 +4,11 @@ import ./vehicle { Trip }
 
 type Player { state: App, session: ui.Session }
 
-fn Player.new() -> Player {
+// Starts a game by typing `keys` at the instructions.
+fn Player.new(keys: Str = "\r") -> Player {
   var player = Player { state: App(1), session: ui.Session((80, 24)) }
   _ = player.screen()
+  player.press(keys)
   player
 }
 
@@ -33,6 +35,7 @@ test "an arrow or a letter beckons its own approach, and then halts it" {
     ("\x1b[B", "South  GO"),
     ("\x1b[D", "West   GO"),
     ("w", "North  GO"),
+    ("W", "North  GO"),
     ("d", "East   GO"),
     ("s", "South  GO"),
     ("a", "West   GO"),
@@ -131,4 +134,50 @@ test "the cow is seen to stir before she gets up" {
   }
 
   expect player.screen().count("(OO)") == 2
+}
+
+test "the rush doesn't start until the instructions are dismissed" {
+  var player = Player(keys: "")
+  player.wait(10)
+  expect player.screen().contains("Enter start") and player.state.game.ticks == 0
+}
+
+test "a pause stops the clock and the signals" {
+  var player = Player()
+  player.wait(5)
+  player.press(each("p", "q"))
+  player.press("w")
+  player.wait(10)
+  expect player.screen().contains("PAUSED") and not player.session.has_quit()
+  expect player.state.game.ticks == 5 and player.state.game.traffic.beckoned.is_empty()
+
+  player.press(each("p", "\r"))
+  player.wait(5)
+  expect player.state.game.ticks == 10
+}
+
+test "the game pauses in a terminal that's too small for it" {
+  var player = Player()
+  player.session.resize(each((79, 24), (80, 23)))
+  _ = player.screen()  // A real terminal is redrawn as soon as it changes size.
+  player.wait(10)
+  expect player.screen().contains("at least 80 by 24") and player.state.game.ticks == 0
+
+  player.session.resize((120, 40))
+  expect player.screen().contains("PAUSED")
+}
+
+test "the result stays up until another rush is asked for, and the best score is kept" {
+  var player = Player()
+  player.press("w")
+  for _ in 0..game.rush_ticks - 1 { player.state.tick() }
+  player.wait(1)
+  player.press("wasd 1p")
+  score = player.state.game.score()
+  expect player.screen().contains("RUSH HOUR 1 IS OVER") and player.screen().contains("{score}  │")
+
+  (key, seed) = each(("r", 1), ("\r", 2))
+  player.press(key)
+  expect player.state.phase is :playing and player.state.game.ticks == 0
+  expect player.state.seed == seed and player.state.best_score == score
 }
