@@ -34,19 +34,24 @@ pub fn Traffic.arrive(edit self, trip: Trip) {
 // Moves the cow, and sends everyone around her. Returns false, and changes nothing, if she'd tread
 // on a vehicle or leave one with no way through. So no vehicle ever has to wait on her.
 pub fn Traffic.move_cow(edit self, to: Spot) -> Bool {
-  var moved = @street
-  if not moved.move_cow(to) { return false }
+  from = @street.cow
+  if not @street.move_cow(to) { return false }
 
+  var detours = List<(Size, List<Cell>)>()
   for index, driven in @street.vehicles {
-    invariant moved.vehicles.size == @street.vehicles.size
-
-    if driven.driver.route.any(cell => to.covers(cell)) {
-      route = routes.plan(moved, driven) else return false
-      moved.edit_driver(index, (edit driver) => driver.route = route)
+    if not driven.driver.route.any(cell => to.covers(cell)) { continue }
+    route = routes.plan(@street, driven) else {
+      if not @street.move_cow(from) { panic("she has only just left that spot") }
+      return false
     }
+
+    detours.push((index, route))
   }
 
-  @street = moved
+  for (index, route) in detours {
+    @street.edit_driver(index, (edit driver) => driver.route = route)
+  }
+
   true
 }
 

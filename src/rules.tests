@@ -1,0 +1,133 @@
+// Plays whole rush hours, and checks the rules in NOTES.md after every move. The checks are written
+// from the rules' words, and only read the game's state.
+import random
+import ./app { App }
+import ./grid { Cell, Side }
+import ./traffic { Traffic }
+import ./vehicle { Vehicle }
+
+fn cow_cells(flow: Traffic) -> List<Cell> {
+  List.filled_by(6, i => Cell { x: flow.street.cow.x + i % 3, y: flow.street.cow.y + i / 3 })
+}
+
+fn is_joined(cells: [Cell]) -> Bool {
+  every i in 1..cells.size {
+    (cells[i].x - cells[i - 1].x).abs() + (cells[i].y - cells[i - 1].y).abs() == 1
+  }
+}
+
+// Returns which vehicle is on each cell.
+fn check_ground(flow: Traffic) -> Map<Cell, Int> {
+  cow = cow_cells(flow)
+  var owners = Map<Cell, Int>()
+  for index, driven in flow.street.vehicles {
+    expect driven.cells.size == driven.driver.trip.kind.length and is_joined(driven.cells)
+    expect is_joined([driven.cells[0]] + driven.driver.route.first_items(1))
+    expect not driven.driver.route.any(cell => cow.has(cell))
+    for cell in driven.cells {
+      expect cell.is_paved() and not cow.has(cell) and not owners.has(cell)
+      owners[cell] = index
+    }
+  }
+
+  owners
+}
+
+// Sets aside everyone who isn't waiting on a vehicle that's left. Whoever remains is in a closed
+// chain, or stuck behind one.
+fn check_gridlock(state: App, owners: Map<Cell, Int>) {
+  flow = state.game.traffic
+  var waits = Map<Int, Int>()
+  for index, driven in flow.street.vehicles {
+    // Someone who's still in a queue can make way by rolling back.
+    if driven.is_queued() { continue }
+    if owners.get(driven.driver.route[0]) is some(other) { waits[index] = other }
+  }
+
+  while waits.keys().first_where(index => not waits.has(waits.get(index) else index))
+      is some(free) {
+    _ = waits.swap_remove(free)
+  }
+
+  chain = state.chain()
+  expect chain.is_empty() == waits.is_empty()
+  for place, index in chain { expect waits.get(index) == chain[(place + 1) % chain.size] }
+}
+
+fn find(flow: Traffic, id: Int) -> Vehicle? {
+  flow.street.vehicles.first_where(driven => driven.driver.id == id)
+}
+
+fn check_moves(before: Traffic, after: Traffic) {
+  var left_screen = 0
+  for was in before.street.vehicles {
+    now = find(after, was.driver.id) else {
+      if was.cells.all(cell => not cell.is_in_junction()) {
+        expect was.cells[0].road() == was.driver.trip.to
+        left_screen += 1
+      }
+
+      continue
+    }
+
+    was_behind_line = was.cells.all(cell => cell.road() == was.driver.trip.from)
+    if was_behind_line and not before.beckoned.has(was.driver.trip.from) {
+      expect not now.cells.any(cell => cell.is_in_junction())
+    }
+  }
+
+  expect after.cleared == before.cleared + left_screen
+}
+
+fn checked_tick(edit state: App) {
+  before = state.game.traffic
+  state.tick()
+  check_moves(before, state.game.traffic)
+  check_gridlock(state, check_ground(state.game.traffic))
+}
+
+// Halts everyone, and backs vehicles out of any gridlock, until the junction is empty.
+fn check_can_empty(edit state: App, edit whims: random.Rng) {
+  state.halt_all()
+  for _ in 0..600 {
+    if state.game.traffic.street.vehicles.all(driven => driven.is_queued()) { return }
+    if not state.chain().is_empty() { state.back_out(1 + whims.below(state.chain().size)) }
+    state.game.traffic.tick()
+    check_gridlock(state, check_ground(state.game.traffic))
+  }
+
+  panic("the junction is still blocked after a minute")
+}
+
+test "the rules hold under a careless officer, who can always empty the junction" {
+  set_time_limit(120s)
+  seed = each(0..4)
+
+  // These are the average ticks between waves, and before a gridlock is dealt with.
+  wave_ticks = each(5, 60)
+  reaction_ticks = each(1, 30, 300)
+
+  var state = App(seed), whims = random.new(seed), nap = 0, longest_nap = 0, gridlocks = 0
+  for side in Side.all { state.wave(side) }
+  while not state.game.is_over() {
+    if whims.below(wave_ticks) == 0 { state.wave(Side.all[whims.below(4)]) }
+    if not state.chain().is_empty() and whims.below(reaction_ticks) == 0 {
+      state.back_out(1 + whims.below(state.chain().size))
+      check_gridlock(state, check_ground(state.game.traffic))
+      gridlocks += 1
+    }
+
+    was_asleep = state.game.cow.is_asleep()
+    checked_tick(edit state)
+    nap = if was_asleep and state.game.cow.is_asleep() { nap + 1 } else { 0 }
+    longest_nap = max(longest_nap, nap)
+
+    if state.game.ticks % 200 == 0 {
+      var branch = copy state
+      check_can_empty(edit branch, edit whims)
+    }
+  }
+
+  expect gridlocks > 0
+  expect state.game.score() == 10 * state.game.traffic.cleared + 10 * (longest_nap / 10)
+}
