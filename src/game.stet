@@ -55,7 +55,7 @@ pub fn Game.tick(edit self) {
 // The traffic builds for two thirds of the rush, and then eases a little.
 fn vehicles_per_second(ticks: Size) -> F64 {
   progress = F64(ticks) / F64(rush_ticks)
-  2.0 - 1.8 * (progress - 2.0 / 3.0).abs()
+  2.5 - 2.2 * (progress - 2.0 / 3.0).abs()
 }
 
 fn Game.next_trip(edit self) -> Trip {
@@ -65,7 +65,7 @@ fn Game.next_trip(edit self) -> Trip {
 }
 
 table kind_for(percentile: Int) -> Kind {
-  0..=57  => :scooter
-  58..=83 => :cart
+  0..=49  => :scooter
+  50..=77 => :cart
   else    => :bus
 }

@@ -50,3 +50,52 @@ test "the score is 10 for each vehicle, and 10 for each whole second of the long
   expect game.traffic.cleared > 0 and game.cow.times_woken == 0
   expect game.score() == 10 * game.traffic.cleared + 100
 }
+
+// Holds everyone while the junction is crowded, and otherwise beckons whoever has waited longest.
+fn wave_with_care(edit flow: Traffic) {
+  vehicles = flow.street.vehicles
+  crowd = vehicles.count(driven => driven.cells[0].is_in_junction() and driven.cells.size > 1)
+  if crowd >= 3 or flow.gridlock() is not none {
+    for side in Side.all { flow.halt(side) }
+    return
+  }
+
+  halted = Side.all.filter(side => not flow.beckoned.has(side))
+  neediest = halted.max_by(side => {
+    vehicles
+      .filter(driven => driven.driver.trip.from == side)
+      .sum(driven => driven.driver.temper.waited + 1)
+  })
+
+  if halted.size > 1 and neediest is some(side) { flow.beckon(side) }
+}
+
+// Plays at about a person's speed.
+fn played(seed: Int, is_careful: Bool) -> Game {
+  var game = Game(seed), locked_ticks = 0
+  while not game.is_over() {
+    if game.ticks % 8 == 0 {
+      if is_careful {
+        wave_with_care(edit game.traffic)
+      } else {
+        for side in Side.all { game.traffic.beckon(side) }
+      }
+    }
+
+    game.tick()
+    chain = game.traffic.gridlock()
+    locked_ticks = if chain is none { 0 } else { locked_ticks + 1 }
+    if locked_ticks > 12 and chain is some(members) { game.traffic.back_out(members[0]) }
+  }
+
+  game
+}
+
+test "care pays: it beats waving everyone in, and can keep the cow asleep all through" {
+  set_time_limit(120s)
+  careful = List.filled_by(6, seed => played(seed, is_careful: true))
+  careless = List.filled_by(6, seed => played(seed, is_careful: false))
+  expect careful.sum(game => game.score()) > careless.sum(game => game.score())
+  expect careful.any(game => game.cow.times_woken == 0)
+  expect careless.all(game => game.cow.times_woken > 0)
+}

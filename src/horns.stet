@@ -2,7 +2,7 @@
 import ./vehicle { Kind }
 
 // Standing in the junction is this many times as trying as standing in a queue.
-const junction_strain = 3
+const junction_strain = 8
 
 // Each cell of progress makes up for this much waiting.
 const relief = 8

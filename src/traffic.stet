@@ -75,6 +75,8 @@ pub fn Traffic.tick(edit self) -> ignorable Size {
     if @street.vehicles[index].driver.route.is_empty() { @finish_route(index) }
   }
 
+  // This comes after all the moves, so that a scooter with a way out is never seen in a gridlock.
+  for index in 0..@street.vehicles.size { @weave(index) }
   @clear_way_back()
   noise
 }
@@ -140,18 +142,25 @@ fn Traffic.try_to_move(edit self, index: Size) -> Bool {
   claim @street.vehicles.size == old @street.vehicles.size
 
   if @is_held(@street.vehicles[index]) { return false }
-  if @street.vehicles[index].is_at_stop_line() or @wants_to_weave(index) { @replan(index) }
+  if @street.vehicles[index].is_at_stop_line() { @replan(index) }
   if @street.vehicles[index].driver.is_backing { @make_room_in_queue(index) }
   @street.advance(index, @street.vehicles[index].driver.route[0])
 }
 
-// A scooter that's blocked looks for a gap, unless it's gridlocked. That's for the officer to undo.
-fn Traffic.wants_to_weave(self, index: Size) -> Bool {
+// A scooter that's blocked in the junction turns into a gap, if a better route begins with one.
+fn Traffic.weave(edit self, index: Size) {
+  require index < @street.vehicles.size
+  claim @street.vehicles.size == old @street.vehicles.size
+
   driven = @street.vehicles[index]
-  driven.driver.trip.kind is :scooter
-    and not driven.is_queued()
-    and @blocker(driven) is not none
-    and chains.through(@waits(), index) is none
+  if driven.driver.trip.kind is not :scooter or driven.is_queued() or @blocker(driven) is none {
+    return
+  }
+
+  route = routes.plan(@street, driven) else return
+  if @street.is_free(route[0]) {
+    @street.edit_driver(index, (edit driver) => driver.route = route)
+  }
 }
 
 // Looks for a better route. If there's none at all, the old one is still good.

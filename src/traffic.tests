@@ -194,3 +194,20 @@ test "the cow doesn't step on a vehicle" {
   before = traffic
   expect not traffic.move_cow(Spot { x: 8, y: 10 }) and traffic == before
 }
+
+test "a scooter with room to dodge a bus does so, and no gridlock is called" {
+  from = each(Side.all)
+  to = Side.all.filter(side => side != from)[each(0..3)]
+  delay = each(0..12)
+  var traffic = Traffic(middle)
+  for side in Side.all { traffic.beckon(side) }
+  traffic.arrive(Trip { kind: :bus, from: :north, to: :west })
+  traffic.run(delay * 3)
+  traffic.arrive(Trip { kind: :scooter, from, to })
+  for _ in 0..200 {
+    traffic.tick()
+    expect traffic.gridlock() is none
+  }
+
+  expect traffic.cleared == 2
+}

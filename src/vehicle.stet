@@ -26,7 +26,8 @@ pub data Driver {
 
 pub fn Driver.note_move(edit self) {
   _ = @route.remove(0)
-  @rest = @trip.kind.pace - 1
+  slowdown = if @is_backing { 2 } else { 1 }
+  @rest = slowdown * @trip.kind.pace - 1
   @temper.roll(has_gained_cell: not @is_backing)
 }
 
