@@ -19,6 +19,7 @@ pub const max_number = 9
 pub fn draw(game: Game, chain: [Size]) -> Frame {
   var frame = Frame((columns, rows))
   draw_roads(edit frame)
+  draw_scenery(edit frame)
   vehicles = game.traffic.street.vehicles
   for driven in vehicles { draw_route(edit frame, driven) }
   if game.cow.target is some(target) { draw_target(edit frame, target) }
@@ -49,6 +50,19 @@ fn draw_roads(edit frame: Frame) {
   }
 }
 
+fn draw_scenery(edit frame: Frame) {
+  for (column, row) in [(2, 0), (10, 2), (37, 17), (29, 19)] {
+    frame.put(column + 1, row, "&%&", plain(palette.green, palette.leaf))
+    frame.put(column, row + 1, "%&&%&", plain(palette.green, palette.leaf))
+    frame.put(column + 2, row + 2, "┃", plain(palette.tan, pavement))
+  }
+
+  for (column, row, name) in [(35, 0, "CHAI"), (2, 20, "MANGOES")] {
+    frame.put(column, row, "▼".repeat(name.size + 2), plain(palette.tan, pavement))
+    frame.put(column, row + 1, " {name} ", plain(palette.tan, asphalt))
+  }
+}
+
 // A line along one edge of a cell.
 table edge(side: Side) -> Str {
   :north => "▔▔"
@@ -64,7 +78,7 @@ table sign_for(side: Side) -> Sign {
   :north => Sign { title: "↑ North", column: 27, row: 3 }
   :east  => Sign { title: "→ East ", column: 31, row: 13 }
   :south => Sign { title: "↓ South", column: 4, row: 16 }
-  :west  => Sign { title: "← West ", column: 0, row: 6 }
+  :west  => Sign { title: "← West ", column: 1, row: 6 }
 }
 
 fn draw_signal(edit frame: Frame, flow: Traffic, side: Side) {

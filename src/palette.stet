@@ -2,8 +2,8 @@
 import extra/tui { Color, Frame, Style }
 
 pub const night: Color = :numbered(233)
-pub const asphalt: Color = :numbered(236)
-pub const pavement: Color = :numbered(58)
+pub const asphalt: Color = :numbered(235)
+pub const pavement: Color = :numbered(239)
 pub const black: Color = :numbered(16)
 pub const white: Color = :numbered(231)
 pub const gray: Color = :numbered(246)
@@ -12,7 +12,8 @@ pub const green: Color = :numbered(77)
 pub const yellow: Color = :numbered(220)
 pub const cyan: Color = :numbered(87)
 pub const tan: Color = :numbered(179)
-pub const blue: Color = :numbered(26)
+pub const leaf: Color = :numbered(22)
+pub const blue: Color = :numbered(27)
 
 pub fn plain(color: Color, background: Color = night) -> Style { Style { color, background } }
 
