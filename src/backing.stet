@@ -82,7 +82,7 @@ fn Traffic.rejoin_queue(edit self, index: Size) {
   require index < @street.vehicles.size
 
   @street.swap_ends(index)
-  @street.edit_driver(index, (edit driver) => driver.is_backing = false)
+  @street.edit_driver(index, (edit driver) => (driver.is_backing, driver.swerves) = (false, 0))
   route = routes.plan(@street, @street.vehicles[index]) else panic("there's room around the cow")
   @street.edit_driver(index, (edit driver) => driver.route = route)
 }

@@ -6,6 +6,9 @@ import ./vehicle { Driver, Kind, Trip, Vehicle }
 // A driver takes the cheapest route. Each cell of it costs this much, plus what `dislikes` adds.
 const step_cost = 10
 
+// To wait on a vehicle that's waiting on you is this many times worse than other traffic.
+const standoff_factor = 10
+
 data Dislikes { turn: Size, wrong_side: Size, beside_cow: Size, traffic: Size }
 
 // Scooters shave past the cow and dart through gaps, carts plod the long way round to keep left,
@@ -107,8 +110,10 @@ fn entry_costs(street: Street, vehicle: Vehicle) -> Map<Cell, Int> {
   }
 
   for other in street.vehicles {
+    is_facing = other.driver.route.first() is some(next) and vehicle.cells.has(next)
+    toll = if is_facing { standoff_factor * taste.traffic } else { taste.traffic }
     for cell in other.cells {
-      if edit costs.get(cell) is some(cost) { cost += taste.traffic }
+      if edit costs.get(cell) is some(cost) { cost += toll }
     }
   }
 

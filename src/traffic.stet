@@ -7,6 +7,10 @@ import ./routes
 import ./street { Spot, Street }
 import ./vehicle { Trip, Vehicle }
 
+// After this many swerves in one crossing, a scooter keeps to its route. So scooters can't dance
+// around each other forever, in a jam that would never be called gridlock.
+const max_swerves = 12
+
 pub type Traffic {
   pub readonly street: Street,
   // The approaches that may go. The others are halted.
@@ -153,14 +157,19 @@ fn Traffic.weave(edit self, index: Size) {
   claim @street.vehicles.size == old @street.vehicles.size
 
   driven = @street.vehicles[index]
-  if driven.driver.trip.kind is not :scooter or driven.is_queued() or @blocker(driven) is none {
-    return
-  }
+  if driven.driver.trip.kind is not :scooter or driven.is_queued() { return }
+  if driven.driver.swerves >= max_swerves { return }
+
+  // If both of two scooters stepped aside, they'd only meet again.
+  other = @street.vehicles[@blocker(driven) else return]
+  if other.driver.trip.kind is :scooter and @blocker(other) is none { return }
 
   route = routes.plan(@street, driven) else return
-  if @street.is_free(route[0]) {
-    @street.edit_driver(index, (edit driver) => driver.route = route)
-  }
+  if not @street.is_free(route[0]) { return }
+  @street.edit_driver(index, (edit driver) => {
+    driver.route = route
+    driver.swerves += 1
+  })
 }
 
 // Looks for a better route. If there's none at all, the old one is still good.

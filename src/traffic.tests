@@ -211,3 +211,30 @@ test "a scooter with room to dodge a bus does so, and no gridlock is called" {
 
   expect traffic.cleared == 2
 }
+
+test "a scooter gives way to a cart from its own approach, when they meet in the gap by the cow" {
+  var traffic = Traffic(Spot { x: 8, y: 9 })
+  for _ in 0..3 {
+    traffic.arrive(Trip { kind: :scooter, from: :west, to: :south })
+    traffic.arrive(Trip { kind: :cart, from: :west, to: :east })
+  }
+
+  traffic.run(100)
+  traffic.beckon(:west)
+  traffic.run(300)
+  expect traffic.cleared == 6
+}
+
+test "when two scooters meet nose to nose, only one steps aside" {
+  var traffic = Traffic(Spot { x: 9, y: 9 })
+  for (from, to, x, next_x) in [(Side.west, Side.east, 10, 11), (Side.east, Side.west, 11, 10)] {
+    var scooter = Vehicle(x, Trip { kind: :scooter, from, to }, 0)
+    scooter.cells = [Cell { x, y: 8 }]
+    scooter.driver.route = [Cell { x: next_x, y: 8 }]
+    expect traffic.street.add(scooter)
+    traffic.arrived += 1
+  }
+
+  for index in 0..2 { traffic.weave(index) }
+  expect traffic.street.vehicles.sum(driven => driven.driver.swerves) == 1
+}

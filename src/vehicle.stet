@@ -21,6 +21,7 @@ pub data Driver {
   rest: Size = 0,
   // While it's backing out, its rear leads and its route ends behind its own stop line.
   is_backing: Bool = false,
+  swerves: Size = 0,
   temper: Temper = Temper(),
 }
 
