@@ -1,7 +1,7 @@
 // The cards that are laid over the game: the instructions, the pause and the result.
 import extra/tui { Frame }
 import ./app { App }
-import ./game { ticks_per_second }
+import ./game { rush_ticks, ticks_per_second }
 import ./palette { bold, plain, white }
 import ./panel
 
@@ -27,11 +27,11 @@ pub fn pause() -> Frame {
   card("PAUSED", ["Even the cow holds her breath."], "Enter resume   Q quit")
 }
 
-table verdict(times_woken: Size) -> Str {
-  0     => "She slept through the whole thing!"
-  1     => "She woke once, and has forgiven you."
-  2..=4 => "She's had better mornings."
-  else  => "She'll be filing a complaint."
+fn verdict(longest_nap: Size) -> Str {
+  if longest_nap == rush_ticks { return "She slept through the whole thing!" }
+  if longest_nap >= rush_ticks * 2 / 3 { return "She has almost forgiven you." }
+  if longest_nap >= rush_ticks / 3 { return "She's had better mornings." }
+  "She'll be filing a complaint."
 }
 
 pub fn result(state: App) -> Frame {
@@ -43,7 +43,8 @@ pub fn result(state: App) -> Frame {
     "",
     tally("Best this sitting", "", state.best_score),
     "",
-    verdict(rush.cow.times_woken),
+    "She was woken {rush.cow.times_woken.with_noun("time", "times")}.",
+    verdict(rush.cow.longest_nap),
   ]
   card("RUSH HOUR {state.seed} IS OVER", lines, "Enter next rush   R retry   Q quit")
 }
@@ -68,3 +69,7 @@ fn card(title: Str, lines: [Text], keys: Str) -> Frame {
   frame.put(3, frame.rows - 2, keys, bold(palette.green))
   frame
 }
+
+expect verdict(rush_ticks).contains("whole thing")
+expect verdict(rush_ticks - 1).contains("almost")
+expect verdict(30 * ticks_per_second).contains("complaint")
