@@ -145,6 +145,12 @@ fn Traffic.try_to_move(edit self, index: Size) -> Bool {
   require index < @street.vehicles.size
   claim @street.vehicles.size == old @street.vehicles.size
 
+  // A vehicle at a halted stop line stays where it is.
+  claim if (old @street).vehicles[index].is_at_stop_line()
+      and not @beckoned.has((old @street).vehicles[index].driver.trip.from) {
+    not result and @street == old @street
+  }
+
   if @is_held(@street.vehicles[index]) { return false }
   if @street.vehicles[index].is_at_stop_line() { @replan(index) }
   if @street.vehicles[index].driver.is_backing { @make_room_in_queue(index) }

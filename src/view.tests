@@ -1,4 +1,5 @@
 // A Session runs the view with no terminal.
+import random
 import ./street { Spot }
 import ./vehicle { Trip }
 
@@ -180,4 +181,24 @@ test "the result stays up until another rush is asked for, and the best score is
   player.press(key)
   expect player.state.phase is :playing and player.state.game.ticks == 0
   expect player.state.seed == seed and player.state.best_score == score
+}
+
+test "a whole rush of mashed keys is drawn, and the screen calls gridlock just when there is one" {
+  set_time_limit(120s)
+  var player = Player(), whims = random.new(each(0..2)), longest_chain = 0
+  keys = ["w", "a", "s", "d", "1", "2", "9", "\t"]
+  player.press("wasd")
+  while player.state.game.ticks < game.rush_ticks - 1 {
+    if whims.below(8) == 0 { player.press(keys[whims.below(keys.size)]) }
+    player.state.tick()
+
+    text = player.screen()
+    chain = player.state.chain()
+    expect text.contains("GRIDLOCK") == not chain.is_empty()
+    expect text.count("waits on") == min(chain.size, 4)
+    expect text.count("^__^") == 2
+    longest_chain = max(longest_chain, chain.size)
+  }
+
+  expect longest_chain >= 2
 }
