@@ -2,8 +2,8 @@
 
 ## Open questions about the spec
 - It doesn't say how the two parts of the score are weighed. Here a vehicle is worth as much as a second of the longest nap.
-- It doesn't say what makes a spot "worse". Here it's how much traffic would have to go around her.
-- It doesn't say where a vehicle goes when it's backed out. Here it reverses to its own stop line, and so does anyone stuck behind it.
+- It doesn't say what makes a spot "worse". Here it's the number of places where carts' and buses' routes would meet nose to nose. She starts just off the center, so that there's somewhere worse to go. From the worst spot, she moves to another that's as bad.
+- It doesn't say where a vehicle goes when it's backed out. Here it reverses to its own stop line, and so does anyone stuck in its way.
 
 ## Rules that must always hold
 1. No vehicle is ever on the cow, or on another vehicle.
@@ -12,3 +12,18 @@
 4. I'm never stuck for good: by backing vehicles out, I can always empty the junction.
 5. Only drivers who have waited too long honk, and only enough honking wakes the cow. Then she lies down somewhere else.
 6. My score counts each vehicle that got through once, and the longest nap that she really took. No vehicle vanishes.
+
+## Other rules
+- Every approach starts halted. A vehicle whose nose is over the line keeps going after a halt.
+- Traffic keeps left. Scooters queue in the curb lane, and carts and buses in the inner one.
+- Traffic builds for two minutes and then eases. Every 20 seconds, one approach is picked to be twice as busy.
+- A vehicle is cleared when all of it has left the screen. Those still on the road at the end don't count.
+- Scooters honk after waiting 12 seconds, buses after 15 and carts after 18, and then every 2.5 seconds. Waiting inside the junction counts eight times over, and each cell of progress takes a little off. Buses are the loudest, and drivers off the screen aren't heard.
+- Noise fades with time, and is forgotten when she lies down again.
+- She walks a cell at a time, and waits for any vehicle in her way. She isn't napping until she gets there. Vehicles go around her, and she always leaves them room to.
+- A blocked scooter swerves into a gap if that's a better way, up to 12 times in a crossing. So a scooter, or the cow's moving, can sometimes undo a gridlock.
+- If there are several gridlocks, one is shown at a time, and its numbers stay put until it's broken.
+- Backing a vehicle out halts its approach. It reverses at half speed, and its queue waits and rolls back to make room.
+- If a vehicle is picked while it's already reversing, or has no way to reverse, bystanders push it off the road and it rejoins the back of its queue.
+- The game pauses in a terminal that's too small.
+- At the result, Enter starts the rush hour with the next number, and R repeats this one. The best score lasts until the program ends, and nothing is saved.
