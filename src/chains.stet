@@ -23,6 +23,7 @@ pub fn through(waits: [Size?], start: Size) -> List<Size>? {
 
   var chain: List<Size> = [start]
   loop {
+    // The walk so far is a chain from `start`, and any closed chain from there begins the same way.
     invariant chain.size > 0 and chain[0] == start and is_open_chain(waits, chain)
     invariant every other: List<Size> {
       if is_closed(waits, other) and other[0] == start {
