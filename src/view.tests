@@ -1,7 +1,9 @@
 // A Session runs the view with no terminal.
 import random
+import extra/tui { Color }
+import ./grid { Cell }
 import ./street { Spot }
-import ./vehicle { Trip }
+import ./vehicle { Trip, Vehicle }
 
 type Player { state: App, session: ui.Session }
 
@@ -13,9 +15,11 @@ fn Player.new(keys: Str = "\r") -> Player {
   player
 }
 
-fn Player.screen(edit self) -> Text {
-  @session.render((edit provider) => with ui.View = edit provider { show(edit @state) }).text()
+fn Player.frame(edit self) -> Frame {
+  @session.render((edit provider) => with ui.View = edit provider { show(edit @state) })
 }
+
+fn Player.screen(edit self) -> Text { @frame().text() }
 
 fn Player.press(edit self, keys: Str) {
   @session.send_keys(keys)
@@ -183,22 +187,107 @@ test "the result stays up until another rush is asked for, and the best score is
   expect player.state.seed == seed and player.state.best_score == score
 }
 
-test "a whole rush of mashed keys is drawn, and the screen calls gridlock just when there is one" {
+// What the two columns of a map cell show.
+data Tile { text: Text, background: Color }
+
+// Reads the road back from a screen whose map has its top left corner at this column and row.
+fn tiles_of(frame: Frame, left: Size, top: Size) -> Map<Cell, Tile> {
+  lines = frame.runs()
+  var tiles = Map<Cell, Tile>()
+  for y in 0..22 {
+    line = lines[top + y].flat_map(run => run.text.char_list().map(c => (c, run.style.background)))
+    for x in 0..22 {
+      if not Cell { x, y }.is_paved() { continue }
+      ((first, background), (second, other)) = (line[left + 2 * x], line[left + 2 * x + 1])
+      expect background == other
+      tiles[Cell { x, y }] = Tile { text: "{first}{second}", background }
+    }
+  }
+
+  tiles
+}
+
+// The front of a gridlocked vehicle has its number, and an arrow to the cell that it needs.
+fn numbered(driven: Vehicle, number: Int) -> Text {
+  (front, next) = (driven.cells[0], driven.driver.route[0])
+  digit = if number <= 9 { "{number}" } else { "+" }
+  if next.x < front.x { return "←{digit}" }
+  if next.x > front.x { return "{digit}→" }
+  if next.y < front.y { "{digit}↑" } else { "{digit}↓" }
+}
+
+// Returns how a vehicle's cell should look. `place` is its place in the gridlock, if it has one.
+fn tile_for(driven: Vehicle, is_front: Bool, place: Size?) -> Tile {
+  if place is some(n) {
+    return Tile {
+      text: if is_front { numbered(driven, n + 1) } else { "XX" },
+      background: palette.red,
+    }
+  }
+
+  kind = driven.driver.trip.kind
+  paint = board.paintwork(kind).background
+  if not is_front { return Tile { text: board.body(kind), background: paint } }
+  if driven.driver.is_backing { return Tile { text: "!!", background: palette.white } }
+  background = if driven.driver.temper.is_honking() { palette.yellow } else { paint }
+  Tile { text: board.nose(kind, driven.heading()), background }
+}
+
+// Accounts for every cell of the road, so that nothing is missing, misplaced or drawn twice.
+fn check_road(take tiles: Map<Cell, Tile>, state: App) {
+  road = state.game.traffic.street
+  cow = List.filled_by(6, i => {
+    cell = Cell { x: road.cow.x + i % 3, y: road.cow.y + i / 3 }
+    tiles.swap_remove(cell) else panic("the cow is on the road")
+  })
+
+  expect cow.all(tile => tile.background == palette.white)
+  expect cow[0].text + cow[1].text == "^__^"
+  expect cow[3].text + cow[4].text == "({board.eyes(state.game.cow.mood())})"
+
+  chain = state.chain()
+  for index, driven in road.vehicles {
+    for i, cell in driven.cells {
+      if not cell.is_on_screen() { continue }
+      expect tiles.swap_remove(cell) == tile_for(driven, is_front: i == 0, chain.find(index))
+    }
+  }
+
+  // The rest has only markings: lines, drivers' dots, and the corners of the cow's next spot.
+  for _, tile in tiles {
+    expect tile.background == palette.asphalt
+    expect tile.text.char_list().all(c => " ▔▕▁▏·┌┐└┘".char_list().has(c))
+  }
+}
+
+fn check_panel(text: Str, state: App) {
+  chain = state.chain()
+  expect text.contains("GRIDLOCK") == not chain.is_empty()
+  expect text.count("waits on") == min(chain.size, 4)
+  expect text.count("^__^") == 2
+  for place, index in chain.first_items(4) {
+    trip = state.game.traffic.street.vehicles[index].driver.trip
+    next = if place + 1 == chain.size { 1 } else { place + 2 }
+    expect text.contains(" {place + 1}  {trip.from.name} {trip.kind.name} waits on {next}")
+  }
+}
+
+test "through a rush of mashed keys, the cow, each vehicle and the gridlock are drawn where they are" {
   set_time_limit(120s)
-  var player = Player(), whims = random.new(each(0..2)), longest_chain = 0
+  (seed, left, top) = each((0, 0, 0), (1, 7, 3))
+  var player = Player(), whims = random.new(seed), longest_chain = 0
+  player.session.resize((80 + 2 * left, 24 + 2 * top))
   keys = ["w", "a", "s", "d", "1", "2", "9", "\t"]
   player.press("wasd")
   while player.state.game.ticks < game.rush_ticks - 1 {
     if whims.below(8) == 0 { player.press(keys[whims.below(keys.size)]) }
     player.state.tick()
 
-    text = player.screen()
-    chain = player.state.chain()
-    expect text.contains("GRIDLOCK") == not chain.is_empty()
-    expect text.count("waits on") == min(chain.size, 4)
-    expect text.count("^__^") == 2
-    longest_chain = max(longest_chain, chain.size)
+    frame = player.frame()
+    check_road(tiles_of(frame, left, top), player.state)
+    check_panel(frame.text(), player.state)
+    longest_chain = max(longest_chain, player.state.chain().size)
   }
 
-  expect longest_chain >= 2
+  expect longest_chain >= 3 and player.state.game.cow.times_woken > 0
 }
