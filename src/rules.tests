@@ -79,9 +79,26 @@ fn check_moves(before: Traffic, after: Traffic) {
   expect after.cleared == before.cleared + left_screen
 }
 
+fn numbered_ids(state: App) -> List<Int> {
+  state.chain().map(index => state.game.traffic.street.vehicles[index].driver.id)
+}
+
+// If the chain that was shown is still closed, it's still shown, with the same numbers.
+fn check_numbers(shown: [Int], state: App) {
+  for place, id in shown {
+    waiting = find(state.game.traffic, id) else return
+    next = find(state.game.traffic, shown[(place + 1) % shown.size]) else return
+    if waiting.is_queued() or not next.cells.has(waiting.driver.route[0]) { return }
+  }
+
+  expect shown.is_empty() or numbered_ids(state) == shown
+}
+
 fn checked_tick(edit state: App) {
   before = state.game.traffic
+  shown = numbered_ids(state)
   state.tick()
+  check_numbers(shown, state)
   check_moves(before, state.game.traffic)
   check_gridlock(state, check_ground(state.game.traffic))
 }
@@ -110,7 +127,12 @@ test "the rules hold under a careless officer, who can always empty the junction
   var state = App(seed), whims = random.new(seed), nap = 0, longest_nap = 0, gridlocks = 0
   for side in Side.all { state.wave(side) }
   while not state.game.is_over() {
-    if whims.below(wave_ticks) == 0 { state.wave(Side.all[whims.below(4)]) }
+    if whims.below(wave_ticks) == 0 {
+      shown = numbered_ids(state)
+      state.wave(Side.all[whims.below(4)])
+      expect numbered_ids(state) == shown
+    }
+
     if not state.chain().is_empty() and whims.below(reaction_ticks) == 0 {
       state.back_out(1 + whims.below(state.chain().size))
       check_gridlock(state, check_ground(state.game.traffic))

@@ -1,0 +1,50 @@
+import ./street { Spot }
+import ./vehicle { Trip }
+
+// Returns the approach that each vehicle in the highlighted chain came from, by its number.
+fn App.numbered_sides(self) -> List<Side> {
+  @chain().map(index => @game.traffic.street.vehicles[index].driver.trip.from)
+}
+
+// Beckons two approaches until their buses meet, and then gives the app a tick to see them.
+fn App.lock(edit self, sides: [Side]) {
+  for side in sides { @wave(side) }
+  for _ in 0..100 { @game.traffic.tick() }
+  @tick()
+}
+
+// A bus waits on each side. North's would meet west's, and south's would meet east's.
+fn four_buses() -> App {
+  var state = App(1)
+  edit traffic = state.game.traffic
+  expect traffic.move_cow(Spot { x: 10, y: 10 })
+  for (from, to) in [(Side.north, Side.west), (:west, :east), (:south, :east), (:east, :west)] {
+    traffic.arrive(Trip { kind: :bus, from, to })
+    traffic.tick()
+  }
+
+  state
+}
+
+test "a gridlock keeps its numbers when a second one closes, which is shown once the first is broken" {
+  (first, second) = each(
+    ([Side.north, Side.west], [Side.south, Side.east]),
+    ([Side.south, Side.east], [Side.north, Side.west]),
+  )
+  var state = four_buses()
+  state.lock(first)
+  expect state.numbered_sides() == first
+  state.lock(second)
+  expect state.numbered_sides() == first
+
+  state.back_out(1)
+  expect state.game.traffic.is_backing_into(first[0]) and state.numbered_sides() == second
+}
+
+test "numbers that Tab has moved stay where they were moved to" {
+  var state = four_buses()
+  state.lock([Side.north, Side.west])
+  state.renumber_from(1)
+  state.lock([Side.south, Side.east])
+  expect state.numbered_sides() == [Side.west, Side.north]
+}
