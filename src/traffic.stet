@@ -129,9 +129,12 @@ fn Traffic.drive(edit self, index: Size) -> Size {
     return 0
   }
 
-  // Those who can't be seen are too far away to be heard.
+  // Those who can't be seen are too far away to be heard, though a honk that has begun still ends.
   front = @street.vehicles[index].cells[0]
-  if not front.is_on_screen() { return 0 }
+  if not front.is_on_screen() {
+    @street.edit_driver(index, (edit driver) => driver.temper.roll(has_gained_cell: false))
+    return 0
+  }
 
   var noise: Size = 0
   @street.edit_driver(index, (edit driver) => {

@@ -169,6 +169,24 @@ test "a driver who's kept waiting honks, and one who's waved through doesn't" {
   expect (noise == 0) == is_beckoned
 }
 
+test "a honk ends even if its driver is rolled back off the screen in the middle of it" {
+  var traffic = head_on(), honking_ticks = 0
+  for _ in 0..9 { traffic.arrive(Trip { kind: :bus, from: :north, to: :west }) }
+  traffic.run(300 + each(0..25))
+  traffic.back_out(0)
+  for _ in 0..100 {
+    traffic.tick()
+    unseen = traffic.street.vehicles.filter(driven => not driven.cells[0].is_on_screen())
+    honking_ticks = if unseen.any(driven => driven.driver.temper.is_honking()) {
+      honking_ticks + 1
+    } else {
+      0
+    }
+
+    expect honking_ticks <= 6
+  }
+}
+
 test "drivers honk sooner in a gridlock than in a queue" {
   var traffic = head_on(), noise = 0
   for _ in 0..horns.patience(:bus) { noise += traffic.tick() }
