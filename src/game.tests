@@ -12,6 +12,61 @@ test "the rush brings every kind of vehicle from every side" {
   }
 }
 
+data Arrival { tick: Int, from: Side, busiest: Side }
+
+// Everyone is halted, so each arrival is seen as a queue that has grown.
+fn arrivals_in(seed: Int) -> List<Arrival> {
+  var game = Game(seed), seen = List<Arrival>()
+  while not game.is_over() {
+    (tick, was_busiest) = (game.ticks, game.busiest)
+    queues = Side.all.map(side => game.traffic.queue_size(side))
+    game.tick()
+    expect game.busiest == was_busiest or tick % 200 == 0
+    for from in Side.all {
+      if game.traffic.queue_size(from) > queues[Int(from)] {
+        seen.push(Arrival { tick, from, busiest: game.busiest })
+      }
+    }
+  }
+
+  expect seen.size == game.traffic.arrived
+  seen
+}
+
+test "every 20 seconds an approach is picked, and brings twice as much as each of the others" {
+  set_time_limit(120s)
+  rushes = List.filled_by(10, seed => arrivals_in(seed))
+  all = rushes.flat_map(rush => rush)
+  for side in Side.all {
+    surge = all.filter(arrival => arrival.busiest == side)
+    expect surge.size > 400
+
+    // The shares should be 40% and 20%, and chance moves them by about 2.
+    for from in Side.all {
+      percent = 100 * surge.count(arrival => arrival.from == from) / surge.size
+      expect (percent - if from == side { 40 } else { 20 }).abs() <= 5
+    }
+  }
+
+  // The pick isn't skipped at any of the 20-second marks.
+  for mark in 200..rush_ticks by 200 {
+    expect rushes.any(rush => {
+      rush.last_where(arrival => arrival.tick < mark)?.busiest
+        != rush.first_where(arrival => arrival.tick >= mark)?.busiest
+    })
+  }
+
+  // What arrives follows the rate that the next test checks.
+  counts = [0, 2, 5, 8].map(period => all.count(arrival => arrival.tick / 200 == period))
+  expect counts[0] < counts[1] < counts[2] and counts[3] < counts[2]
+}
+
+test "traffic builds for two minutes, and then eases" {
+  for tick in 1..rush_ticks {
+    expect (vehicles_per_second(tick) > vehicles_per_second(tick - 1)) == (tick <= 1200)
+  }
+}
+
 test "a seed brings the same traffic, whatever the officer does" {
   var idle = Game(5), busy = Game(5), other = Game(6)
   busy.traffic.beckon(:east)
