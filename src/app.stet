@@ -18,10 +18,16 @@ pub fn App.new(seed: Int) -> App { App { seed, game: Game(seed) } }
 
 // Starts another rush hour, and keeps only the best score.
 pub fn App.restart(edit self, seed: Int) {
+  claim @best_score == old @best_score
+
   self = App { ..App(seed), phase: :playing, best_score: @best_score }
 }
 
 pub fn App.tick(edit self) {
+  // The best score never falls, and only a finished rush raises it.
+  claim @best_score
+    == if @game.is_over() { max(old @best_score, @game.score()) } else { old @best_score }
+
   @game.tick()
   @renumber_from(0)
   if @game.is_over() {

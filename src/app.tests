@@ -48,3 +48,25 @@ test "numbers that Tab has moved stay where they were moved to" {
   state.lock([Side.south, Side.east])
   expect state.numbered_sides() == [Side.west, Side.north]
 }
+
+// Plays out a rush with every approach halted but these, and returns its score.
+fn App.play(edit self, beckoned: [Side]) -> Int {
+  @restart(1)
+  for side in beckoned { @wave(side) }
+  best_before = @best_score
+  while @phase is :playing {
+    expect @best_score == best_before
+    @tick()
+  }
+
+  @game.score()
+}
+
+test "the best score is raised by a better rush, and outlasts a worse one" {
+  var state = App(1)
+  poor = state.play([])
+  expect poor > 0 and state.best_score == poor
+  good = state.play([Side.north])
+  expect good > poor and state.best_score == good
+  expect state.play([]) == poor and state.best_score == good
+}

@@ -37,7 +37,11 @@ pub fn Game.vehicle_points(self) -> Int { points_per_vehicle * @traffic.cleared 
 
 pub fn Game.nap_points(self) -> Int { points_per_second * (@cow.longest_nap / ticks_per_second) }
 
-pub fn Game.score(self) -> Int { @vehicle_points() + @nap_points() }
+pub fn Game.score(self) -> Int {
+  claim result == 10 * @traffic.cleared + 10 * (@cow.longest_nap / 10)
+
+  @vehicle_points() + @nap_points()
+}
 
 pub fn Game.tick(edit self) {
   if @is_over() { return }

@@ -181,10 +181,16 @@ test "the result stays up until another rush is asked for, and the best score is
   score = player.state.game.score()
   expect player.screen().contains("RUSH HOUR 1 IS OVER") and player.screen().contains("{score}  │")
 
+  expect player.state.best_score == score
+  player.state.best_score = score + 10
+  expect player.screen()
+    .lines()
+    .any(line => line.contains("Best") and line.contains(" {score + 10}  │"))
+
   (key, seed) = each(("r", 1), ("\r", 2))
   player.press(key)
   expect player.state.phase is :playing and player.state.game.ticks == 0
-  expect player.state.seed == seed and player.state.best_score == score
+  expect player.state.seed == seed and player.state.best_score == score + 10
 }
 
 // What the two columns of a map cell show.
