@@ -1,4 +1,5 @@
 // How each kind of driver finds a way across the junction.
+import ./course
 import ./grid { Cell, Side, junction_size, junction_start, map_size }
 import ./street { Spot, Street }
 import ./vehicle { Driver, Kind, Trip, Vehicle }
@@ -40,6 +41,10 @@ fn goal_of(driver: Driver) -> (Cell, Cell) {
 // Returns the cells that take a vehicle from where it is to its goal, or none if the cow and its
 // own body leave it no way through.
 pub fn plan(street: Street, vehicle: Vehicle) -> List<Cell>? {
+  claim if course.is_well_placed(vehicle) and result is some(cells) {
+    course.is_good_route(vehicle, cells, street.cow)
+  }
+
   trip = vehicle.driver.trip
   (gate, end) = goal_of(vehicle.driver)
 
@@ -70,19 +75,47 @@ fn straight(from: Cell, to: Cell) -> List<Cell> {
 // A route that the search has tried. `previous` is the position of the one that it extends.
 data Trial { cell: Cell, heading: Side, cost: Int, previous: Size? }
 
+spec fn is_open(cow: Spot, cell: Cell) -> Bool { cell.is_in_junction() and not cow.covers(cell) }
+
+// Each trial but the first extends an earlier one that's short of the gate, by an open cell or the
+// gate.
+spec fn is_tree(trials: [Trial], cow: Spot, gate: Cell) -> Bool {
+  every i in 0..trials.size {
+    match trials[i].previous {
+      none => i == 0
+      some(previous) => previous < i
+        and trials[previous].cell != gate
+        and (trials[i].cell == gate or is_open(cow, trials[i].cell))
+    }
+  }
+}
+
 // Finds the cheapest cells from `start` to `gate`, by Dijkstra's algorithm.
 fn crossing(street: Street, vehicle: Vehicle, start: Cell, gate: Cell) -> List<Cell>? {
+  claim if start != gate and result is some(cells) {
+    cells.size > 0
+      and cells[cells.size - 1] == gate
+      and every i in 0..cells.size - 1 { is_open(street.cow, cells[i]) }
+  }
+
   tolls = entry_costs(street, vehicle)
   taste = taste_of(vehicle.driver)
   var trials = [Trial { cell: start, heading: vehicle.heading(), cost: 0, previous: none }].list()
   var open = Heap.of([(0, 0)], (a, b) => a < b), seen = Set<(Cell, Side)>()
 
   while open.pop((a, b) => a < b) is some((_, index)) {
+    invariant trials.size > 0 and trials[0].cell == start and is_tree(trials, street.cow, gate)
+
     trial = trials[index]
     if trial.cell == gate { return cells_of(trials, index) }
     if not seen.add((trial.cell, trial.heading)) { continue }
 
     for heading in Side.all {
+      invariant trials.size > index
+        and trials[0].cell == start
+        and is_tree(trials, street.cow, gate)
+      invariant trials[index].cell == trial.cell
+
       cell = trial.cell.step(heading)
       toll = (if cell == gate { 0 } else { tolls.get(cell) }) else continue
       cost = trial.cost
@@ -99,6 +132,10 @@ fn crossing(street: Street, vehicle: Vehicle, start: Cell, gate: Cell) -> List<C
 
 // Returns the cost of each cell of the junction that this vehicle could drive into.
 fn entry_costs(street: Street, vehicle: Vehicle) -> Map<Cell, Int> {
+  claim every cell: Cell {
+    if result.has(cell) { is_open(street.cow, cell) }
+  }
+
   taste = taste_of(vehicle.driver)
   var costs = Map<Cell, Int>()
   for y in junction_start..junction_start + junction_size {
@@ -129,8 +166,26 @@ fn is_on_wrong_side(cell: Cell, heading: Side) -> Bool {
 }
 
 fn cells_of(trials: [Trial], last: Size) -> List<Cell> {
+  require last < trials.size
+  claim every cow: Spot {
+    if is_tree(trials, cow, trials[last].cell) and last > 0 {
+      result.size > 0
+        and result[result.size - 1] == trials[last].cell
+        and every i in 0..result.size - 1 { is_open(cow, result[i]) }
+    }
+  }
+
   var cells = List<Cell>(), index = last
   while trials[index].previous is some(previous) {
+    invariant if cells.size == 0 { index == last } else { cells[0] == trials[last].cell }
+    invariant every cow: Spot {
+      if is_tree(trials, cow, trials[last].cell) and cells.size > 0 {
+        index < last
+          and trials[index].cell != trials[last].cell
+          and every i in 1..cells.size { is_open(cow, cells[i]) }
+      }
+    }
+
     cells.push(trials[index].cell)
     index = previous
   }

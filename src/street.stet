@@ -6,14 +6,16 @@ import ./vehicle { Driver, Vehicle }
 pub const cow_width = 3
 pub const cow_height = 2
 
-// A place for the cow, by its top left cell.
+// A place for the cow, by its top left cell. It leaves room to drive all the way around her.
 pub data Spot { x: Int, y: Int }
+  where junction_start < x < junction_end - cow_width
+    and junction_start < y < junction_end - cow_height
 
 pub fn Spot.covers(self, cell: Cell) -> Bool {
   @x <= cell.x < @x + cow_width and @y <= cell.y < @y + cow_height
 }
 
-// Lists the places where the cow may be. Each leaves room to drive all the way around her.
+// Lists the places where the cow may be.
 pub fn spots() -> List<Spot> {
   var all = List<Spot>()
   for y in junction_start + 1..junction_end - cow_height {
