@@ -5,6 +5,7 @@ part of traffic
 // drive straight back in.
 pub fn Traffic.back_out(edit self, index: Size) {
   require index < @street.vehicles.size
+  require not @street.vehicles[index].is_queued()
 
   @halt(@street.vehicles[index].driver.trip.from)
   if @street.vehicles[index].driver.is_backing { @push_off(index) } else { @start_backing(index) }
@@ -17,11 +18,14 @@ pub fn Traffic.is_backing_into(self, side: Side) -> Bool {
 
 fn Traffic.start_backing(edit self, index: Size) {
   require index < @street.vehicles.size
+  proved require not @street.vehicles[index].is_queued()
+    and not @street.vehicles[index].driver.is_backing
 
+  Vehicle { cells, driver } = @street.vehicles[index]
+  turned = Vehicle { cells: cells.reversed(), driver: Driver { ..driver, is_backing: true } }
+  route = routes.plan(@street, turned) else return @push_off(index)
   @street.swap_ends(index)
-  @street.edit_driver(index, (edit driver) => driver.is_backing = true)
-  route = routes.plan(@street, @street.vehicles[index]) else return @push_off(index)
-  @street.edit_driver(index, (edit driver) => driver.route = route)
+  @street.edit_driver(index, (edit backing) => (backing.is_backing, backing.route) = (true, route))
 }
 
 // Bystanders push a vehicle that can't even reverse off the road, and it joins its queue again.
@@ -39,6 +43,12 @@ fn Traffic.clear_way_back(edit self) {
 }
 
 fn Traffic.stuck_in_way_back(self) -> Size? {
+  claim if result is some(index) {
+    index < @street.vehicles.size
+      and not @street.vehicles[index].is_queued()
+      and not @street.vehicles[index].driver.is_backing
+  }
+
   if not @street.vehicles.any(driven => driven.driver.is_backing) { return none }
 
   waits = @waits()
@@ -46,6 +56,7 @@ fn Traffic.stuck_in_way_back(self) -> Size? {
     if not driven.driver.is_backing { continue }
     other = waits[index] else continue
     if not @street.vehicles[other].driver.is_backing and chains.through(waits, index) is not none {
+      proof course.waits_on_queue(driven, @street.vehicles[other], @street.cow)
       return other
     }
   }
@@ -65,21 +76,41 @@ fn Traffic.make_room_in_queue(edit self, index: Size) {
 // Moves a queued vehicle back by a cell, after any that are right behind it.
 fn Traffic.roll_back(edit self, index: Size) {
   require index < @street.vehicles.size
+  proved require @street.vehicles[index].is_queued()
   claim @street.vehicles.size == old @street.vehicles.size
+
+  // It moves nobody who's ahead of this one, or who has left the queue.
+  claim every i in 0..@street.vehicles.size {
+    (was, now) = ((old @street).vehicles[i], @street.vehicles[i])
+    now == was
+      or (was.is_queued()
+        and now.is_queued()
+        and course.lead(was) >= course.lead((old @street).vehicles[index]))
+  }
 
   queued = @street.vehicles[index]
   front = queued.cells[0]
   behind = queued.cells[queued.cells.size - 1].step(queued.driver.trip.from)
-  if @street.occupant(behind) is some(next) { @roll_back(next) }
+  spec before = queued
+  prove course.is_just_behind(before, behind) by { course.queued_is_in_lane(before) }
+  if @street.occupant(behind) is some(next) {
+    proof course.follows_in_queue(before, behind, @street.vehicles[next])
+    @roll_back(next)
+  }
 
+  spec others = @street.vehicles
   @street.swap_ends(index)
   if not @street.advance(index, behind) { panic("the cell behind it has just been freed") }
   @street.swap_ends(index)
   @street.edit_driver(index, (edit driver) => driver.route.insert(0, front))
+  proof course.rolls_back(before, behind, @street.vehicles[index], @street.cow)
+  prove @street.vehicles == others.with_item_at(index, @street.vehicles[index])
 }
 
 fn Traffic.rejoin_queue(edit self, index: Size) {
   require index < @street.vehicles.size
+  proved require @street.vehicles[index].driver.is_backing
+    and @street.vehicles[index].driver.route.is_empty()
 
   @street.swap_ends(index)
   @street.edit_driver(index, (edit driver) => (driver.is_backing, driver.swerves) = (false, 0))

@@ -34,6 +34,9 @@ pub spec fn place(trip: Trip, cell: Cell) -> Int {
   }
 }
 
+// The place of a vehicle's leading end.
+pub spec fn lead(driven: Vehicle) -> Int { place(driven.driver.trip, driven.cells[0]) }
+
 // A trip keeps to its lane in, the junction, and its lane out.
 pub spec fn is_on_way(trip: Trip, cell: Cell) -> Bool {
   place(trip, cell) >= 0
@@ -49,8 +52,8 @@ pub spec fn is_well_placed(driven: Vehicle) -> Bool {
   cells.size == trip.kind.length
     and (every i in 0..cells.size { is_on_way(trip, cells[i]) })
     and if driven.driver.is_backing {
-      place(trip, cells[0]) <= last
-        and every i in 0..cells.size { place(trip, cells[i]) == max(place(trip, cells[0]) - i, -1) }
+      lead(driven) <= last
+        and every i in 0..cells.size { place(trip, cells[i]) == max(lead(driven) - i, -1) }
     } else {
       every i in 0..cells.size {
         place(trip, cells[i]) == max(place(trip, cells[last]) - (last - i), -1)
@@ -62,13 +65,85 @@ pub spec fn is_well_placed(driven: Vehicle) -> Bool {
 // back. Backing out, it ends just as the whole vehicle is behind that line.
 pub spec fn is_good_route(driven: Vehicle, route: [Cell], cow: Spot) -> Bool {
   trip = driven.driver.trip
-  lead = place(trip, driven.cells[0])
   (every i in 0..route.size { is_on_way(trip, route[i]) and not cow.covers(route[i]) })
     and if driven.driver.is_backing {
       first = trip.kind.length - route.size
-      lead == max(first - 1, -1)
+      lead(driven) == max(first - 1, -1)
         and every i in 0..route.size { place(trip, route[i]) == max(first + i, -1) }
     } else {
-      every i in 0..route.size { place(trip, route[i]) == max(lead - 1 - i, -1) }
+      every i in 0..route.size { place(trip, route[i]) == max(lead(driven) - 1 - i, -1) }
     }
+}
+
+pub spec fn is_on_course(driven: Vehicle, cow: Spot) -> Bool {
+  is_well_placed(driven) and is_good_route(driven, driven.driver.route, cow)
+}
+
+pub proof fn queued_is_in_lane(driven: Vehicle) {
+  require is_well_placed(driven)
+  claim driven.is_queued() == (not driven.driver.is_backing and lead(driven) >= 0)
+  claim if driven.is_queued() {
+    every cell in driven.cells { place(driven.driver.trip, cell) >= lead(driven) }
+  }
+}
+
+// Only those who queue in a lane ever use it.
+proof fn lane_is_private(mine: Trip, theirs: Trip, cell: Cell) {
+  require place(mine, cell) >= 0, is_on_way(theirs, cell)
+  claim theirs.from == mine.from and theirs.kind.lane == mine.kind.lane
+}
+
+// If a vehicle is on one cell of a lane and not on the cell ahead of that, it's queued just there.
+proof fn is_next_in_lane(trip: Trip, ahead: Cell, cell: Cell, driven: Vehicle) {
+  require place(trip, ahead) >= 0, place(trip, cell) == place(trip, ahead) + 1
+  require is_well_placed(driven), driven.cells.has(cell), not driven.cells.has(ahead)
+  claim driven.is_queued() and driven.cells[0] == cell and lead(driven) == place(trip, cell)
+
+  queued_is_in_lane(driven)
+  lane_is_private(trip, driven.driver.trip, cell)
+  prove every i in 0..driven.cells.size {
+    place(driven.driver.trip, driven.cells[i]) != place(trip, ahead)
+  }
+
+  // Otherwise the next cell of its body would be on `ahead`.
+  if driven.cells.find(cell) is some(i) {
+    neighbor = if driven.driver.is_backing { i + 1 } else { i - 1 }
+    prove if 0 <= neighbor < driven.cells.size {
+      place(driven.driver.trip, driven.cells[neighbor]) == place(trip, ahead)
+    }
+  }
+}
+
+pub spec fn is_just_behind(driven: Vehicle, cell: Cell) -> Bool {
+  place(driven.driver.trip, cell) == lead(driven) + driven.cells.size
+}
+
+// Whoever is right behind a queued vehicle is queued too.
+pub proof fn follows_in_queue(queued: Vehicle, cell: Cell, other: Vehicle) {
+  require is_well_placed(queued), queued.is_queued(), is_just_behind(queued, cell)
+  require is_well_placed(other), other.cells.has(cell)
+  require other == queued or not other.cells.has(queued.cells[queued.cells.size - 1])
+  claim other.is_queued() and lead(other) > lead(queued)
+
+  (trip, rear) = (queued.driver.trip, queued.cells[queued.cells.size - 1])
+  is_next_in_lane(trip, rear, cell, other)
+}
+
+pub proof fn rolls_back(was: Vehicle, cell: Cell, now: Vehicle, cow: Spot) {
+  require is_on_course(was, cow), was.is_queued(), is_just_behind(was, cell)
+  require now.cells == was.cells[1..] + [cell]
+  require now.driver.route == [was.cells[0]] + was.driver.route
+  require now.driver.trip == was.driver.trip, not now.driver.is_backing
+  claim is_on_course(now, cow) and now.is_queued()
+}
+
+// A queued vehicle is only ever in the way of one that's behind it, or one that's backing into its
+// lane.
+pub proof fn waits_on_queue(driven: Vehicle, other: Vehicle, cow: Spot) {
+  require is_on_course(driven, cow), is_well_placed(other)
+  require driven.driver.route.size > 0, other.cells.has(driven.driver.route[0])
+  claim if other.is_queued() {
+    driven.driver.trip.from == other.driver.trip.from
+      and (driven.driver.is_backing or (driven.is_queued() and lead(driven) > lead(other)))
+  }
 }

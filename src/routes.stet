@@ -111,11 +111,6 @@ fn crossing(street: Street, vehicle: Vehicle, start: Cell, gate: Cell) -> List<C
     if not seen.add((trial.cell, trial.heading)) { continue }
 
     for heading in Side.all {
-      invariant trials.size > index
-        and trials[0].cell == start
-        and is_tree(trials, street.cow, gate)
-      invariant trials[index].cell == trial.cell
-
       cell = trial.cell.step(heading)
       toll = (if cell == gate { 0 } else { tolls.get(cell) }) else continue
       cost = trial.cost

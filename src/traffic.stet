@@ -2,10 +2,11 @@
 part backing
 
 import ./chains
+import ./course
 import ./grid { Cell, Lane, Side, junction_start }
 import ./routes
 import ./street { Spot, Street }
-import ./vehicle { Trip, Vehicle }
+import ./vehicle { Driver, Trip, Vehicle }
 
 // After this many swerves in one crossing, a scooter keeps to its route. So scooters can't dance
 // around each other forever, in a jam that would never be called gridlock.
@@ -23,6 +24,8 @@ pub type Traffic {
 }
   // No vehicle vanishes, or is counted twice.
   claim @arrived == @backlog.size + @street.vehicles.size + @cleared
+  // Every vehicle is on course, so none has to wait on the cow.
+  claim every driven in @street.vehicles { course.is_on_course(driven, @street.cow) }
 
 pub fn Traffic.new(cow: Spot) -> Traffic { Traffic { street: Street(cow) } }
 
@@ -41,18 +44,21 @@ pub fn Traffic.move_cow(edit self, to: Spot) -> Bool {
   from = @street.cow
   if not @street.move_cow(to) { return false }
 
-  var detours = List<(Size, List<Cell>)>()
+  var new_routes = List<List<Cell>>()
   for index, driven in @street.vehicles {
-    if not driven.driver.route.any(cell => to.covers(cell)) { continue }
-    route = routes.plan(@street, driven) else {
+    invariant new_routes.size == index
+    invariant every i in 0..index { course.is_good_route(@street.vehicles[i], new_routes[i], to) }
+
+    is_in_the_way = driven.driver.route.any(cell => to.covers(cell))
+    route = (if is_in_the_way { routes.plan(@street, driven) } else { driven.driver.route }) else {
       if not @street.move_cow(from) { panic("she has only just left that spot") }
       return false
     }
 
-    detours.push((index, route))
+    new_routes.push(route)
   }
 
-  for (index, route) in detours {
+  for index, route in new_routes {
     @street.edit_driver(index, (edit driver) => driver.route = route)
   }
 
@@ -87,6 +93,7 @@ pub fn Traffic.tick(edit self) -> ignorable Size {
 
 fn Traffic.finish_route(edit self, index: Size) {
   require index < @street.vehicles.size
+  proved require @street.vehicles[index].driver.route.is_empty()
 
   if @street.vehicles[index].driver.is_backing { return @rejoin_queue(index) }
   _ = @street.remove(index)
@@ -124,10 +131,7 @@ fn Traffic.drive(edit self, index: Size) -> Size {
     return 0
   }
 
-  if @try_to_move(index) {
-    @street.edit_driver(index, (edit driver) => driver.note_move())
-    return 0
-  }
+  if @try_to_move(index) { return 0 }
 
   // Those who can't be seen are too far away to be heard, though a honk that has begun still ends.
   front = @street.vehicles[index].cells[0]
@@ -157,7 +161,9 @@ fn Traffic.try_to_move(edit self, index: Size) -> Bool {
   if @is_held(@street.vehicles[index]) { return false }
   if @street.vehicles[index].is_at_stop_line() { @replan(index) }
   if @street.vehicles[index].driver.is_backing { @make_room_in_queue(index) }
-  @street.advance(index, @street.vehicles[index].driver.route[0])
+  if not @street.advance(index, @street.vehicles[index].driver.route[0]) { return false }
+  @street.edit_driver(index, (edit driver) => driver.note_move())
+  true
 }
 
 // A scooter that's blocked in the junction turns into a gap, if a better route begins with one.
