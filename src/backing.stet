@@ -5,7 +5,7 @@ part of traffic
 // drive straight back in.
 pub fn Traffic.back_out(edit self, index: Size) {
   require index < @street.vehicles.size
-  require not @street.vehicles[index].is_queued()
+  proved require not course.is_in_queue(@street.vehicles[index])
 
   @halt(@street.vehicles[index].driver.trip.from)
   if @street.vehicles[index].driver.is_backing { @push_off(index) } else { @start_backing(index) }

@@ -79,8 +79,15 @@ pub spec fn is_on_course(driven: Vehicle, cow: Spot) -> Bool {
   is_well_placed(driven) and is_good_route(driven, driven.driver.route, cow)
 }
 
+// All of it is behind its stop line, and it isn't still backing out.
+pub spec fn is_in_queue(driven: Vehicle) -> Bool {
+  not driven.driver.is_backing
+    and every cell in driven.cells { behind(driven.driver.trip.from, cell) >= 0 }
+}
+
 pub proof fn queued_is_in_lane(driven: Vehicle) {
   require is_well_placed(driven)
+  claim driven.is_queued() == is_in_queue(driven)
   claim driven.is_queued() == (not driven.driver.is_backing and lead(driven) >= 0)
   claim if driven.is_queued() {
     every cell in driven.cells { place(driven.driver.trip, cell) >= lead(driven) }

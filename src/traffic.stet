@@ -1,5 +1,5 @@
 // How vehicles arrive, queue, cross and leave, under the officer's signals.
-part backing
+part backing, proofs/traffic
 
 import ./chains
 import ./course
@@ -201,14 +201,30 @@ pub fn Traffic.blocker(self, driven: Vehicle) -> Size? {
   @street.occupant(try driven.driver.route.first())
 }
 
-fn Traffic.waits(self) -> List<Size?> { @street.vehicles.map(driven => @blocker(driven)) }
+fn Traffic.waits(self) -> List<Size?> {
+  claim @are_waits(result)
 
-// The vehicle at position `a` isn't held by the officer, and the one at `b` is where it's going.
+  @street.vehicles.map(driven => @blocker(driven))
+}
+
+spec fn Traffic.are_waits(self, waits: [Size?]) -> Bool {
+  waits.size == @street.vehicles.size and every a in 0..waits.size {
+    every b in 0..waits.size {
+      (waits[a] == b) == (@needs_cell_of(a, b) and not @is_held(@street.vehicles[a]))
+    }
+  }
+}
+
+// The vehicle at position `a` has left its queue, and the one at `b` is on the cell that it needs.
+// Someone who's still in a queue can make way by rolling back, and so is never in a gridlock.
 spec fn Traffic.is_waiting_on(self, a: Size, b: Size) -> Bool {
+  @needs_cell_of(a, b) and not course.is_in_queue(@street.vehicles[a])
+}
+
+spec fn Traffic.needs_cell_of(self, a: Size, b: Size) -> Bool {
   vehicles = @street.vehicles
   a < vehicles.size
     and b < vehicles.size
-    and not @is_held(vehicles[a])
     and vehicles[a].driver.route.size > 0
     and vehicles[b].cells.has(vehicles[a].driver.route[0])
 }
@@ -231,13 +247,6 @@ pub fn Traffic.gridlock(self, first: Int? = none) -> List<Size>? {
   }
 
   waits = @waits()
-  prove every a in 0..waits.size {
-    every b in 0..waits.size { @is_waiting_on(a, b) == (waits[a] == b) }
-  }
-
-  prove every chain: List<Size> {
-    if @is_gridlock(chain) { chains.is_closed(waits, chain) }
-  }
-
+  proof @closed_is_gridlock(waits)
   chains.find(waits, @street.vehicles.find_where(driven => driven.driver.id == first))
 }
