@@ -26,12 +26,49 @@ pub type Traffic {
   claim @arrived == @backlog.size + @street.vehicles.size + @cleared
   // Every vehicle is on course, so none has to wait on the cow.
   claim every driven in @street.vehicles { course.is_on_course(driven, @street.cow) }
+  // Each vehicle has its own id, and the oldest comes first.
+  claim every i in 0..@street.vehicles.size {
+    id = @street.vehicles[i].driver.id
+    id < @next_id and every j in 0..i { @street.vehicles[j].driver.id < id }
+  }
+  // Nobody crosses a halted stop line: whoever is over it was over it already.
+  claim every method { @keeps_stop_lines(old self) }
+  // A halt lasts until the officer beckons that side.
+  claim every method except [beckon] {
+    every side: Side {
+      if @beckoned.has(side) { (old @beckoned).has(side) }
+    }
+  }
+
+spec fn Traffic.keeps_stop_lines(self, before: Traffic) -> Bool {
+  every side: Side {
+    every id: Int {
+      if not before.beckoned.has(side) and @is_over_line(side, id) { before.is_over_line(side, id) }
+    }
+  }
+}
+
+spec fn Traffic.is_over_line(self, side: Side, id: Int) -> Bool {
+  any driven in @street.vehicles {
+    driven.driver.id == id and driven.driver.trip.from == side and not course.is_in_queue(driven)
+  }
+}
 
 pub fn Traffic.new(cow: Spot) -> Traffic { Traffic { street: Street(cow) } }
 
-pub fn Traffic.beckon(edit self, side: Side) { @beckoned.add(side) }
+pub fn Traffic.beckon(edit self, side: Side) {
+  claim every other: Side {
+    @beckoned.has(other) == (other == side or (old @beckoned).has(other))
+  }
 
-pub fn Traffic.halt(edit self, side: Side) { _ = @beckoned.swap_remove(side) }
+  @beckoned.add(side)
+}
+
+pub fn Traffic.halt(edit self, side: Side) {
+  claim not @beckoned.has(side)
+
+  _ = @beckoned.swap_remove(side)
+}
 
 pub fn Traffic.arrive(edit self, trip: Trip) {
   @backlog.push(trip)

@@ -245,6 +245,7 @@ test "a scooter gives way to a cart from its own approach, when they meet in the
 
 test "when two scooters meet nose to nose, only one steps aside" {
   var traffic = Traffic(Spot { x: 9, y: 9 })
+  traffic.next_id = 12
   for (from, to, x, next_x) in [(Side.west, Side.east, 10, 11), (Side.east, Side.west, 11, 10)] {
     var scooter = Vehicle(x, Trip { kind: :scooter, from, to }, 0)
     scooter.cells = [Cell { x, y: 8 }]
