@@ -43,6 +43,8 @@ pub fn App.wave(edit self, side: Side) {
 }
 
 pub fn App.halt_all(edit self) {
+  claim @game.traffic.is_all_halted()
+
   for side in Side.all { @game.traffic.halt(side) }
 }
 
@@ -63,6 +65,11 @@ pub fn App.renumber_from(edit self, place: Size) {
 
 // Does nothing unless a vehicle in the gridlock has this number.
 pub fn App.back_out(edit self, number: Int) {
+  // Whichever vehicle the player picks, it helps.
+  claim if (old @game.traffic).is_all_halted() and 1 <= number <= (old self).chain().size {
+    @game.traffic.is_emptier(old @game.traffic)
+  }
+
   index = @chain().get(number - 1) else return
   @game.traffic.back_out(index)
   @renumber_from(0)

@@ -6,6 +6,7 @@ part of traffic
 pub fn Traffic.back_out(edit self, index: Size) {
   require index < @street.vehicles.size
   proved require not course.is_in_queue(@street.vehicles[index])
+  claim if (old self).is_all_halted() { @is_emptier(old self) }
 
   @halt(@street.vehicles[index].driver.trip.from)
   if @street.vehicles[index].driver.is_backing { @push_off(index) } else { @start_backing(index) }
@@ -20,6 +21,7 @@ fn Traffic.start_backing(edit self, index: Size) {
   require index < @street.vehicles.size
   proved require not @street.vehicles[index].is_queued()
     and not @street.vehicles[index].driver.is_backing
+  claim @is_emptier(old self)
 
   Vehicle { cells, driver } = @street.vehicles[index]
   turned = Vehicle { cells: cells.reversed(), driver: Driver { ..driver, is_backing: true } }
@@ -69,7 +71,25 @@ fn Traffic.make_room_in_queue(edit self, index: Size) {
   require index < @street.vehicles.size
   claim @street.vehicles.size == old @street.vehicles.size
 
+  // It only moves those who are queued, and they make way.
+  claim @ticks_left() == (old self).ticks_left() and @changes_left() == (old self).changes_left()
+  claim every i in 0..@street.vehicles.size {
+    (was, now) = ((old @street).vehicles[i], @street.vehicles[i])
+    now == was or (course.is_in_queue(was) and course.is_in_queue(now))
+  }
+
+  claim if (old self).can_go(index) and @street.vehicles[index].driver.route.first() is some(next) {
+    @street.is_free(next)
+  }
+
   blocking = @blocker(@street.vehicles[index]) else return
+  prove if @can_go(index) {
+    @street.vehicles[blocking].is_queued()
+      and @street.vehicles[blocking].cells[0] == @street.vehicles[index].driver.route[0]
+  } by {
+    @meets_queue(index, blocking)
+  }
+
   if @street.vehicles[blocking].is_queued() { @roll_back(blocking) }
 }
 
@@ -78,6 +98,8 @@ fn Traffic.roll_back(edit self, index: Size) {
   require index < @street.vehicles.size
   proved require @street.vehicles[index].is_queued()
   claim @street.vehicles.size == old @street.vehicles.size
+  claim @ticks_left() == (old self).ticks_left() and @changes_left() == (old self).changes_left()
+  claim @street.is_free((old @street).vehicles[index].cells[0])
 
   // It moves nobody who's ahead of this one, or who has left the queue.
   claim every i in 0..@street.vehicles.size {

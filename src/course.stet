@@ -154,3 +154,28 @@ pub proof fn waits_on_queue(driven: Vehicle, other: Vehicle, cow: Spot) {
       and (driven.driver.is_backing or (driven.is_queued() and lead(driven) > lead(other)))
   }
 }
+
+// It's the front of a queue that's in the way of a vehicle that has left its own.
+pub proof fn backs_onto_front(driven: Vehicle, other: Vehicle, cow: Spot) {
+  require is_on_course(driven, cow),
+    not is_in_queue(driven),
+    is_well_placed(other),
+    is_in_queue(other)
+  require driven.driver.route.size > 0, other.cells.has(driven.driver.route[0])
+  require not other.cells.has(driven.cells[0])
+  claim driven.driver.is_backing and other.cells[0] == driven.driver.route[0]
+
+  if lead(driven) >= 0 {
+    is_next_in_lane(driven.driver.trip, driven.cells[0], driven.driver.route[0], other)
+  }
+}
+
+// A move along its route takes a vehicle out of its queue only from the stop line.
+pub proof fn moves_on(was: Vehicle, now: Vehicle, cow: Spot) {
+  require is_on_course(was, cow), was.driver.route.size > 0
+  require now.cells == [was.driver.route[0]] + was.cells[..was.cells.size - 1]
+  require now.driver.route == was.driver.route[1..]
+  require now.driver.trip == was.driver.trip, now.driver.is_backing == was.driver.is_backing
+  claim is_on_course(now, cow)
+  claim is_in_queue(now) == (is_in_queue(was) and not was.is_at_stop_line())
+}

@@ -44,6 +44,15 @@ pub fn Game.score(self) -> Int {
 }
 
 pub fn Game.tick(edit self) {
+  claim @traffic.keeps_stop_lines(old @traffic)
+
+  // With everyone halted and the cow asleep, the junction is emptying unless there's a gridlock.
+  claim if not (old self).is_over() and (old @cow).is_asleep() and (old @traffic).is_all_halted() {
+    @traffic.is_all_halted()
+      and not (old @traffic).is_emptier(@traffic)
+      and if (old @traffic).should_flow() { @traffic.is_emptier(old @traffic) }
+  }
+
   if @is_over() { return }
   if @ticks % surge_ticks == 0 { @busiest = Side.all[@arrivals.below(Side.all.size)] }
   if @arrivals.chance(vehicles_per_second(@ticks) / F64(ticks_per_second)) {

@@ -103,13 +103,16 @@ fn checked_tick(edit state: App) {
   check_gridlock(state, check_ground(state.game.traffic))
 }
 
-// Halts everyone, and backs vehicles out of any gridlock, until the junction is empty.
-fn check_can_empty(edit state: App, edit whims: random.Rng) {
+// Halts everyone, and backs vehicles out of any gridlock, until the junction is empty. This has its
+// own clock and its own copy of the cow, so that it can run past the end of the rush.
+fn check_can_empty(start: App, edit whims: random.Rng, can_cow_move: Bool) {
+  var state = copy start, cow = copy start.game.cow
   state.halt_all()
   for _ in 0..600 {
     if state.game.traffic.street.vehicles.all(driven => driven.is_queued()) { return }
     if not state.chain().is_empty() { state.back_out(1 + whims.below(state.chain().size)) }
-    state.game.traffic.tick()
+    noise = state.game.traffic.tick()
+    if can_cow_move { cow.tick(edit state.game.traffic, noise) }
     check_gridlock(state, check_ground(state.game.traffic))
   }
 
@@ -145,8 +148,7 @@ test "the rules hold under a careless officer, who can always empty the junction
     longest_nap = max(longest_nap, nap)
 
     if state.game.ticks % 200 == 0 {
-      var branch = copy state
-      check_can_empty(edit branch, edit whims)
+      for can_cow_move in [false, true] { check_can_empty(state, edit whims, can_cow_move) }
     }
   }
 

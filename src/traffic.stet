@@ -1,5 +1,5 @@
 // How vehicles arrive, queue, cross and leave, under the officer's signals.
-part backing, proofs/traffic
+part backing, proofs/traffic, proofs/emptying
 
 import ./chains
 import ./course
@@ -39,8 +39,12 @@ pub type Traffic {
       if @beckoned.has(side) { (old @beckoned).has(side) }
     }
   }
+  // While everyone is halted, only the cow can set back the emptying of the junction.
+  claim every method except [move_cow] {
+    if (old self).is_all_halted() { not (old self).is_emptier(self) }
+  }
 
-spec fn Traffic.keeps_stop_lines(self, before: Traffic) -> Bool {
+pub spec fn Traffic.keeps_stop_lines(self, before: Traffic) -> Bool {
   every side: Side {
     every id: Int {
       if not before.beckoned.has(side) and @is_over_line(side, id) { before.is_over_line(side, id) }
@@ -65,7 +69,9 @@ pub fn Traffic.beckon(edit self, side: Side) {
 }
 
 pub fn Traffic.halt(edit self, side: Side) {
-  claim not @beckoned.has(side)
+  claim every other: Side {
+    @beckoned.has(other) == (other != side and (old @beckoned).has(other))
+  }
 
   _ = @beckoned.swap_remove(side)
 }
@@ -110,13 +116,33 @@ pub fn Traffic.queue_size(self, side: Side) -> Int {
 
 // Returns the noise of the horns that were sounded.
 pub fn Traffic.tick(edit self) -> ignorable Size {
+  // There's no jam but a gridlock.
+  claim if (old self).is_all_halted() and (old self).should_flow() { @is_emptier(old self) }
+
+  // Someone can go, and will when their turn comes, unless another vehicle has gone first.
+  spec start = self
+  prove if @should_flow() {
+    any index in 0..@street.vehicles.size { @can_go(index) }
+  } by {
+    @someone_can_go()
+  }
+
   for side in Side.all {
     for lane in Lane.all { @admit(side, lane) }
   }
 
   // The oldest goes first, so that a queue moves off together.
   var noise: Size = 0
-  for index in 0..@street.vehicles.size { noise += @drive(index) }
+  for index in 0..@street.vehicles.size {
+    invariant if start.is_all_halted() { not start.is_emptier(self) }
+    invariant if start.is_all_halted() and not @is_emptier(start) {
+      every other: Size {
+        if start.can_go(other) { other >= index and @can_go(other) }
+      }
+    }
+
+    noise += @drive(index)
+  }
 
   for index in reverse 0..@street.vehicles.size {
     if @street.vehicles[index].driver.route.is_empty() { @finish_route(index) }
@@ -139,6 +165,8 @@ fn Traffic.finish_route(edit self, index: Size) {
 
 // Brings the next vehicle for this lane to the edge of the screen, if there's room.
 fn Traffic.admit(edit self, side: Side, lane: Lane) {
+  claim @loses_no_way(old self)
+
   index = @backlog.find_where(trip => trip.from == side and trip.kind.lane == lane) else return
   var newcomer = Vehicle(id: @next_id, trip: @backlog[index], back: junction_start)
   if not newcomer.cells.all(cell => @street.is_free(cell)) { return }
@@ -162,6 +190,8 @@ pub fn Traffic.is_held(self, driven: Vehicle) -> Bool {
 fn Traffic.drive(edit self, index: Size) -> Size {
   require index < @street.vehicles.size
   claim @street.vehicles.size == old @street.vehicles.size
+  claim if @is_all_halted() { @loses_no_way(old self) }
+  claim if @is_all_halted() and (old self).can_go(index) { @is_emptier(old self) }
 
   if @street.vehicles[index].driver.rest > 0 {
     @street.edit_driver(index, (edit driver) => driver.note_rest())
@@ -187,7 +217,10 @@ fn Traffic.drive(edit self, index: Size) -> Size {
 
 fn Traffic.try_to_move(edit self, index: Size) -> Bool {
   require index < @street.vehicles.size
+  proved require @street.vehicles[index].driver.rest == 0
   claim @street.vehicles.size == old @street.vehicles.size
+  claim if @is_all_halted() { @loses_no_way(old self) }
+  claim if @is_all_halted() and (old self).can_go(index) { @is_emptier(old self) }
 
   // A vehicle at a halted stop line stays where it is.
   claim if (old @street).vehicles[index].is_at_stop_line()
@@ -195,11 +228,36 @@ fn Traffic.try_to_move(edit self, index: Size) -> Bool {
     not result and @street == old @street
   }
 
+  proof course.queued_is_in_lane(@street.vehicles[index])
   if @is_held(@street.vehicles[index]) { return false }
   if @street.vehicles[index].is_at_stop_line() { @replan(index) }
+  prove every other in 0..@street.vehicles.size {
+    if @can_go(index) and @needs_cell_of(index, other) { @street.vehicles[index].driver.is_backing }
+  }
+
   if @street.vehicles[index].driver.is_backing { @make_room_in_queue(index) }
+  prove if @is_all_halted() { @loses_no_way(old self) }
+  @move_along(index)
+}
+
+// Moves a vehicle into the next cell of its route. Returns false if that's taken.
+fn Traffic.move_along(edit self, index: Size) -> Bool {
+  require index < @street.vehicles.size
+  proved require not @street.vehicles[index].is_at_stop_line()
+    or @beckoned.has(@street.vehicles[index].driver.trip.from)
+  proved require @street.vehicles[index].driver.rest == 0
+  claim @street.vehicles.size == old @street.vehicles.size
+  claim result == (old @street).is_free((old @street).vehicles[index].driver.route[0])
+  claim if @is_all_halted() { @loses_no_way(old self) }
+  claim if result and not course.is_in_queue((old @street).vehicles[index]) {
+    @is_emptier(old self)
+  }
+
+  spec before = @street.vehicles
   if not @street.advance(index, @street.vehicles[index].driver.route[0]) { return false }
   @street.edit_driver(index, (edit driver) => driver.note_move())
+  proof course.moves_on(before[index], @street.vehicles[index], @street.cow)
+  prove @street.vehicles == before.with_item_at(index, @street.vehicles[index])
   true
 }
 
@@ -227,6 +285,7 @@ fn Traffic.weave(edit self, index: Size) {
 // Looks for a better route. If there's none at all, the old one is still good.
 fn Traffic.replan(edit self, index: Size) {
   require index < @street.vehicles.size
+  proved require @street.vehicles[index].is_queued() and not @is_all_halted()
 
   route = routes.plan(@street, @street.vehicles[index]) else return
   @street.edit_driver(index, (edit driver) => driver.route = route)

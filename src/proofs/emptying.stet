@@ -1,0 +1,103 @@
+// Why the junction can always be emptied. Once everyone is halted, what's left to do is measured by
+// two counts: the changes of plan that are left, and then the ticks that the present plans need.
+// Nothing but the cow's moving adds to it, and it can't shrink forever. Backing a vehicle out
+// shrinks it, and so does any tick without a gridlock.
+part of traffic
+
+// A vehicle may swerve until it has used up its swerves, start backing out, and finish.
+spec fn changes_left(driven: Vehicle) -> Int {
+  claim result >= 0
+
+  if course.is_in_queue(driven) { return 0 }
+  max(max_swerves - driven.driver.swerves, 0) + if driven.driver.is_backing { 1 } else { 2 }
+}
+
+// The slowest move, a cart's in reverse, takes 8 ticks.
+spec fn ticks_left(driven: Vehicle) -> Int {
+  claim result >= 0
+
+  if course.is_in_queue(driven) { 0 } else { 8 * driven.driver.route.size + driven.driver.rest }
+}
+
+spec fn Traffic.changes_left(self) -> Int { @street.vehicles.sum(driven => changes_left(driven)) }
+
+spec fn Traffic.ticks_left(self) -> Int { @street.vehicles.sum(driven => ticks_left(driven)) }
+
+pub spec fn Traffic.is_emptier(self, before: Traffic) -> Bool {
+  @changes_left() < before.changes_left()
+    or (@changes_left() == before.changes_left() and @ticks_left() < before.ticks_left())
+}
+
+pub spec fn Traffic.is_all_halted(self) -> Bool {
+  every side: Side { not @beckoned.has(side) }
+}
+
+// Someone is still out of their queue, and there's no gridlock for the officer to break.
+pub spec fn Traffic.should_flow(self) -> Bool {
+  (any driven in @street.vehicles { not course.is_in_queue(driven) })
+    and every chain: List<Size> { not @is_gridlock(chain) }
+}
+
+// This vehicle has left its queue, and nothing is in its way but a queue that can roll back.
+spec fn Traffic.can_go(self, index: Size) -> Bool {
+  index < @street.vehicles.size
+    and not course.is_in_queue(@street.vehicles[index])
+    and every other in 0..@street.vehicles.size {
+      if @needs_cell_of(index, other) { course.is_in_queue(@street.vehicles[other]) }
+    }
+}
+
+// Until something has been gained, whoever could go still can.
+spec fn Traffic.loses_no_way(self, before: Traffic) -> Bool {
+  @is_emptier(before) or every index: Size {
+    if before.can_go(index) { @can_go(index) }
+  }
+}
+
+// If everyone were waiting on someone, following them would have to come round in a closed chain.
+proof fn Traffic.someone_can_go(self) {
+  require @should_flow()
+  claim any index in 0..@street.vehicles.size { @can_go(index) }
+
+  if @street.vehicles.find_where(driven => not course.is_in_queue(driven)) is some(first) {
+    @follow_waits([first])
+  }
+}
+
+proof fn Traffic.follow_waits(self, chain: [Size]) {
+  require every other: List<Size> { not @is_gridlock(other) }
+  require chain.size > 0, every i in 0..chain.size { chain[i] < @street.vehicles.size }
+  require every i in 1..chain.size { @is_waiting_on(chain[i - 1], chain[i]) }
+  require every i in 0..chain.size {
+    every j in 0..i { chain[i] != chain[j] }
+  }
+
+  require not course.is_in_queue(@street.vehicles[chain[chain.size - 1]])
+  claim any index in 0..@street.vehicles.size { @can_go(index) }
+  decreases @street.vehicles.size - chain.size
+
+  pigeonhole_in_range(chain, member => member, 0, @street.vehicles.size)
+  last = chain[chain.size - 1]
+  next = range_list(0, @street.vehicles.size).find_where(
+    other => @needs_cell_of(last, other) and not course.is_in_queue(@street.vehicles[other])
+  ) else {
+    prove @can_go(last)
+    return
+  }
+
+  if chain.find(next) is some(start) {
+    prove @is_gridlock(chain[start..])
+  } else {
+    pigeonhole_in_range(chain + [next], member => member, 0, @street.vehicles.size)
+    @follow_waits(chain + [next])
+  }
+}
+
+// Only a vehicle that's backing out can meet a queue, and then it's at the front.
+proof fn Traffic.meets_queue(self, index: Size, other: Size) {
+  require @can_go(index), @needs_cell_of(index, other)
+  claim @street.vehicles[index].driver.is_backing and @street.vehicles[other].is_queued()
+  claim @street.vehicles[other].cells[0] == @street.vehicles[index].driver.route[0]
+
+  course.backs_onto_front(@street.vehicles[index], @street.vehicles[other], @street.cow)
+}
