@@ -49,6 +49,12 @@ pub fn Cow.tick(edit self, edit traffic: Traffic, noise: Size) {
     @is_asleep() == (max(old @din - fade, 0) + noise < waking_din)
   }
 
+  // The din is the noise since she lay down, less what has faded.
+  claim if (old self).is_asleep() { @din == max(old @din - fade, 0) + noise }
+  claim if old @target is some(target) and @is_asleep() {
+    @din == 0 and traffic.street.cow == target
+  }
+
   // A nap is an unbroken run of ticks that she slept through.
   claim @nap == if (old self).is_asleep() and @is_asleep() { old @nap + 1 } else { 0 }
   claim @longest_nap == max(old @longest_nap, @nap)

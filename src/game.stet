@@ -46,6 +46,10 @@ pub fn Game.score(self) -> Int {
 pub fn Game.tick(edit self) {
   claim @traffic.keeps_stop_lines(old @traffic)
 
+  // The cow hears just the noise that the traffic made in this tick.
+  claim before Cow.tick(noise: heard) { last Traffic.tick returned made and heard == made }
+  claim Cow.tick.calls.size == if (old self).is_over() { 0 } else { 1 }
+
   // With everyone halted and the cow asleep, the junction is emptying unless there's a gridlock.
   claim if not (old self).is_over() and (old @cow).is_asleep() and (old @traffic).is_all_halted() {
     @traffic.is_all_halted()

@@ -4,6 +4,7 @@ part backing, proofs/traffic, proofs/emptying
 import ./chains
 import ./course
 import ./grid { Cell, Lane, Side, junction_start }
+import ./horns
 import ./routes
 import ./street { Spot, Street }
 import ./vehicle { Driver, Trip, Vehicle }
@@ -116,6 +117,8 @@ pub fn Traffic.queue_size(self, side: Side) -> Int {
 
 // Returns the noise of the horns that were sounded.
 pub fn Traffic.tick(edit self) -> ignorable Size {
+  claim result == Traffic.drive.calls.sum(call => call.result else 0)
+
   // There's no jam but a gridlock.
   claim if (old self).is_all_halted() and (old self).should_flow() { @is_emptier(old self) }
 
@@ -192,6 +195,16 @@ fn Traffic.drive(edit self, index: Size) -> Size {
   claim @street.vehicles.size == old @street.vehicles.size
   claim if @is_all_halted() { @loses_no_way(old self) }
   claim if @is_all_halted() and (old self).can_go(index) { @is_emptier(old self) }
+
+  // The only noise is one horn, from a driver on the screen who's standing and has waited too long.
+  claim if result > 0 {
+    Vehicle { cells, driver } = @street.vehicles[index]
+    cells == (old @street).vehicles[index].cells
+      and 0 <= cells[0].x < grid.map_size
+      and 0 <= cells[0].y < grid.map_size
+      and driver.temper.waited >= horns.patience(driver.trip.kind)
+      and result == horns.loudness(driver.trip.kind)
+  }
 
   if @street.vehicles[index].driver.rest > 0 {
     @street.edit_driver(index, (edit driver) => driver.note_rest())
