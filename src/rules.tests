@@ -22,7 +22,7 @@ fn check_ground(flow: Traffic) -> Map<Cell, Int> {
   var owners = Map<Cell, Int>()
   for index, driven in flow.street.vehicles {
     expect driven.cells.size == driven.driver.trip.kind.length and is_joined(driven.cells)
-    expect is_joined([driven.cells[0]] + driven.driver.route.first_items(1))
+    expect is_joined([driven.cells[0]] + driven.driver.route)
     expect not driven.driver.route.any(cell => cow.has(cell))
     for cell in driven.cells {
       expect cell.is_paved() and not cow.has(cell) and not owners.has(cell)
@@ -58,17 +58,25 @@ fn find(flow: Traffic, id: Int) -> Vehicle? {
   flow.street.vehicles.first_where(driven => driven.driver.id == id)
 }
 
+fn cells_after_move(driven: Vehicle) -> List<Cell> {
+  [driven.driver.route[0]] + driven.cells[..driven.cells.size - 1]
+}
+
 fn check_moves(before: Traffic, after: Traffic) {
   var left_screen = 0
   for was in before.street.vehicles {
     now = find(after, was.driver.id) else {
       if was.cells.all(cell => not cell.is_in_junction()) {
         expect was.cells[0].road() == was.driver.trip.to
+        expect cells_after_move(was).all(cell => not cell.is_on_screen())
         left_screen += 1
       }
 
       continue
     }
+
+    // It's cleared as soon as none of it can be seen.
+    expect now.cells.any(cell => cell.is_on_screen() or cell.road() == now.driver.trip.from)
 
     was_behind_line = was.cells.all(cell => cell.road() == was.driver.trip.from)
     if was_behind_line and not before.beckoned.has(was.driver.trip.from) {

@@ -243,17 +243,95 @@ test "a scooter gives way to a cart from its own approach, when they meet in the
   expect traffic.cleared == 6
 }
 
-test "when two scooters meet nose to nose, only one steps aside" {
-  var traffic = Traffic(Spot { x: 9, y: 9 })
-  traffic.next_id = 12
-  for (from, to, x, next_x) in [(Side.west, Side.east, 10, 11), (Side.east, Side.west, 11, 10)] {
-    var scooter = Vehicle(x, Trip { kind: :scooter, from, to }, 0)
-    scooter.cells = [Cell { x, y: 8 }]
-    scooter.driver.route = [Cell { x: next_x, y: 8 }]
-    expect traffic.street.add(scooter)
-    traffic.arrived += 1
-  }
+// Puts a vehicle straight into the junction. Its cells and its route are given as (x, y).
+fn Traffic.place(
+  edit self,
+  trip: Trip,
+  cells: [(Int, Int)],
+  route: [(Int, Int)],
+  swerves: Size = 0,
+) {
+  var placed = Vehicle(@next_id, trip, 0)
+  placed.cells = cells.map(((x, y)) => Cell { x, y })
+  placed.driver.route = route.map(((x, y)) => Cell { x, y })
+  placed.driver.swerves = swerves
+  expect @street.add(placed)
+  @arrived += 1
+  @next_id += 1
+}
 
+fn scooters_nose_to_nose(swerves: Size) -> Traffic {
+  var traffic = Traffic(Spot { x: 9, y: 9 })
+  traffic.place(Trip { kind: :scooter, from: :west, to: :east }, [(10, 8)], [(11, 8)], swerves)
+  traffic.place(Trip { kind: :scooter, from: :east, to: :west }, [(11, 8)], [(10, 8)], swerves)
+  traffic
+}
+
+test "when two scooters meet nose to nose, only one steps aside" {
+  var traffic = scooters_nose_to_nose(swerves: 0)
   for index in 0..2 { traffic.weave(index) }
   expect traffic.street.vehicles.sum(driven => driven.driver.swerves) == 1
+}
+
+test "a scooter swerves 12 times in a crossing, and no more until it has queued again" {
+  var nimble = scooters_nose_to_nose(swerves: 11), spent = scooters_nose_to_nose(swerves: 12)
+  nimble.tick()
+  spent.tick()
+  expect nimble.gridlock() is none and spent.gridlock() == [0, 1]
+
+  spent.back_out(0)
+  spent.run(100)
+  expect spent.street.vehicles[0].is_at_stop_line() and spent.street.vehicles[0].driver.swerves == 0
+}
+
+// Returns the ticks from the first vehicle's next move to the one after it.
+fn Traffic.time_a_move(edit self) -> Int {
+  var ticks = 0
+  for _ in 0..2 {
+    cells = @street.vehicles[0].cells
+    ticks = 0
+    while @street.vehicles[0].cells == cells {
+      @tick()
+      ticks += 1
+    }
+  }
+
+  ticks
+}
+
+test "a vehicle reverses at half speed" {
+  kind = each(Kind.all)
+  var traffic = Traffic(middle)
+  traffic.beckon(:north)
+  traffic.arrive(Trip { kind, from: :north, to: :south })
+  while traffic.queue_size(:north) > 0 { traffic.tick() }
+  forward = traffic.time_a_move()
+  traffic.run(2 * forward)
+  traffic.back_out(0)
+  expect traffic.time_a_move() == 2 * forward
+}
+
+test "a bus that has no way to reverse is pushed off the road, to the back of its queue" {
+  var traffic = Traffic(middle)
+  (bus, cart) =
+    (Trip { kind: :bus, from: :north, to: :south }, Trip { kind: :cart, from: :north, to: :east })
+  traffic.place(bus, [(7, 8), (8, 8), (8, 7), (7, 7)], [(7, 9)])
+  traffic.arrive(cart)
+  traffic.back_out(0)
+  expect traffic.street.vehicles.is_empty()
+    and traffic.backlog == [cart, bus]
+    and traffic.cleared == 0
+}
+
+test "the cow doesn't take a step that would leave a vehicle with no way through" {
+  // The cart's own rear is across its way out, so no new route can be planned from here.
+  var traffic = Traffic(Spot { x: 9, y: 11 })
+  traffic.place(
+    Trip { kind: :cart, from: :north, to: :west },
+    [(7, 12), (7, 11)],
+    [(8, 12), (8, 11), (7, 11), (6, 11)],
+  )
+  before = traffic
+  expect not traffic.move_cow(Spot { x: 8, y: 11 }) and traffic == before
+  expect traffic.move_cow(Spot { x: 10, y: 11 })
 }
