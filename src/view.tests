@@ -121,6 +121,18 @@ test "an approach that's kept waiting is seen to honk" {
   expect has_honked
 }
 
+test "it's the sign of the driver's own approach that honks" {
+  (from, column, row) =
+    each((Side.north, 27, 5), (Side.east, 31, 15), (Side.south, 4, 18), (Side.west, 1, 8))
+  var player = Player()
+  player.state.game.traffic.arrive(Trip { kind: :bus, from, to: from.opposite() })
+  while player.state.game.traffic.tick() == 0 {}
+
+  text = player.screen()
+  expect text.count("HONK HONK!") == 1
+  expect text.lines()[row].char_list()[column + 1..].first_items(10) == "HONK HONK!".char_list()
+}
+
 test "the panel follows the clock, the nap and the score" {
   var player = Player()
   player.wait(25)
@@ -183,14 +195,22 @@ test "the result stays up until another rush is asked for, and the best score is
 
   expect player.state.best_score == score
   player.state.best_score = score + 10
-  expect player.screen()
-    .lines()
-    .any(line => line.contains("Best") and line.contains(" {score + 10}  │"))
+
+  text = player.screen()
+  (cleared, nap) = (player.state.game.traffic.cleared, player.state.game.cow.longest_nap)
+  expect has_words(text, "Vehicles cleared {cleared} {10 * cleared}")
+  expect has_words(text, "Longest nap {clock(nap)} {10 * (nap / 10)}")
+  expect has_words(text, "Score {score}") and has_words(text, "Best this sitting {score + 10}")
 
   (key, seed) = each(("r", 1), ("\r", 2))
   player.press(key)
   expect player.state.phase is :playing and player.state.game.ticks == 0
   expect player.state.seed == seed and player.state.best_score == score + 10
+
+  var fresh = game.Game(seed)
+  for _ in 0..50 { fresh.tick() }
+  player.wait(50)
+  expect player.state.game.traffic == fresh.traffic
 }
 
 // What the two columns of a map cell show.
@@ -259,10 +279,65 @@ fn check_road(take tiles: Map<Cell, Tile>, state: App) {
     }
   }
 
-  // The rest has only markings: lines, drivers' dots, and the corners of the cow's next spot.
-  for _, tile in tiles {
+  // The rest has only markings.
+  for cell, tile in tiles {
     expect tile.background == palette.asphalt
-    expect tile.text.char_list().all(c => " ▔▕▁▏·┌┐└┘".char_list().has(c))
+    if cell.is_in_junction() {
+      expect tile.text == marking(cell, state)
+    } else {
+      expect ["  ", "▔▔", " ▕", "▁▁", "▏ "].any(line => tile.text == line)
+    }
+  }
+}
+
+// An empty cell of the junction shows a halt's bar, or else the outline of the cow's next spot, or
+// else a dot if it's on the route of someone who has reached their stop line.
+fn marking(cell: Cell, state: App) -> Str {
+  flow = state.game.traffic
+  (side, bar) = match (cell.x, cell.y) {
+    (11 | 12, 7) => (Side.north, "▔▔")
+    (14, 11 | 12) => (Side.east, " ▕")
+    (9 | 10, 14) => (Side.south, "▁▁")
+    (7, 9 | 10) => (Side.west, "▏ ")
+    else => (Side.north, "")
+  }
+
+  if bar != "" and not flow.beckoned.has(side) { return bar }
+  if state.game.cow.target is some(spot) and spot.covers(cell) {
+    return [["┌ ", "  ", " ┐"], ["└ ", "  ", " ┘"]][cell.y - spot.y][cell.x - spot.x]
+  }
+
+  is_on_route = flow.street.vehicles.any(
+    driven => (driven.is_at_stop_line() or not driven.is_queued()) and driven.driver.route.has(cell)
+  )
+  if is_on_route { "· " } else { "  " }
+}
+
+fn clock(ticks: Int) -> Text { "{ticks / 600}:{(ticks / 10 % 60).zero_pad(2)}" }
+
+// Says whether a line of the screen has these words together, however they're spaced.
+fn has_words(text: Str, words: Str) -> Bool {
+  text.lines().any(line => " {line.words().list().join(" ")} ".contains(" {words} "))
+}
+
+fn check_scores(text: Str, rush: game.Game) {
+  expect has_words(text, "Cleared {rush.traffic.cleared}")
+    and has_words(text, "Score {rush.score()}")
+  expect has_words(text, "This nap {clock(rush.cow.nap)}")
+  expect has_words(text, "Longest nap {clock(rush.cow.longest_nap)}")
+}
+
+// Presses each digit in a copy of the game. Its vehicle backs out, or is pushed off the road.
+fn check_digits(state: App) {
+  for place, index in state.chain().first_items(9) {
+    var player = Player()
+    player.state = state
+    player.press("{place + 1}")
+    picked = state.game.traffic.street.vehicles[index].driver
+    now = player.state.game.traffic.street.vehicles.first_where(
+      driven => driven.driver.id == picked.id
+    )
+    expect now is none or (now?.driver.is_backing == true and not picked.is_backing)
   }
 }
 
@@ -280,8 +355,12 @@ fn check_panel(text: Str, state: App) {
 
 test "through a rush of mashed keys, the cow, each vehicle and the gridlock are drawn where they are" {
   set_time_limit(120s)
-  (seed, left, top) = each((0, 0, 0), (1, 7, 3))
+
+  // Rush 11 is played here because it brings a chain that's too long for the nine digits.
+  (rush, seed, long_chain) = each((1, 0, 3), (1, 1, 3), (11, 11, 10))
+  (left, top) = if seed == 1 { (7, 3) } else { (0, 0) }
   var player = Player(), whims = random.new(seed), longest_chain = 0
+  player.state.restart(rush)
   player.session.resize((80 + 2 * left, 24 + 2 * top))
   keys = ["w", "a", "s", "d", "1", "2", "9", "\t"]
   player.press("wasd")
@@ -292,8 +371,12 @@ test "through a rush of mashed keys, the cow, each vehicle and the gridlock are 
     frame = player.frame()
     check_road(tiles_of(frame, left, top), player.state)
     check_panel(frame.text(), player.state)
-    longest_chain = max(longest_chain, player.state.chain().size)
+    check_scores(frame.text(), player.state.game)
+    if player.state.chain().size > longest_chain {
+      check_digits(player.state)
+      longest_chain = player.state.chain().size
+    }
   }
 
-  expect longest_chain >= 3 and player.state.game.cow.times_woken > 0
+  expect longest_chain >= long_chain and player.state.game.cow.times_woken > 0
 }
