@@ -4,6 +4,7 @@
 - It doesn't say how the two parts of the score are weighed. Here a vehicle is worth as much as a second of the longest nap.
 - It doesn't say what makes a spot "worse". Here it's the number of places where carts' and buses' routes would meet nose to nose. She starts just off the center, so that there's somewhere worse to go. From the worst spot, she moves to another that's as bad.
 - It doesn't say where a vehicle goes when it's backed out. Here it reverses to its own stop line, and so does anyone stuck in its way.
+- It doesn't say whether a vehicle that's still behind its stop line can be in a gridlock. Here it can't, even nose to tail with one that's backing in, since its queue rolls back to make way.
 
 ## Rules that must always hold
 1. No vehicle is ever on the cow, or on another vehicle.
@@ -18,7 +19,7 @@
 - Traffic keeps left. Scooters queue in the curb lane, and carts and buses in the inner one.
 - Traffic builds for two minutes and then eases. Every 20 seconds, one approach is picked to be twice as busy.
 - A vehicle is cleared when all of it has left the screen. Those still on the road at the end don't count.
-- Scooters honk after waiting 12 seconds, buses after 15 and carts after 18, and then every 2.5 seconds. Waiting inside the junction counts eight times over, and each cell of progress takes a little off. Buses are the loudest, and drivers off the screen aren't heard.
+- Scooters honk after waiting 12 seconds, buses after 15 and carts after 18, and then every 2.5 seconds. Waiting inside the junction counts eight times over, and each cell of progress takes a little off. Buses are the loudest, and drivers off the screen aren't heard, and don't grow impatient.
 - Noise fades with time, and is forgotten when she lies down again.
 - She walks a cell at a time, and waits for any vehicle in her way. She isn't napping until she gets there. Vehicles go around her, and she always leaves them room to.
 - A blocked scooter swerves into a gap if that's a better way, up to 12 times in a crossing. So a scooter, or the cow's moving, can sometimes undo a gridlock.

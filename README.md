@@ -19,19 +19,24 @@ It needs a terminal of at least 80 by 24.
 Dots show where each driver means to go, and the yellow bars show who's about to honk. Scooters dart through gaps, carts keep left the long way round, and buses swing wide. It pays to keep the junction down to two or three carts and buses at a time.
 
 ## What's proved
-- No vehicle is ever on the cow, or on another vehicle.
-- The chain that's picked for highlighting is closed: each vehicle in it needs a cell that the next is on, and none is being held by the officer. Whenever there's such a chain, one is picked. Drawing it, and who counts as held, are only tested.
-- Every vehicle that has arrived is waiting, on the road or counted as cleared. That it's counted only as it leaves the screen is tested.
-- A sleeping cow wakes exactly when the noise reaches her limit, and her longest nap is her longest unbroken run of sleep.
-- The rule for honking makes no noise until a driver's patience has run out. Passing the noise on to the cow is only tested.
+These are numbered as the rules in NOTES.md are.
+1. No vehicle is ever on the cow, or on another vehicle, and no vehicle's route goes through her. Which six cells she covers is only tested.
+2. The chain that's picked for highlighting is closed: each vehicle in it has left its queue, and needs a cell that the next is on. Whenever there's such a chain, one is picked. Drawing it, and that its numbers stay put, are only tested.
+3. Nobody crosses a halted stop line, in a tick or in any other change to the traffic, and a halt lasts until that side is beckoned. Which key waves which side is only tested, and so is that a beckoned queue goes.
+4. With everyone halted and the cow asleep, backing a vehicle out of each gridlock empties the junction, whichever ones you pick. What's proved is that each of those moves, and each tick without a gridlock, shrinks a count that can't shrink forever, and that no tick adds to it. How long that takes is only tested, and so is emptying it while she walks.
+5. The cow hears just the horns that were sounded, and each is from a driver on the screen who's standing, and whose patience has run out. She wakes exactly when the noise reaches her limit, and sleeps again only on the spot that she picked. How long drivers put up with waiting, how loud they are, and that her spot is a new and worse one are only tested.
+6. The vehicles that have arrived always number those that are waiting, on the road or cleared. Her longest nap is her longest unbroken run of sleep, and the score is worked out from that and the number cleared. A finished rush replaces the best score only by beating it. That a vehicle is counted just as it leaves the screen is only tested.
+
+## What's checked at run time
+The proofs are about calls that return. Indexes and arithmetic that the compiler can't prove safe are checked as the game runs, and so are a few assumptions, such as that a queued vehicle always has a route and that a route is joined up. Tests cover those two for every trip and every spot of the cow's.
 
 ## What's only tested
-src/rules.tests plays whole rush hours with a careless officer, and checks each move against a separate, plain reading of the rules:
-- Nobody crosses a halted stop line.
-- Halting everyone and backing vehicles out empties the junction within a minute.
-- The score matches the vehicles that left and the naps that she took.
+These play whole rush hours with a careless officer, and check each tick against a separate, plain reading of the rules:
+- src/rules.tests checks each move, each vehicle that's cleared and the chain's numbers. It also checks that the junction can be emptied within a minute, with the cow still or free to move.
+- src/noise.tests works out who should honk, what the cow should hear and when she should wake, and checks that she lies down somewhere else.
+- src/view.tests reads each cell of the road back from the screen, with the panel's scores and its list of the chain.
 
-Other tests cover the routes, her choice of a worse spot, the keys and the screen, and check that careful play beats waving everyone in. Indexes and arithmetic that the compiler can't prove safe are checked at run time.
+Other tests cover the routes, swerving and reversing, how the traffic builds and which approach is busiest, her choice of a worse spot, the keys and the result. They also check that careful play beats waving everyone in.
 
 ## Where things are
 | In src/ | What it has |
@@ -39,6 +44,7 @@ Other tests cover the routes, her choice of a worse spot, the keys and the scree
 | grid, vehicle, street | The map, and who is on each cell |
 | routes, chains | Finding a way across, and finding a closed chain |
 | traffic, backing, horns | How drivers move, reverse and honk |
+| course, proofs/ | Terms and lemmas for the proofs. None of it runs |
 | cow, game | Her naps and walks, and the rush hour's clock and score |
 | app, view, main | The interface's state, its keys, and the terminal |
 | board, panel, cards, palette | Drawing |
