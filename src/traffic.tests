@@ -335,3 +335,29 @@ test "the cow doesn't take a step that would leave a vehicle with no way through
   expect not traffic.move_cow(Spot { x: 8, y: 11 }) and traffic == before
   expect traffic.move_cow(Spot { x: 10, y: 11 })
 }
+
+// Beckons the only vehicle, and returns the cells of the junction that it drives through.
+fn Traffic.follow(edit self) -> List<Cell> {
+  @beckon(@street.vehicles[0].driver.trip.from)
+  var track = List<Cell>()
+  while not @street.vehicles.is_empty() {
+    track.push_unique(@street.vehicles[0].cells[0])
+    @tick()
+  }
+
+  track.filter(cell => cell.is_in_junction())
+}
+
+test "a vehicle that was halted while the cow moved still goes the way that its dots show" {
+  var traffic = Traffic(middle)
+  traffic.arrive(Trip { kind: each(Kind.all), from: :north, to: :south })
+  traffic.run(100)
+  expect traffic.move_cow(Spot { x: 8, y: 10 })
+  traffic.run(10)
+
+  dots = traffic.street.vehicles[0].driver.route.filter(cell => cell.is_in_junction())
+  expect traffic.follow() == dots
+
+  // It goes straight across, and not around where she used to be.
+  expect dots.size == grid.junction_size
+}
