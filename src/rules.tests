@@ -87,6 +87,26 @@ fn check_moves(before: Traffic, after: Traffic) {
   expect after.cleared == before.cleared + left_screen
 }
 
+// Once its dots are shown, a vehicle keeps to them, unless it swerves or backs out or the cow
+// moves.
+fn check_dots(before: Traffic, after: Traffic) {
+  if after.street.cow != before.street.cow { return }
+  for was in before.street.vehicles {
+    now = find(after, was.driver.id) else continue
+    if not (has_dots(was) and has_dots(now)) { continue }
+    if now.driver.swerves > was.driver.swerves { continue }
+    if now.driver.is_backing != was.driver.is_backing { continue }
+
+    if now.cells == was.cells {
+      expect now.driver.route == was.driver.route
+    } else {
+      expect now.cells == cells_after_move(was) and now.driver.route == was.driver.route[1..]
+    }
+  }
+}
+
+fn has_dots(driven: Vehicle) -> Bool { driven.is_at_stop_line() or not driven.is_queued() }
+
 fn numbered_ids(state: App) -> List<Int> {
   state.chain().map(index => state.game.traffic.street.vehicles[index].driver.id)
 }
@@ -108,6 +128,7 @@ fn checked_tick(edit state: App) {
   state.tick()
   check_numbers(shown, state)
   check_moves(before, state.game.traffic)
+  check_dots(before, state.game.traffic)
   check_gridlock(state, check_ground(state.game.traffic))
 }
 
