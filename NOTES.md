@@ -17,6 +17,7 @@
 ## Other rules
 - Every approach starts halted. A vehicle whose nose is over the line keeps going after a halt.
 - Traffic keeps left. Scooters queue in the curb lane, and carts and buses in the inner one.
+- A driver picks a route on reaching the stop line, and its dots then change only if the cow moves, or it swerves or backs out.
 - Traffic builds for two minutes and then eases. Every 20 seconds, one approach is picked to be twice as busy.
 - A vehicle is cleared when all of it has left the screen. Those still on the road at the end don't count.
 - Scooters honk after waiting 12 seconds, buses after 15 and carts after 18, and then every 2.5 seconds. Waiting inside the junction counts eight times over, and each cell of progress takes a little off. Buses are the loudest, and drivers off the screen aren't heard, and don't grow impatient.

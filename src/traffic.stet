@@ -93,8 +93,9 @@ pub fn Traffic.move_cow(edit self, to: Spot) -> Bool {
     invariant new_routes.size == index
     invariant every i in 0..index { course.is_good_route(@street.vehicles[i], new_routes[i], to) }
 
-    is_in_the_way = driven.driver.route.any(cell => to.covers(cell))
-    route = (if is_in_the_way { routes.plan(@street, driven) } else { driven.driver.route }) else {
+    // Whoever is next to go needn't drive around where she used to be.
+    is_stale = driven.is_at_stop_line() or driven.driver.route.any(cell => to.covers(cell))
+    route = (if is_stale { routes.plan(@street, driven) } else { driven.driver.route }) else {
       if not @street.move_cow(from) { panic("she has only just left that spot") }
       return false
     }
@@ -243,14 +244,17 @@ fn Traffic.try_to_move(edit self, index: Size) -> Bool {
 
   proof course.queued_is_in_lane(@street.vehicles[index])
   if @is_held(@street.vehicles[index]) { return false }
-  if @street.vehicles[index].is_at_stop_line() { @replan(index) }
   prove every other in 0..@street.vehicles.size {
     if @can_go(index) and @needs_cell_of(index, other) { @street.vehicles[index].driver.is_backing }
   }
 
   if @street.vehicles[index].driver.is_backing { @make_room_in_queue(index) }
   prove if @is_all_halted() { @loses_no_way(old self) }
-  @move_along(index)
+  if not @move_along(index) { return false }
+
+  // Its dots appear as it reaches the line, so this is its last chance to change its mind.
+  if @street.vehicles[index].is_at_stop_line() { @replan(index) }
+  true
 }
 
 // Moves a vehicle into the next cell of its route. Returns false if that's taken.
@@ -298,7 +302,7 @@ fn Traffic.weave(edit self, index: Size) {
 // Looks for a better route. If there's none at all, the old one is still good.
 fn Traffic.replan(edit self, index: Size) {
   require index < @street.vehicles.size
-  proved require @street.vehicles[index].is_queued() and not @is_all_halted()
+  proved require @street.vehicles[index].is_queued()
 
   route = routes.plan(@street, @street.vehicles[index]) else return
   @street.edit_driver(index, (edit driver) => driver.route = route)

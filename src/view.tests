@@ -356,8 +356,8 @@ fn check_panel(text: Str, state: App) {
 test "through a rush of mashed keys, the cow, each vehicle and the gridlock are drawn where they are" {
   set_time_limit(120s)
 
-  // Rush 11 is played here because it brings a chain that's too long for the nine digits.
-  (rush, seed, long_chain) = each((1, 0, 3), (1, 1, 3), (11, 11, 10))
+  // Rush 132 is played here because it brings a chain that's too long for the nine digits.
+  (rush, seed, long_chain) = each((1, 0, 3), (1, 1, 3), (132, 132, 10))
   (left, top) = if seed == 1 { (7, 3) } else { (0, 0) }
   var player = Player(), whims = random.new(seed), longest_chain = 0
   player.state.restart(rush)
