@@ -1,3 +1,5 @@
+import ./street { Spot }
+
 fn Game.run(edit self, ticks: Int) {
   for _ in 0..ticks { @tick() }
 }
@@ -153,4 +155,33 @@ test "care pays: it beats waving everyone in, and can keep the cow asleep all th
   expect careful.sum(game => game.score()) > careless.sum(game => game.score())
   expect careful.any(game => game.cow.times_woken == 0)
   expect careless.all(game => game.cow.times_woken > 0)
+}
+
+// Plays the same rushes with care, around a cow who never leaves this spot, and counts gridlocks.
+fn gridlocks_around(spot: Spot) -> Int {
+  var gridlocks = 0
+  for seed in 0..20 {
+    var source = Game(seed), flow = Traffic(spot), locked_ticks = 0
+    for tick in 0..rush_ticks {
+      if tick % 5 == 0 { flow.arrive(source.next_trip()) }
+      if tick % 8 == 0 { wave_with_care(edit flow) }
+      flow.tick()
+      chain = flow.gridlock()
+      locked_ticks = if chain is none { 0 } else { locked_ticks + 1 }
+      if locked_ticks > 12 and chain is some(members) {
+        flow.back_out(members[0])
+        gridlocks += 1
+      }
+    }
+  }
+
+  gridlocks
+}
+
+test "waking her in rush 1 doesn't make the junction easier" {
+  set_time_limit(120s)
+  var game = Game(1)
+  while game.cow.is_asleep() { game.tick() }
+  target = game.cow.target else panic("she's awake")
+  expect gridlocks_around(target) > gridlocks_around(cow.first_spot)
 }
