@@ -185,3 +185,24 @@ test "waking her in rush 1 doesn't make the junction easier" {
   target = game.cow.target else panic("she's awake")
   expect gridlocks_around(target) > gridlocks_around(cow.first_spot)
 }
+
+// Wakes many cows again and again, and returns the spots where they lay down.
+fn later_spots() -> List<Spot> {
+  var spots = List<Spot>()
+  for seed in 0..30 {
+    var sleeper = Cow(random.new(seed)), flow = Traffic(cow.first_spot)
+    for _ in 0..8 {
+      sleeper.tick(edit flow, cow.waking_din)
+      while not sleeper.is_asleep() { sleeper.tick(edit flow, 0) }
+      spots.push_unique(flow.street.cow)
+    }
+  }
+
+  spots
+}
+
+test "every spot that she moves to brings a careful officer more gridlocks than her first" {
+  set_time_limit(120s)
+  at_first = gridlocks_around(cow.first_spot)
+  expect later_spots().filter(spot => gridlocks_around(spot) <= at_first) == []
+}
