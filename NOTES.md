@@ -2,7 +2,7 @@
 
 ## Open questions about the spec
 - It doesn't say how the two parts of the score are weighed. Here a vehicle is worth as much as a second of the longest nap.
-- It doesn't say what makes a spot "worse". Here it's the number of places where carts' and buses' routes would meet nose to nose. She starts just off the center, so that there's somewhere worse to go. From the worst spot, she moves to another that's as bad.
+- It doesn't say what makes a spot "worse". Here it's the number of places where a cart's or a bus's route would meet another route nose to nose. That follows how many gridlocks a careful officer meets, but one who waves everyone in clears more at most of her later spots than at her first. She starts just off the center, so that there's somewhere worse to go. From the worst spot, she moves to the next worst.
 - It doesn't say where a vehicle goes when it's backed out. Here it reverses to its own stop line, and so does anyone stuck in its way.
 - It doesn't say whether a vehicle that's still behind its stop line can be in a gridlock. Here it can't, even nose to tail with one that's backing in, since its queue rolls back to make way.
 

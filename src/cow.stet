@@ -104,24 +104,24 @@ fn Cow.walk(edit self, edit traffic: Traffic, target: Spot) {
 const ranking: List<(Spot, Int)> =
   street.spots().map(spot => (spot, trouble(spot))).sorted_by(((_, amount)) => amount)
 
-// Counts the places where two trips would meet nose to nose with the cow here. Scooters are left
-// out, since they can usually dodge.
+// Counts the places where a cart or a bus would meet another trip nose to nose with the cow here.
+// A scooter can usually dodge, so it counts only as something that they meet.
 fn trouble(spot: Spot) -> Int {
-  var moves = Map<(Cell, Cell), Int>(), meetings = 0
-  for kind in [Kind.cart, Kind.bus] {
+  var moves = Map<(Cell, Cell), Int>(), stubborn_moves = List<(Cell, Cell)>()
+  for kind in Kind.all {
     for from in Side.all {
       for to in Side.all.filter(side => side != from) {
         driven = Vehicle(0, Trip { kind, from, to }, 0)
         route = routes.plan(Street(spot), driven) else panic("there's room around the cow")
         for i in 1..route.size {
-          meetings += moves.get((route[i], route[i - 1])) else 0
           moves.increment((route[i - 1], route[i]))
+          if kind is not :scooter { stubborn_moves.push((route[i - 1], route[i])) }
         }
       }
     }
   }
 
-  meetings
+  stubborn_moves.sum(((from, to)) => moves.get((to, from)) else 0)
 }
 
 // If she's already in the worst of spots, this is the worst of the others.

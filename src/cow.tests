@@ -28,11 +28,11 @@ test "a din wakes her, and she walks off and starts a new nap" {
 
 test "her next spot is always worse, unless there's none that's worse" {
   here = street.spots()[each(0..street.spots().size)]
-  most = ranking[ranking.size - 1].1
+  most_elsewhere = street.spots().filter(spot => spot != here).map(spot => trouble(spot)).max()
   var whims = random.new(0)
   for _ in 0..20 {
     next = worse_spot(here, edit whims)
     expect next != here and street.spots().has(next)
-    expect trouble(next) > trouble(here) or trouble(next) == most
+    expect trouble(next) > trouble(here) or trouble(next) == most_elsewhere
   }
 }
