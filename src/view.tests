@@ -184,6 +184,16 @@ test "the game pauses in a terminal that's too small for it" {
   expect player.screen().contains("PAUSED")
 }
 
+test "Enter doesn't dismiss instructions that the terminal is too small to show" {
+  var player = Player(keys: "")
+  player.session.resize((60, 10))
+  _ = player.screen()
+  player.press("\r")
+  player.wait(5)
+  player.session.resize((80, 24))
+  expect player.screen().contains("Enter start")
+}
+
 test "the result stays up until another rush is asked for, and the best score is kept" {
   var player = Player()
   player.press("w")
