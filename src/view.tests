@@ -194,6 +194,20 @@ test "Enter doesn't dismiss instructions that the terminal is too small to show"
   expect player.screen().contains("Enter start")
 }
 
+test "in a terminal that's too small, Q quits and no other key does anything" {
+  phase = each(app.Phase.all)
+  start = App { ..gridlocked_player().state, phase }
+  printable = List.filled_by(95, i => "{Char(u8(32 + i))}")
+  for key in printable + ["\r", "\t", "\x1b", "\x1b[A", "\x1b[B", "\x1b[C", "\x1b[D"] {
+    var player = Player { state: start, session: ui.Session((79, 24)) }
+    _ = player.screen()
+    player.press(key)
+    expect player.state.phase == phase and player.state.first_in_chain == start.first_in_chain
+    expect player.state.game.traffic == start.game.traffic
+    expect player.session.has_quit() == (key is "q" | "Q")
+  }
+}
+
 test "the result stays up until another rush is asked for, and the best score is kept" {
   var player = Player()
   player.press("w")
