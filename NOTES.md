@@ -27,5 +27,5 @@
 - If there are several gridlocks, one is shown at a time, and its numbers stay put until it's broken.
 - Backing a vehicle out halts its approach. It reverses at half speed, and its queue waits and rolls back to make room.
 - If a vehicle is picked while it's already reversing, or has no way to reverse, bystanders push it off the road and it rejoins the back of its queue.
-- The game pauses in a terminal that's too small.
+- The game pauses in a terminal that's too small, and takes no key there but Q.
 - At the result, Enter starts the rush hour with the next number, and R repeats this one. The best score lasts until the program ends, and nothing is saved.

@@ -25,9 +25,10 @@ table keys_for(side: Side) -> (Key, Char) {
 // This runs again after every key or timer, so it changes the state only inside a handler.
 pub fn show(edit state: App) {
   ui.with_size((width, height) => {
-    fits = width >= columns and height >= rows
+    if width < columns or height < rows { return ask_for_room(edit state) }
+
     match state.phase {
-      :playing => play(edit state, fits)
+      :playing => play(edit state)
       :instructions | :paused => if ui.is_pressed(:enter) or is_typed('p') {
         state.phase = :playing
       }
@@ -38,10 +39,6 @@ pub fn show(edit state: App) {
     }
 
     if state.phase is not :playing and is_typed('q') { ui.quit() }
-    if not fits {
-      return ui.text("Make the terminal at least {columns} by {rows}, or press Q to quit.")
-    }
-
     ui.canvas((edit frame) => {
       frame = palette.blank_frame(frame.columns, frame.rows)
       put_centered(edit frame, screen(state))
@@ -49,15 +46,19 @@ pub fn show(edit state: App) {
   })
 }
 
+fn ask_for_room(edit state: App) {
+  if state.phase is :playing and ui.every("tick", tick) { state.phase = :paused }
+  if is_typed('q') { ui.quit() }
+  ui.text("Make the terminal at least {columns} by {rows}, or press Q to quit.")
+}
+
 // Takes a letter with or without Caps Lock.
 fn is_typed(letter: Char) -> Bool {
   ui.is_pressed(:char(letter)) or ui.is_pressed(:char(letter.upper_ascii()))
 }
 
-fn play(edit state: App, can_be_seen: Bool) {
-  if ui.every("tick", tick) {
-    if can_be_seen { state.tick() } else { state.phase = :paused }
-  }
+fn play(edit state: App) {
+  if ui.every("tick", tick) { state.tick() }
 
   for side in Side.all {
     (arrow, letter) = keys_for(side)
