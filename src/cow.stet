@@ -55,6 +55,9 @@ pub fn Cow.tick(edit self, edit traffic: Traffic, noise: Size) {
     @din == 0 and traffic.street.cow == target
   }
 
+  // She doesn't change her mind on the way.
+  claim if not (old self).is_asleep() and not @is_asleep() { @target == old @target }
+
   // A nap is an unbroken run of ticks that she slept through.
   claim @nap == if (old self).is_asleep() and @is_asleep() { old @nap + 1 } else { 0 }
   claim @longest_nap == max(old @longest_nap, @nap)

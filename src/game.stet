@@ -46,9 +46,13 @@ pub fn Game.score(self) -> Int {
 pub fn Game.tick(edit self) {
   claim @traffic.keeps_stop_lines(old @traffic)
 
+  // Time alone never changes a signal.
+  claim identical(@traffic.beckoned, old @traffic.beckoned)
+
   // The cow hears just the noise that the traffic made in this tick.
   claim before Cow.tick(noise: heard) { last Traffic.tick returned made and heard == made }
   claim Cow.tick.calls.size == if (old self).is_over() { 0 } else { 1 }
+  claim Traffic.tick.calls.size == Cow.tick.calls.size
 
   // With everyone halted and the cow asleep, the junction is emptying unless there's a gridlock.
   claim if not (old self).is_over() and (old @cow).is_asleep() and (old @traffic).is_all_halted() {

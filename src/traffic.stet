@@ -207,6 +207,9 @@ fn Traffic.drive(edit self, index: Size) -> Size {
       and result == horns.loudness(driver.trip.kind)
   }
 
+  // No horn that's sounded is left out.
+  claim result == horns.Temper.wait.calls.sum(call => call.result else 0)
+
   if @street.vehicles[index].driver.rest > 0 {
     @street.edit_driver(index, (edit driver) => driver.note_rest())
     return 0
