@@ -22,7 +22,7 @@
 - A vehicle is cleared when all of it has left the screen. Those still on the road at the end don't count.
 - Scooters honk after waiting 12 seconds, buses after 15 and carts after 18, and then every 2.5 seconds. Waiting inside the junction counts eight times over, and each cell of progress takes a little off. Buses are the loudest, and drivers off the screen aren't heard, and don't grow impatient.
 - Noise fades with time, and is forgotten when she lies down again.
-- She walks a cell at a time, and waits for any vehicle in her way. She isn't napping until she gets there. Vehicles go around her, and she always leaves them room to.
+- She walks a cell at a time, and waits only if vehicles block each step that would bring her nearer. She isn't napping until she gets there. Vehicles go around her, and she always leaves them room to.
 - A blocked scooter swerves into a gap if that's a better way, up to 12 times in a crossing. So a scooter, or the cow's moving, can sometimes undo a gridlock.
 - If there are several gridlocks, one is shown at a time, and its numbers stay put until it's broken.
 - Backing a vehicle out halts its approach. It reverses at half speed, and its queue waits and rolls back to make room.

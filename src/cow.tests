@@ -26,6 +26,20 @@ test "a din wakes her, and she walks off and starts a new nap" {
   expect 0 < cow.nap < 100 and cow.longest_nap == 301
 }
 
+test "she steps toward her spot the other way if a vehicle blocks one, and otherwise waits" {
+  (across, along) = (Spot { x: 9, y: 9 }, Spot { x: 8, y: 10 })
+  var traffic = Traffic(Spot { x: 8, y: 9 })
+  traffic.beckon(:north)
+  traffic.arrive(Trip { kind: :cart, from: :north, to: :south })
+  traffic.tick()
+  while not across.covers(traffic.street.vehicles[0].cells[0]) { traffic.tick() }
+
+  (target, next) = each((Spot { x: 9, y: 11 }, along), (across, traffic.street.cow))
+  var cow = Cow { whims: random.new(0), target }
+  cow.tick(edit traffic, 0)
+  expect traffic.street.cow == next and cow.target == target
+}
+
 test "her next spot is always worse, unless there's none that's worse" {
   here = street.spots()[each(0..street.spots().size)]
   most_elsewhere = street.spots().filter(spot => spot != here).map(spot => trouble(spot)).max()
