@@ -22,9 +22,9 @@ Dots show where each driver means to go, and the yellow bars show who's about to
 These are numbered as the rules in NOTES.md are.
 1. No vehicle is ever on the cow, or on another vehicle, and no vehicle's route goes through her. Which six cells she covers is only tested.
 2. The chain that's picked for highlighting is closed: each vehicle in it has left its queue, and needs a cell that the next is on. Whenever there's such a chain, one is picked. Drawing it, and that its numbers stay put, are only tested.
-3. Nobody crosses a halted stop line, in a tick or in any other change to the traffic, and a halt lasts until that side is beckoned. Which key waves which side is only tested, and so is that a beckoned queue goes.
+3. Nobody crosses a halted stop line, in a tick or in any other change to the traffic, and a halt lasts until that side is beckoned, which the game's own tick never does. Which key waves which side is only tested, and so is that a beckoned queue goes.
 4. With everyone halted and the cow asleep, backing a vehicle out of each gridlock empties the junction, whichever ones you pick. What's proved is that each of those moves, and each tick without a gridlock, shrinks a count that can't shrink forever, and that no tick adds to it. How long that takes is only tested, and so is emptying it while she walks.
-5. The cow hears just the horns that were sounded, and each is from a driver on the screen who's standing, and whose patience has run out. She wakes exactly when the noise reaches her limit, and sleeps again only on the spot that she picked. How long drivers put up with waiting, how loud they are, and that her spot is a new and worse one are only tested.
+5. The cow hears just the horns that were sounded, and each is from a driver on the screen who's standing, and whose patience has run out. She wakes exactly when the noise reaches her limit, and sleeps again only on the spot that she picked. That an impatient driver does honk, how long drivers put up with waiting, how loud they are, and that her spot is a new and worse one are only tested.
 6. The vehicles that have arrived always number those that are waiting, on the road or cleared. Her longest nap is her longest unbroken run of sleep, and the score is worked out from that and the number cleared. A finished rush replaces the best score only by beating it. That a vehicle is counted just as it leaves the screen is only tested.
 
 ## What's checked at run time
@@ -32,11 +32,11 @@ The proofs are about calls that return. Indexes and arithmetic that the compiler
 
 ## What's only tested
 These play whole rush hours with a careless officer, and check each tick against a separate, plain reading of the rules:
-- src/rules.tests checks each move, each vehicle that's cleared and the chain's numbers. It also checks that the junction can be emptied within a minute, with the cow still or free to move.
+- src/rules.tests checks each move, that vehicles keep to their dots, each vehicle that's cleared and the chain's numbers. It also checks that the junction can be emptied within a minute, with the cow still or free to move.
 - src/noise.tests works out who should honk, what the cow should hear and when she should wake, and checks that she lies down somewhere else.
 - src/view.tests reads each cell of the road back from the screen, with the panel's scores and its list of the chain.
 
-Other tests cover the routes, swerving and reversing, how the traffic builds and which approach is busiest, her choice of a worse spot, the keys and the result. They also check that careful play beats waving everyone in.
+Other tests cover the routes, swerving and reversing, how the traffic builds and which approach is busiest, her choice of a worse spot, the keys and the result. They also check that careful play beats waving everyone in, and that each spot she moves to brings a careful officer more gridlocks than her first. That each later move is worse than the last is only checked by her own count.
 
 ## Where things are
 | In src/ | What it has |

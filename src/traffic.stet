@@ -152,7 +152,7 @@ pub fn Traffic.tick(edit self) -> ignorable Size {
     if @street.vehicles[index].driver.route.is_empty() { @finish_route(index) }
   }
 
-  // This comes after all the moves, so that a scooter with a way out is never seen in a gridlock.
+  // This comes after all the moves, so that a scooter can swerve before it's seen in a gridlock.
   for index in 0..@street.vehicles.size { @weave(index) }
   @clear_way_back()
   noise
