@@ -1,20 +1,13 @@
 # Notes
 
-## Open questions about the spec
-- It doesn't say how the two parts of the score are weighed. Here a vehicle is worth as much as a second of the longest nap.
-- It doesn't say what makes a spot "worse". Here it's the number of places where a cart's or a bus's route would meet another route nose to nose. That follows how many gridlocks a careful officer meets, but one who waves everyone in clears more at most of her later spots than at her first. She starts just off the center, so that there's somewhere worse to go. From the worst spot, she moves to the next worst.
-- It doesn't say where a vehicle goes when it's backed out. Here it reverses to its own stop line, and so does anyone stuck in its way. Only the approach of the one that was picked is halted, though the others' could be too.
-- It doesn't say whether a vehicle that's still behind its stop line can be in a gridlock. Here it can't, even nose to tail with one that's backing in, since its queue rolls back to make way.
-- It doesn't say how long a chain has to last. Here it's called at once, so one that undoes itself can flash for a tenth of a second. The game could wait a moment first.
-- It doesn't say who gives way when she walks. Here she does, so traffic can keep her up for most of a rush. Drivers could stop for her instead.
-
 ## Rules that must always hold
 1. No vehicle is ever on the cow, or on another vehicle.
-2. The game calls gridlock when, and only when, a closed chain of vehicles each waits on the next, and that chain is what it highlights.
+2. Whatever is highlighted as a gridlock is a chain of vehicles, each waiting on the next, that's closed right now and has been for half a second. Whenever some chain has stayed closed for that long, one is highlighted.
 3. Nobody crosses a stop line that I've halted.
 4. I'm never stuck for good: by backing vehicles out, I can always empty the junction.
 5. Only drivers who have waited too long honk, and only enough honking wakes the cow. Then she lies down somewhere else.
 6. My score counts each vehicle that got through once, and the longest nap that she really took. No vehicle vanishes.
+7. A driver who has crossed never starts a honk or fills a bar.
 
 ## Other rules
 - Every approach starts halted. A vehicle whose nose is over the line keeps going after a halt.
@@ -22,13 +15,21 @@
 - A driver picks a route on reaching the stop line, and its dots then change only if the cow moves, or it swerves or backs out.
 - Traffic builds for two minutes and then eases. Every 20 seconds, one approach is picked to be twice as busy.
 - A vehicle is cleared when all of it has left the screen. Those still on the road at the end don't count.
+- A vehicle is worth as much as a second of the longest nap.
 - Scooters honk after waiting 12 seconds, buses after 15 and carts after 18, and then every 2.5 seconds. Waiting inside the junction counts eight times over, and each cell of progress takes a little off. Buses are the loudest, and drivers off the screen aren't heard, and don't grow impatient.
-- An approach's yellow bar follows its most impatient driver, even one who has crossed and is driving away.
+- A driver has crossed once the vehicle's nose has left the junction on its way out, even if its tail hasn't. One that reverses to its own stop line hasn't crossed.
+- An approach's yellow bar follows its most impatient driver who hasn't crossed.
+- A honk that began before its driver crossed ends as usual, and the approach's sign says HONK HONK! until it does.
 - Noise fades with time, and is forgotten when she lies down again.
-- She walks a cell at a time, and waits only if vehicles block each step that would bring her nearer. She isn't napping until she gets there. Vehicles go around her, and she always leaves them room to.
+- A spot is "worse" if it has more places where a cart's or a bus's route would meet another route nose to nose. She starts just off the center, so that there's somewhere worse to go. From the worst spot, she moves to the next worst.
+- The walking cow gives way, and making room for her is the officer's job. She walks a cell at a time, and waits only if vehicles block each step that would bring her nearer. She isn't napping until she gets there. Vehicles go around her, and she always leaves them room to.
 - A blocked scooter swerves into a gap if that's a better way, up to 12 times in a crossing. So a scooter, or the cow's moving, can sometimes undo a gridlock.
-- If there are several gridlocks, one is shown at a time, and its numbers stay put until it's broken.
-- Backing a vehicle out halts its approach. It reverses at half speed, and its queue waits and rolls back to make room.
+- A vehicle behind its stop line is never in a gridlock.
+- A gridlock is called once the same chain, with each vehicle waiting on the same next one, has stayed closed for five ticks after it first closed. Paused time doesn't count. Until then nothing marks it, and the digits and Tab do nothing to it. The wait changes only what's shown and what can be picked.
+- The call ends the moment that the chain is broken, by a tick or by a key. If it closes again, or closes with other vehicles, the wait starts afresh.
+- Each chain has its own wait, which runs while another is shown. One is shown at a time, and its numbers stay put until it's broken.
+- A backed-out vehicle reverses to its own stop line at half speed, and so does anyone stuck in its way. Only the picked vehicle's approach is halted. A queue waits and rolls back to make room for one that's reversing into it.
+- Off the screen, a newcomer may get ahead of a vehicle that was rolled back.
 - If a vehicle is picked while it's already reversing, or has no way to reverse, bystanders push it off the road and it rejoins the back of its queue.
 - The game pauses in a terminal that's too small, and takes no key there but Q.
 - At the result, Enter starts the rush hour with the next number, and R repeats this one. The best score lasts until the program ends, and nothing is saved.
