@@ -26,7 +26,8 @@ pub type Temper { pub readonly waited: Size = 0, until_next_honk: Size = 0 }
 
 pub fn Temper.new() -> Temper { Temper {} }
 
-// Passes a tick that doesn't try the driver's patience: on the move, or off the screen.
+// Passes a tick that doesn't try the driver's patience: on the move, off the screen, or once
+// across.
 pub fn Temper.roll(edit self, has_gained_cell: Bool) {
   if @until_next_honk > 0 { @until_next_honk -= 1 }
   if has_gained_cell { @waited = max(@waited - relief, 0) }

@@ -1,5 +1,5 @@
-// Follows rule 5 through whole rush hours, from each driver's wait to the cow's next spot. The
-// model has its own numbers, and learns who stood still by watching the vehicles.
+// Follows rules 5 and 7 through whole rush hours, from each driver's wait to the cow's next spot.
+// The model has its own numbers, and learns who stood still by watching the vehicles.
 import random
 import ./app { App }
 import ./game { Game }
@@ -21,7 +21,7 @@ table loudness(kind: Kind) -> Int {
   :bus     => 50
 }
 
-data Nerves { waited: Int = 0, honked_at: Int? = none }
+data Nerves { waited: Int = 0, honked_at: Int? = none, has_crossed: Bool = false }
 
 data Model {
   // These are by the vehicle's id.
@@ -58,20 +58,31 @@ fn stood_at(was: Vehicle, before: Traffic, after: Traffic) -> Cell? {
   if is_rolled_first { now.cells[0] } else { was.cells[0] }
 }
 
+fn is_in_junction(cell: Cell) -> Bool { 7 <= cell.x < 15 and 7 <= cell.y < 15 }
+
+// Says whether a vehicle's nose left the junction in this tick, other than by reversing.
+fn is_driving_out(was: Vehicle, after: Traffic) -> Bool {
+  now = find(after, was.driver.id) else return false
+  not (was.driver.is_backing or now.driver.is_backing)
+    and is_in_junction(was.cells[0])
+    and not is_in_junction(now.cells[0])
+}
+
 // Returns the noise that the drivers should have made in this tick.
 fn Model.listen(edit self, before: Traffic, after: Traffic, time: Int) -> Int {
   var noise = 0
   for was in before.street.vehicles {
     edit nerves = @drivers.get_or_insert(was.driver.id, Nerves {})
     kind = was.driver.trip.kind
+    if is_driving_out(was, after) { nerves.has_crossed = true }
     front = stood_at(was, before, after) else {
       has_gained_cell = was.driver.rest == 0 and not was.driver.is_backing
       if has_gained_cell { nerves.waited = max(nerves.waited - 8, 0) }
       continue
     }
 
-    if not (0 <= front.x < 22 and 0 <= front.y < 22) { continue }
-    nerves.waited += if 7 <= front.x < 15 and 7 <= front.y < 15 { 8 } else { 1 }
+    if nerves.has_crossed or not (0 <= front.x < 22 and 0 <= front.y < 22) { continue }
+    nerves.waited += if is_in_junction(front) { 8 } else { 1 }
     if nerves.waited < patience(kind) { continue }
     if nerves.honked_at is some(last) and time - last < 25 { continue }
     nerves.honked_at = time
@@ -86,6 +97,7 @@ fn Model.check_drivers(self, game: Game) {
   for driven in game.traffic.street.vehicles {
     nerves = @drivers.get(driven.driver.id) else Nerves {}
     expect driven.driver.temper.waited == nerves.waited
+    expect driven.has_crossed() == nerves.has_crossed
     expect driven.driver.temper.is_honking()
       == (nerves.honked_at is some(last) and game.ticks - last < 6)
   }

@@ -217,9 +217,10 @@ fn Traffic.drive(edit self, index: Size) -> Size {
 
   if @try_to_move(index) { return 0 }
 
-  // Those who can't be seen are too far away to be heard, though a honk that has begun still ends.
+  // Those who can't be seen are too far away to be heard, and those who have crossed are content.
+  // A honk that has begun still ends.
   front = @street.vehicles[index].cells[0]
-  if not front.is_on_screen() {
+  if not front.is_on_screen() or @street.vehicles[index].has_crossed() {
     @street.edit_driver(index, (edit driver) => driver.temper.roll(has_gained_cell: false))
     return 0
   }

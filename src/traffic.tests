@@ -361,3 +361,34 @@ test "a vehicle that was halted while the cow moved still goes the way that its 
   // It goes straight across, and not around where she used to be.
   expect dots.size == grid.junction_size
 }
+
+// A north bus has just begun to honk at a cart, which stands in its way on the south road. The bus
+// has its nose on this row, and the junction's last row is 14.
+fn bus_honking_at_cart(nose: Int) -> Traffic {
+  var traffic = Traffic(Spot { x: 8, y: 9 })
+  for (kind, front) in [(Kind.cart, nose + 2), (Kind.bus, nose)] {
+    cells = List.filled_by(kind.length, i => (11, front - i))
+    route = List.filled_by(grid.map_size + kind.length - 1 - front, i => (11, front + 1 + i))
+    traffic.place(Trip { kind, from: :north, to: :south }, cells, route)
+  }
+
+  traffic.street.edit_driver(0, (edit driver) => driver.rest = 100)
+  traffic.street.edit_driver(1, (edit driver) => {
+    while driver.temper.wait(:bus, is_in_junction: true) == 0 {}
+  })
+
+  traffic
+}
+
+test "a driver whose nose has left the junction finishes a honk, and starts no other" {
+  (nose, honks) = each((14, 3), (15, 0))
+  var traffic = bus_honking_at_cart(nose), noise = 0
+  for tick in 1..=75 {
+    noise += traffic.tick()
+    if tick < 25 {
+      expect traffic.street.vehicles[1].driver.temper.is_honking() == (tick < 6)
+    }
+  }
+
+  expect noise == honks * horns.loudness(:bus)
+}

@@ -66,6 +66,11 @@ pub fn Vehicle.is_queued(self) -> Bool {
   not @driver.is_backing and @cells[0].road() == @driver.trip.from
 }
 
+// Says whether its nose has left the junction on its way out, even if its tail hasn't.
+pub fn Vehicle.has_crossed(self) -> Bool {
+  not @driver.is_backing and @cells[0].road() == @driver.trip.to
+}
+
 pub fn Vehicle.is_at_stop_line(self) -> Bool {
   @is_queued() and @cells[0] == grid.way_in(@driver.trip.from, @driver.trip.kind.lane, 0)
 }
