@@ -7,7 +7,7 @@ import ./horns
 import ./palette { asphalt, black, bold, pavement, plain, white }
 import ./street { Spot }
 import ./traffic { Traffic }
-import ./vehicle { Kind, Vehicle }
+import ./vehicle { Driver, Kind, Vehicle }
 
 pub const columns = 2 * map_size
 pub const rows = map_size
@@ -98,23 +98,27 @@ fn draw_signal(edit frame: Frame, flow: Traffic, side: Side) {
 
 const mood_width = 12
 
-// Shows how near the most impatient driver from this side is to honking.
 fn draw_mood(edit frame: Frame, flow: Traffic, side: Side) {
   Sign { column, row, .. } = sign_for(side)
-  drivers =
-    flow.street.vehicles.map(driven => driven.driver).filter(driver => driver.trip.from == side)
-  if drivers.any(driver => driver.temper.is_honking()) {
+  vehicles = flow.street.vehicles
+  if vehicles.any(driven => driven.driver.trip.from == side and driven.driver.temper.is_honking()) {
     return frame.put(column, row + 2, " HONK HONK! ", bold(black, palette.yellow))
   }
 
-  strains =
-    drivers.map(driver => driver.temper.waited * mood_width / horns.patience(driver.trip.kind))
-  frame.put(
-    column,
-    row + 2,
-    palette.gauge(strains.max() else 0, mood_width),
-    plain(palette.yellow, pavement),
-  )
+  bar = palette.gauge(bar_length(vehicles, side), mood_width)
+  frame.put(column, row + 2, bar, plain(palette.yellow, pavement))
+}
+
+// Measures how near the most impatient driver who has yet to cross from this side is to honking.
+fn bar_length(vehicles: [Vehicle], side: Side) -> Int {
+  var longest = 0
+  for driven in vehicles {
+    Driver { trip, temper, .. } = driven.driver
+    if trip.from != side or driven.has_crossed() { continue }
+    longest = max(longest, temper.waited * mood_width / horns.patience(trip.kind))
+  }
+
+  longest
 }
 
 pub table color_of(kind: Kind) -> Color {

@@ -2,6 +2,7 @@
 import random
 import extra/tui { Color }
 import ./grid { Cell }
+import ./horns
 import ./street { Spot }
 import ./vehicle { Trip, Vehicle }
 
@@ -121,16 +122,90 @@ test "an approach that's kept waiting is seen to honk" {
   expect has_honked
 }
 
+// Reads an approach's yellow bar from the screen. While a driver honks, it has words instead.
+fn bar_of(text: Str, side: Side, left: Size = 0, top: Size = 0) -> Text {
+  (column, row) = match side {
+    :north => (27, 5)
+    :east => (31, 15)
+    :south => (4, 18)
+    :west => (1, 8)
+  }
+
+  text.lines()[top + row].char_list()[left + column..].first_items(12).map(c => "{c}").join("")
+}
+
+fn bar(length: Int) -> Text { "■".repeat(length) + "·".repeat(12 - length) }
+
+const honk = " HONK HONK! "
+
 test "it's the sign of the driver's own approach that honks" {
-  (from, column, row) =
-    each((Side.north, 27, 5), (Side.east, 31, 15), (Side.south, 4, 18), (Side.west, 1, 8))
+  from = each(Side.all)
   var player = Player()
   player.state.game.traffic.arrive(Trip { kind: :bus, from, to: from.opposite() })
   while player.state.game.traffic.tick() == 0 {}
 
   text = player.screen()
   expect text.count("HONK HONK!") == 1
-  expect text.lines()[row].char_list()[column + 1..].first_items(10) == "HONK HONK!".char_list()
+  expect bar_of(text, from) == honk
+}
+
+test "in rush 37, a bus that's driving away behind a cart fills no bar and doesn't honk" {
+  var player = Player()
+  player.state.restart(37)
+  for tick in 0..221 {
+    if tick % 35 == 0 { player.press(" " + ["w", "d", "s", "a"][tick / 35 % 4]) }
+    if tick == 216 {
+      expect player.state.game.traffic.street.vehicles.any(driven => {
+        driven.driver.trip == Trip { kind: :bus, from: :east, to: :south }
+          and driven.cells[0].road() == :south
+      })
+
+      expect bar_of(player.screen(), :east) == bar(0)
+    }
+
+    player.wait(1)
+  }
+
+  expect player.state.game.ticks == 221 and player.state.game.cow.din == 0
+  expect not player.screen().contains("HONK")
+}
+
+fn Player.first_vehicle(self) -> Vehicle { @state.game.traffic.street.vehicles[0] }
+
+test "a bar follows a cart through the junction, and is empty once its nose is on the road out" {
+  var player = Player()
+  player.state.game.traffic.arrive(Trip { kind: :cart, from: :north, to: :south })
+  while bar_of(player.screen(), :north) != bar(11) { player.state.game.traffic.tick() }
+
+  player.press("w")
+  while player.first_vehicle().cells[0].road() != :south {
+    length = player.first_vehicle().driver.temper.waited * 12 / 180
+    expect length > 0 and bar_of(player.screen(), :north) == bar(length)
+    player.state.game.traffic.tick()
+  }
+
+  expect player.first_vehicle().cells[1].is_in_junction()
+  while not player.state.game.traffic.street.vehicles.is_empty() {
+    expect bar_of(player.screen(), :north) == bar(0) and player.state.game.traffic.cleared == 0
+    expect player.first_vehicle().cells.any(cell => cell.is_on_screen())
+    player.state.game.traffic.tick()
+  }
+
+  expect player.state.game.traffic.cleared == 1
+}
+
+test "a bus that has reversed onto its own road still fills its bar, and honks when it stands" {
+  var player = gridlocked_player()
+  expect player.first_vehicle().driver.temper.waited >= 150
+  player.press("1")
+  while player.first_vehicle().cells[0].road() != :north { player.state.game.traffic.tick() }
+  while player.first_vehicle().driver.is_backing {
+    expect bar_of(player.screen(), :north) == bar(12)
+    player.state.game.traffic.tick()
+  }
+
+  while player.first_vehicle().driver.rest > 0 { player.state.game.traffic.tick() }
+  expect player.state.game.traffic.tick() == 50 and bar_of(player.screen(), :north) == honk
 }
 
 test "the panel follows the clock, the nap and the score" {
@@ -351,6 +426,19 @@ fn check_scores(text: Str, rush: game.Game) {
   expect has_words(text, "Longest nap {clock(rush.cow.longest_nap)}")
 }
 
+// A bar is as long as the wait of its most impatient driver, leaving out those on their road out.
+fn check_bars(text: Str, left: Size, top: Size, vehicles: [Vehicle]) {
+  for side in Side.all {
+    own = vehicles.filter(driven => driven.driver.trip.from == side)
+    lengths = own
+      .filter(driven => driven.cells.all(cell => cell.road() is none or cell.road() == side))
+      .map(driven => driven.driver.temper.waited * 12 / horns.patience(driven.driver.trip.kind))
+    is_honking = own.any(driven => driven.driver.temper.is_honking())
+    expect bar_of(text, side, left, top)
+      == if is_honking { honk } else { bar(min(lengths.max() else 0, 12)) }
+  }
+}
+
 // Presses each digit in a copy of the game. Its vehicle backs out, or is pushed off the road.
 fn check_digits(state: App) {
   for place, index in state.chain().first_items(9) {
@@ -396,6 +484,7 @@ test "through a rush of mashed keys, the cow, each vehicle and the gridlock are 
     check_road(tiles_of(frame, left, top), player.state)
     check_panel(frame.text(), player.state)
     check_scores(frame.text(), player.state.game)
+    check_bars(frame.text(), left, top, player.state.game.traffic.street.vehicles)
     if player.state.chain().size > longest_chain {
       check_digits(player.state)
       longest_chain = player.state.chain().size
