@@ -1,6 +1,7 @@
 // The state of the interface, and what the player can do to it.
 import ./game { Game }
 import ./grid { Side }
+import ./watch { Watch }
 
 pub type Phase = instructions | playing | paused | over
 
@@ -8,6 +9,9 @@ pub data App {
   phase: Phase = :instructions,
   seed: Int,
   game: Game,
+  // This has to look after each tick and each backing out, since both can break a chain. It's kept
+  // out of the game, so that it can't change how anyone drives.
+  watch: Watch = Watch(),
   // The id of the vehicle that's number 1 in the gridlock. Keeping it stops the numbers from
   // changing under the player's fingers when a second chain closes.
   first_in_chain: Int? = none,
@@ -28,7 +32,9 @@ pub fn App.tick(edit self) {
   claim @best_score
     == if @game.is_over() { max(old @best_score, @game.score()) } else { old @best_score }
 
+  started = @game.ticks
   @game.tick()
+  @watch.look(@game.traffic.links(), @game.ticks - started)
   @renumber_from(0)
   if @game.is_over() {
     @phase = :over
@@ -48,14 +54,18 @@ pub fn App.halt_all(edit self) {
   for side in Side.all { @game.traffic.halt(side) }
 }
 
-// Returns the gridlock to highlight, in the order of its numbers. It's empty if there's none.
+// Returns the gridlock to highlight, in the order of its numbers. It's empty if no chain has stayed
+// closed for half a second.
 pub fn App.chain(self) -> List<Size> {
   claim result.is_empty() or @game.traffic.is_gridlock(result)
+  claim @game.traffic.is_made_of(result, @watch.lasting())
   claim if result.is_empty() {
-    every chain: List<Size> { not @game.traffic.is_gridlock(chain) }
+    every chain: List<Size> {
+      not (@game.traffic.is_gridlock(chain) and @game.traffic.is_made_of(chain, @watch.lasting()))
+    }
   }
 
-  @game.traffic.gridlock(@first_in_chain) else []
+  @game.traffic.gridlock(@first_in_chain, among: @watch.lasting()) else []
 }
 
 // Gives the number 1 to the vehicle at this place in the chain, counting from 0.
@@ -72,5 +82,6 @@ pub fn App.back_out(edit self, number: Int) {
 
   index = @chain().get(number - 1) else return
   @game.traffic.back_out(index)
+  @watch.look(@game.traffic.links(), ticks: 0)
   @renumber_from(0)
 }

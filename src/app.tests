@@ -6,11 +6,11 @@ fn App.numbered_sides(self) -> List<Side> {
   @chain().map(index => @game.traffic.street.vehicles[index].driver.trip.from)
 }
 
-// Beckons two approaches until their buses meet, and then gives the app a tick to see them.
+// Beckons two approaches until their buses meet, and then gives the app time to call it.
 fn App.lock(edit self, sides: [Side]) {
   for side in sides { @wave(side) }
   for _ in 0..100 { @game.traffic.tick() }
-  @tick()
+  for _ in 0..=5 { @tick() }
 }
 
 // A bus waits on each side. North's would meet west's, and south's would meet east's.

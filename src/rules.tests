@@ -16,42 +16,64 @@ fn is_joined(cells: [Cell]) -> Bool {
   }
 }
 
-// Returns which vehicle is on each cell.
+// Returns the id of the vehicle that's on each cell.
 fn check_ground(flow: Traffic) -> Map<Cell, Int> {
   cow = cow_cells(flow)
   var owners = Map<Cell, Int>()
-  for index, driven in flow.street.vehicles {
+  for driven in flow.street.vehicles {
     expect driven.cells.size == driven.driver.trip.kind.length and is_joined(driven.cells)
     expect is_joined([driven.cells[0]] + driven.driver.route)
     expect not driven.driver.route.any(cell => cow.has(cell))
     for cell in driven.cells {
       expect cell.is_paved() and not cow.has(cell) and not owners.has(cell)
-      owners[cell] = index
+      owners[cell] = driven.driver.id
     }
   }
 
   owners
 }
 
-// Sets aside everyone who isn't waiting on a vehicle that's left. Whoever remains is in a closed
-// chain, or stuck behind one.
-fn check_gridlock(state: App, owners: Map<Cell, Int>) {
-  flow = state.game.traffic
+// Returns every closed chain, as ids from the lowest, in the order that they wait on each other.
+fn closed_chains(flow: Traffic) -> List<List<Int>> {
+  owners = check_ground(flow)
   var waits = Map<Int, Int>()
-  for index, driven in flow.street.vehicles {
+  for driven in flow.street.vehicles {
     // Someone who's still in a queue can make way by rolling back.
     if driven.is_queued() { continue }
-    if owners.get(driven.driver.route[0]) is some(other) { waits[index] = other }
+    if owners.get(driven.driver.route[0]) is some(other) { waits[driven.driver.id] = other }
   }
 
-  while waits.keys().first_where(index => not waits.has(waits.get(index) else index))
-      is some(free) {
-    _ = waits.swap_remove(free)
+  var closed = List<List<Int>>()
+  for first, _ in waits {
+    var chain: List<Int> = [first]
+    while waits.get(chain[chain.size - 1]) is some(next) {
+      if next == first and chain.min() == first { closed.push(chain) }
+      if chain.has(next) { break }
+      chain.push(next)
+    }
   }
 
-  chain = state.chain()
-  expect chain.is_empty() == waits.is_empty()
-  for place, index in chain { expect waits.get(index) == chain[(place + 1) % chain.size] }
+  closed
+}
+
+// Follows whole chains, where the game times each link.
+data Referee {
+  now: Int = 0,
+  // Each chain that's closed, and the tick that it has been closed since.
+  closed_at: Map<List<Int>, Int> = Map(),
+}
+
+// This is called after every tick and every key.
+fn Referee.check_gridlock(edit self, state: App) {
+  closed = closed_chains(state.game.traffic)
+  @closed_at = Map.of(closed, chain => (chain, @closed_at.get(chain) else @now))
+  due = closed.filter(chain => @closed_at.get(chain) is some(tick) and @now >= tick + 5)
+
+  shown = numbered_ids(state)
+  expect shown.is_empty() == due.is_empty()
+  if shown.find_min_by(id => id) is some(lowest) {
+    expect due.has(shown[lowest..] + shown[..lowest])
+  }
 }
 
 fn find(flow: Traffic, id: Int) -> Vehicle? {
@@ -122,27 +144,34 @@ fn check_numbers(shown: [Int], state: App) {
   expect shown.is_empty() or numbered_ids(state) == shown
 }
 
-fn checked_tick(edit state: App) {
+fn checked_tick(edit state: App, edit referee: Referee) {
   before = state.game.traffic
   shown = numbered_ids(state)
   state.tick()
   check_numbers(shown, state)
   check_moves(before, state.game.traffic)
   check_dots(before, state.game.traffic)
-  check_gridlock(state, check_ground(state.game.traffic))
+  referee.now += 1
+  referee.check_gridlock(state)
 }
 
 // Halts everyone, and backs vehicles out of any gridlock, until the junction is empty. This has its
 // own clock and its own copy of the cow, so that it can run past the end of the rush.
-fn check_can_empty(start: App, edit whims: random.Rng, can_cow_move: Bool) {
+fn check_can_empty(start: App, take referee: Referee, edit whims: random.Rng, can_cow_move: Bool) {
   var state = copy start, cow = copy start.game.cow
   state.halt_all()
   for _ in 0..600 {
     if state.game.traffic.street.vehicles.all(driven => driven.is_queued()) { return }
-    if not state.chain().is_empty() { state.back_out(1 + whims.below(state.chain().size)) }
+    if not state.chain().is_empty() {
+      state.back_out(1 + whims.below(state.chain().size))
+      referee.check_gridlock(state)
+    }
+
     noise = state.game.traffic.tick()
     if can_cow_move { cow.tick(edit state.game.traffic, noise) }
-    check_gridlock(state, check_ground(state.game.traffic))
+    state.watch.look(state.game.traffic.links(), ticks: 1)
+    referee.now += 1
+    referee.check_gridlock(state)
   }
 
   panic("the junction is still blocked after a minute")
@@ -157,27 +186,31 @@ test "the rules hold under a careless officer, who can always empty the junction
   reaction_ticks = each(1, 30, 300)
 
   var state = App(seed), whims = random.new(seed), nap = 0, longest_nap = 0, gridlocks = 0
+  var referee = Referee {}
   for side in Side.all { state.wave(side) }
   while not state.game.is_over() {
     if whims.below(wave_ticks) == 0 {
       shown = numbered_ids(state)
       state.wave(Side.all[whims.below(4)])
       expect numbered_ids(state) == shown
+      referee.check_gridlock(state)
     }
 
     if not state.chain().is_empty() and whims.below(reaction_ticks) == 0 {
       state.back_out(1 + whims.below(state.chain().size))
-      check_gridlock(state, check_ground(state.game.traffic))
+      referee.check_gridlock(state)
       gridlocks += 1
     }
 
     was_asleep = state.game.cow.is_asleep()
-    checked_tick(edit state)
+    checked_tick(edit state, edit referee)
     nap = if was_asleep and state.game.cow.is_asleep() { nap + 1 } else { 0 }
     longest_nap = max(longest_nap, nap)
 
     if state.game.ticks % 200 == 0 {
-      for can_cow_move in [false, true] { check_can_empty(state, edit whims, can_cow_move) }
+      for can_cow_move in [false, true] {
+        check_can_empty(state, referee, edit whims, can_cow_move)
+      }
     }
   }
 

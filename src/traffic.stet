@@ -8,6 +8,7 @@ import ./horns
 import ./routes
 import ./street { Spot, Street }
 import ./vehicle { Driver, Trip, Vehicle }
+import ./watch { Link }
 
 // After this many swerves in one crossing, a scooter keeps to its route. So scooters can't dance
 // around each other forever, in a jam that would never be called gridlock.
@@ -355,15 +356,54 @@ pub spec fn Traffic.is_gridlock(self, chain: [Size]) -> Bool {
     }
 }
 
-// Returns the positions of a closed chain of vehicles, each of which waits on the next. If the
-// vehicle whose id is `first` is in one, the chain begins with it.
-pub fn Traffic.gridlock(self, first: Int? = none) -> List<Size>? {
-  claim if result is some(chain) { @is_gridlock(chain) }
-  claim if result is none {
-    every chain: List<Size> { not @is_gridlock(chain) }
+// Names the wait of the vehicle at position `a` on the one at `b`.
+pub fn Traffic.link(self, a: Size, b: Size) -> Link {
+  require a < @street.vehicles.size, b < @street.vehicles.size
+
+  Link { waiter: @street.vehicles[a].driver.id, blocker: @street.vehicles[b].driver.id }
+}
+
+// Lists who waits on whom, for those who have left their queues. No signal changes that.
+pub fn Traffic.links(self) -> List<Link> {
+  var links = List<Link>()
+  for index, driven in @street.vehicles {
+    if not driven.is_queued() and @blocker(driven) is some(other) {
+      links.push(@link(index, other))
+    }
   }
 
-  waits = @waits()
+  links
+}
+
+// Every link of this chain is one of these.
+pub spec fn Traffic.is_made_of(self, chain: [Size], links: Set<Link>) -> Bool {
+  every i in 0..chain.size {
+    next = if i + 1 < chain.size { chain[i + 1] } else { chain[0] }
+    chain[i] < @street.vehicles.size
+      and next < @street.vehicles.size
+      and links.has(@link(chain[i], next))
+  }
+}
+
+// Returns the positions of a closed chain of vehicles, each of which waits on the next. If the
+// vehicle whose id is `first` is in one, the chain begins with it. With `among`, a chain counts
+// only if it's made of those links.
+pub fn Traffic.gridlock(self, first: Int? = none, among: Set<Link>? = none) -> List<Size>? {
+  claim if result is some(chain) { @is_gridlock(chain) }
+  claim if result is some(chain) and among is some(links) { @is_made_of(chain, links) }
+  claim if result is none {
+    every chain: List<Size> {
+      if @is_gridlock(chain) { among is some(links) and not @is_made_of(chain, links) }
+    }
+  }
+
+  var waits = @waits()
   proof @closed_is_gridlock(waits)
+  if among is some(links) {
+    for index in 0..waits.size {
+      if waits[index] is some(other) and not links.has(@link(index, other)) { waits[index] = none }
+    }
+  }
+
   chains.find(waits, @street.vehicles.find_where(driven => driven.driver.id == first))
 }

@@ -81,7 +81,11 @@ fn gridlocked_player() -> Player {
     traffic.beckon(trip.from)
   }
 
-  for _ in 0..100 { traffic.tick() }
+  for _ in 0..100 {
+    traffic.tick()
+    player.state.watch.look(traffic.links(), ticks: 1)
+  }
+
   player
 }
 
@@ -468,8 +472,8 @@ fn check_panel(text: Str, state: App) {
 test "through a rush of mashed keys, the cow, each vehicle and the gridlock are drawn where they are" {
   set_time_limit(120s)
 
-  // Rush 132 is played here because it brings a chain that's too long for the nine digits.
-  (rush, seed, long_chain) = each((1, 0, 3), (1, 1, 3), (132, 132, 10))
+  // Rush 65 is played here because it brings a chain that's too long for the nine digits.
+  (rush, seed, long_chain) = each((1, 0, 3), (1, 1, 3), (65, 65, 10))
   (left, top) = if seed == 1 { (7, 3) } else { (0, 0) }
   var player = Player(), whims = random.new(seed), longest_chain = 0
   player.state.restart(rush)

@@ -1,0 +1,49 @@
+// Times each link of a chain, so that a gridlock is only called once it has lasted. A chain has
+// stayed closed for as long as its youngest link has held, so each chain has its own wait.
+
+// This is half a second.
+const ticks_to_call = 5
+
+// One vehicle waiting on another. These are ids, since positions shift as vehicles leave.
+pub data Link { waiter: Int, blocker: Int }
+
+// Has each link that held at the last look, and the ticks since it began.
+pub type Watch { pub readonly ages: Map<Link, Size> = Map() }
+
+pub fn Watch.new() -> Watch { Watch {} }
+
+// Takes in the links that hold now, `ticks` after the last look. Any other is forgotten.
+pub fn Watch.look(edit self, links: [Link], ticks: Size) {
+  var ages = Map<Link, Size>()
+  for link in links {
+    ages[link] = if @ages.get(link) is some(age) { age + ticks } else { 0 }
+  }
+
+  @ages = ages
+}
+
+// Returns the links that have held for long enough to be part of a gridlock that's called.
+pub fn Watch.lasting(self) -> Set<Link> {
+  var lasting = Set<Link>()
+  for link, age in @ages {
+    if age >= ticks_to_call { lasting.add(link) }
+  }
+
+  lasting
+}
+
+test "a link lasts after five ticks, and starts afresh if it's broken even between two ticks" {
+  (steady, broken) = (Link { waiter: 1, blocker: 2 }, Link { waiter: 2, blocker: 1 })
+  var watch = Watch()
+  for _ in 0..5 { watch.look([steady, broken], ticks: 1) }
+  watch.look([steady], ticks: 0)
+  expect watch.lasting().is_empty()
+
+  for _ in 0..5 {
+    watch.look([steady, broken], ticks: 1)
+    expect watch.lasting() == Set.of([steady])
+  }
+
+  watch.look([steady, broken], ticks: 1)
+  expect watch.lasting() == Set.of([steady, broken])
+}
