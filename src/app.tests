@@ -41,6 +41,36 @@ test "a gridlock keeps its numbers when a second one closes, which is shown once
   expect state.game.traffic.is_backing_into(first[0]) and state.numbered_sides() == second
 }
 
+// Says whether the bus from this side is in a closed chain, whether or not that has been called.
+fn App.is_locked(self, side: Side) -> Bool {
+  flow = @game.traffic
+  index =
+    flow.street.vehicles.find_where(driven => driven.driver.trip.from == side) else return false
+  flow.gridlock(first: flow.street.vehicles[index].driver.id)?.first() == index
+}
+
+test "of two chains the earlier is called first, and the other's wait runs while it's shown" {
+  (first, second) = each(
+    ([Side.north, Side.west], [Side.south, Side.east]),
+    ([Side.south, Side.east], [Side.north, Side.west]),
+  )
+  var state = four_buses()
+  for _ in 0..50 { state.game.traffic.tick() }
+  for side in first { state.wave(side) }
+  for _ in 0..2 { state.tick() }
+  for side in second { state.wave(side) }
+  while not state.is_locked(first[0]) { state.tick() }
+
+  for ticks in 1..=15 {
+    state.tick()
+    expect state.is_locked(second[0]) == (ticks >= 2)
+    expect state.numbered_sides() == if ticks >= 5 { first.list() } else { [] }
+  }
+
+  state.back_out(1)
+  expect state.numbered_sides() == second
+}
+
 test "numbers that Tab has moved stay where they were moved to" {
   var state = four_buses()
   state.lock([Side.north, Side.west])

@@ -114,6 +114,83 @@ test "a number that no vehicle shows does nothing" {
   expect player.state.game.traffic == before
 }
 
+// Starts this rush with every approach beckoned.
+fn reckless_player(rush: Int) -> Player {
+  var player = Player()
+  player.state.restart(rush)
+  player.press("wasd")
+  player
+}
+
+fn Player.wait_until(edit self, ticks: Int) {
+  @wait(ticks - @state.game.ticks)
+  expect @state.game.ticks == ticks
+}
+
+// Says whether the screen marks a gridlock, which the board and the panel have to agree on.
+fn Player.sees_gridlock(edit self) -> Bool {
+  frame = @frame()
+  is_red = tiles_of(frame, 0, 0).any((_, tile) => tile.background == palette.red)
+  expect frame.text().contains("GRIDLOCK") == is_red
+  is_red
+}
+
+fn Player.has_closed_chain(self) -> Bool { @state.game.traffic.gridlock() is not none }
+
+test "in rush 1, three chains undo themselves unseen, and the first gridlock is called at tick 520" {
+  var player = reckless_player(1), changes = List<Int>()
+  for tick in 1..=520 {
+    was_closed = player.has_closed_chain()
+    player.wait_until(tick)
+    if player.has_closed_chain() != was_closed { changes.push(tick) }
+    expect player.sees_gridlock() == (tick == 520)
+  }
+
+  expect changes == [449, 451, 467, 471, 512, 514, 515]
+  text = player.screen()
+  expect text.contains("south scooter waits on") and text.contains("west scooter waits on")
+}
+
+test "in rush 4, a highlight goes as soon as its chain has undone itself" {
+  var player = reckless_player(4)
+  for tick in 169..=178 {
+    player.wait_until(tick)
+    expect player.has_closed_chain() == (170 <= tick <= 177)
+    expect player.sees_gridlock() == (175 <= tick <= 177)
+    for words in ["east scooter waits on", "west cart waits on"] {
+      expect player.screen().contains(words) == (175 <= tick <= 177)
+    }
+  }
+}
+
+test "in rush 8, the digits and Tab do nothing until the gridlock is called" {
+  var player = reckless_player(8)
+  player.wait_until(74)
+  before = player.state.game.traffic
+  player.press(each("1", "2", "\t"))
+  expect player.has_closed_chain() and not player.sees_gridlock()
+  expect player.state.game.traffic == before and player.screen().count("  GO") == 4
+
+  player.wait_until(75)
+  expect player.screen().contains("1  south cart waits on 2")
+  expect player.screen().contains("2  north bus waits on 1")
+  player.press("1")
+  expect player.state.game.traffic.is_backing_into(:south) and not player.sees_gridlock()
+  expect player.screen().contains("South HALT") and player.screen().count("  GO") == 3
+}
+
+test "paused time doesn't count toward calling a gridlock" {
+  var player = reckless_player(8)
+  player.wait_until(72)
+  player.press("p")
+  player.wait(100)
+  player.press("\r")
+  for tick in 72..=75 {
+    player.wait_until(tick)
+    expect player.sees_gridlock() == (tick == 75)
+  }
+}
+
 test "an approach that's kept waiting is seen to honk" {
   var player = Player(), has_honked = false
   player.wait(100)
