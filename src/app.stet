@@ -1,7 +1,7 @@
 // The state of the interface, and what the player can do to it.
 import ./game { Game }
 import ./grid { Side }
-import ./watch { Watch }
+import ./watch { Link, Watch }
 
 pub type Phase = instructions | playing | paused | over
 
@@ -32,6 +32,8 @@ pub fn App.tick(edit self) {
   claim @best_score
     == if @game.is_over() { max(old @best_score, @game.score()) } else { old @best_score }
 
+  claim @has_looked(old self, if (old @game).is_over() { 0 } else { 1 })
+
   started = @game.ticks
   @game.tick()
   @watch.look(@game.traffic.links(), @game.ticks - started)
@@ -42,14 +44,32 @@ pub fn App.tick(edit self) {
   }
 }
 
+// The watch has just the links that hold now. Those that it had before are older by these ticks.
+spec fn App.has_looked(self, before: App, ticks: Int) -> Bool {
+  (every link: Link { @watch.ages.has(link) == @game.traffic.has_link(link) })
+    and @watch.has_aged(before.watch, ticks)
+}
+
+// This chain is closed, and each of its links has held for at least this many ticks.
+spec fn App.has_lasted(self, chain: [Size], ticks: Int) -> Bool {
+  @game.traffic.is_gridlock(chain) and every a in chain {
+    every b: Size {
+      if @game.traffic.is_waiting_on(a, b) { @watch.has_held(@game.traffic.link(a, b), ticks) }
+    }
+  }
+}
+
 // Beckons an approach that's halted, or halts one that's going.
 pub fn App.wave(edit self, side: Side) {
+  claim @game.traffic.street == old @game.traffic.street and identical(@watch, old @watch)
+
   edit traffic = @game.traffic
   if traffic.beckoned.has(side) { traffic.halt(side) } else { traffic.beckon(side) }
 }
 
 pub fn App.halt_all(edit self) {
   claim @game.traffic.is_all_halted()
+  claim @game.traffic.street == old @game.traffic.street and identical(@watch, old @watch)
 
   for side in Side.all { @game.traffic.halt(side) }
 }
@@ -58,11 +78,9 @@ pub fn App.halt_all(edit self) {
 // closed for half a second.
 pub fn App.chain(self) -> List<Size> {
   claim result.is_empty() or @game.traffic.is_gridlock(result)
-  claim @game.traffic.is_made_of(result, @watch.lasting())
+  claim result.is_empty() or @has_lasted(result, 5)
   claim if result.is_empty() {
-    every chain: List<Size> {
-      not (@game.traffic.is_gridlock(chain) and @game.traffic.is_made_of(chain, @watch.lasting()))
-    }
+    every chain: List<Size> { not @has_lasted(chain, 5) }
   }
 
   @game.traffic.gridlock(@first_in_chain, among: @watch.lasting()) else []
@@ -70,6 +88,8 @@ pub fn App.chain(self) -> List<Size> {
 
 // Gives the number 1 to the vehicle at this place in the chain, counting from 0.
 pub fn App.renumber_from(edit self, place: Size) {
+  claim identical(self, App { ..old self, first_in_chain: @first_in_chain })
+
   @first_in_chain = @chain().get(place).map(index => @game.traffic.street.vehicles[index].driver.id)
 }
 
@@ -78,6 +98,13 @@ pub fn App.back_out(edit self, number: Int) {
   // Whichever vehicle the player picks, it helps.
   claim if (old @game.traffic).is_all_halted() and 1 <= number <= (old self).chain().size {
     @game.traffic.is_emptier(old @game.traffic)
+  }
+
+  // A chain that this breaks is forgotten at once, and one that isn't called can't be picked.
+  claim if 1 <= number <= (old self).chain().size {
+    @has_looked(old self, 0)
+  } else {
+    identical(self, old self)
   }
 
   index = @chain().get(number - 1) else return

@@ -335,7 +335,7 @@ spec fn Traffic.are_waits(self, waits: [Size?]) -> Bool {
 
 // The vehicle at position `a` has left its queue, and the one at `b` is on the cell that it needs.
 // Someone who's still in a queue can make way by rolling back, and so is never in a gridlock.
-spec fn Traffic.is_waiting_on(self, a: Size, b: Size) -> Bool {
+pub spec fn Traffic.is_waiting_on(self, a: Size, b: Size) -> Bool {
   @needs_cell_of(a, b) and not course.is_in_queue(@street.vehicles[a])
 }
 
@@ -359,14 +359,31 @@ pub spec fn Traffic.is_gridlock(self, chain: [Size]) -> Bool {
 // Names the wait of the vehicle at position `a` on the one at `b`.
 pub fn Traffic.link(self, a: Size, b: Size) -> Link {
   require a < @street.vehicles.size, b < @street.vehicles.size
+  claim result.waiter == @street.vehicles[a].driver.id
+  claim result.blocker == @street.vehicles[b].driver.id
 
   Link { waiter: @street.vehicles[a].driver.id, blocker: @street.vehicles[b].driver.id }
 }
 
+pub spec fn Traffic.has_link(self, link: Link) -> Bool {
+  any a in 0..@street.vehicles.size {
+    any b in 0..@street.vehicles.size { @is_waiting_on(a, b) and link == @link(a, b) }
+  }
+}
+
 // Lists who waits on whom, for those who have left their queues. No signal changes that.
 pub fn Traffic.links(self) -> List<Link> {
+  claim every link: Link { result.has(link) == @has_link(link) }
+
   var links = List<Link>()
   for index, driven in @street.vehicles {
+    invariant every link in links { @has_link(link) }
+    invariant every a in 0..index {
+      every b in 0..@street.vehicles.size {
+        if @is_waiting_on(a, b) { links.has(@link(a, b)) }
+      }
+    }
+
     if not driven.is_queued() and @blocker(driven) is some(other) {
       links.push(@link(index, other))
     }
@@ -375,13 +392,12 @@ pub fn Traffic.links(self) -> List<Link> {
   links
 }
 
-// Every link of this chain is one of these.
-pub spec fn Traffic.is_made_of(self, chain: [Size], links: Set<Link>) -> Bool {
-  every i in 0..chain.size {
-    next = if i + 1 < chain.size { chain[i + 1] } else { chain[0] }
-    chain[i] < @street.vehicles.size
-      and next < @street.vehicles.size
-      and links.has(@link(chain[i], next))
+// Each member's link to the one that it waits on is one of these.
+spec fn Traffic.is_made_of(self, chain: [Size], links: Set<Link>) -> Bool {
+  every a in chain {
+    every b: Size {
+      if @is_waiting_on(a, b) { links.has(@link(a, b)) }
+    }
   }
 }
 
@@ -397,13 +413,33 @@ pub fn Traffic.gridlock(self, first: Int? = none, among: Set<Link>? = none) -> L
     }
   }
 
-  var waits = @waits()
+  waits = @waits()
   proof @closed_is_gridlock(waits)
-  if among is some(links) {
-    for index in 0..waits.size {
-      if waits[index] is some(other) and not links.has(@link(index, other)) { waits[index] = none }
-    }
+  preferred = @street.vehicles.find_where(driven => driven.driver.id == first)
+  links = among else return chains.find(waits, preferred)
+  kept = @waits_among(waits, links)
+  prove every chain: List<Size> {
+    chains.is_closed(kept, chain) == (@is_gridlock(chain) and @is_made_of(chain, links))
+  } by {
+    @closed_among(waits, links, kept, chain)
   }
 
-  chains.find(waits, @street.vehicles.find_where(driven => driven.driver.id == first))
+  chains.find(kept, preferred)
+}
+
+// Leaves out each wait that isn't one of these links.
+fn Traffic.waits_among(self, waits: [Size?], links: Set<Link>) -> List<Size?> {
+  require waits.size == @street.vehicles.size
+  claim @are_waits_among(result, waits, links)
+
+  List.filled_by(waits.size, index => {
+    other = try waits[index]
+    if links.has(@link(index, other)) { other } else { none }
+  })
+}
+
+spec fn Traffic.are_waits_among(self, kept: [Size?], waits: [Size?], links: Set<Link>) -> Bool {
+  kept.size == waits.size == @street.vehicles.size and every a in 0..kept.size {
+    every b in 0..kept.size { (kept[a] == b) == (waits[a] == b and links.has(@link(a, b))) }
+  }
 }

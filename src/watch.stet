@@ -14,6 +14,9 @@ pub fn Watch.new() -> Watch { Watch {} }
 
 // Takes in the links that hold now, `ticks` after the last look. Any other is forgotten.
 pub fn Watch.look(edit self, links: [Link], ticks: Size) {
+  claim every link: Link { @ages.has(link) == links.has(link) }
+  claim @has_aged(old self, ticks)
+
   var ages = Map<Link, Size>()
   for link in links {
     ages[link] = if @ages.get(link) is some(age) { age + ticks } else { 0 }
@@ -22,8 +25,21 @@ pub fn Watch.look(edit self, links: [Link], ticks: Size) {
   @ages = ages
 }
 
+// Each link is older by these ticks than it was before, unless it's new.
+pub spec fn Watch.has_aged(self, before: Watch, ticks: Int) -> Bool {
+  every link, age in @ages {
+    if before.ages.get(link) is some(was) { age == was + ticks } else { age == 0 }
+  }
+}
+
+pub spec fn Watch.has_held(self, link: Link, ticks: Int) -> Bool {
+  @ages.get(link) is some(age) and age >= ticks
+}
+
 // Returns the links that have held for long enough to be part of a gridlock that's called.
 pub fn Watch.lasting(self) -> Set<Link> {
+  claim every link: Link { result.has(link) == @has_held(link, 5) }
+
   var lasting = Set<Link>()
   for link, age in @ages {
     if age >= ticks_to_call { lasting.add(link) }

@@ -16,6 +16,30 @@ proof fn Traffic.closed_is_gridlock(self, waits: [Size?]) {
   }
 }
 
+// Leaving out some links loses just the gridlocks that have one of them.
+proof fn Traffic.closed_among(
+  self,
+  waits: [Size?],
+  links: Set<Link>,
+  kept: [Size?],
+  chain: [Size],
+) {
+  require @are_waits(waits), @are_waits_among(kept, waits, links)
+  require chains.is_closed(waits, chain) == @is_gridlock(chain)
+  claim chains.is_closed(kept, chain) == (@is_gridlock(chain) and @is_made_of(chain, links))
+
+  if chains.is_closed(kept, chain) {
+    prove chains.is_closed(waits, chain)
+    prove every i in 0..chain.size {
+      kept[chain[i]] == chain[if i == chain.size - 1 { 0 } else { i + 1 }]
+    }
+
+    prove @is_made_of(chain, links)
+  } else {
+    prove not (@is_gridlock(chain) and @is_made_of(chain, links))
+  }
+}
+
 // Of the queued vehicles in a chain, the one that's furthest back would have nobody to wait on it.
 proof fn Traffic.none_is_queued(self, waits: [Size?], chain: [Size]) {
   require @are_waits(waits), chains.is_closed(waits, chain)
