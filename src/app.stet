@@ -1,4 +1,6 @@
 // The state of the interface, and what the player can do to it.
+part proofs/calling
+
 import ./game { Game }
 import ./grid { Side }
 import ./watch { Link, Watch }
@@ -32,8 +34,19 @@ pub fn App.tick(edit self) {
   claim @best_score
     == if @game.is_over() { max(old @best_score, @game.score()) } else { old @best_score }
 
+  // The watch follows the rush's own clock, and misses no chain.
   claim @has_looked(old self, if (old @game).is_over() { 0 } else { 1 })
+  claim every chain: List<Size> { @has_lasted(chain, 0) == @game.traffic.is_gridlock(chain) }
 
+  // The wait can't leave the player stuck. With everyone halted and the cow asleep, either the
+  // junction gets emptier, or every closed chain comes a tick nearer to being called.
+  claim if not (old @game).is_over()
+      and (old @game.cow).is_asleep()
+      and (old @game.traffic).is_all_halted() {
+    @game.traffic.is_emptier(old @game.traffic) or @chains_have_aged(old self)
+  }
+
+  spec before = self
   started = @game.ticks
   @game.tick()
   @watch.look(@game.traffic.links(), @game.ticks - started)
@@ -42,20 +55,11 @@ pub fn App.tick(edit self) {
     @phase = :over
     @best_score = max(@best_score, @game.score())
   }
-}
 
-// The watch has just the links that hold now. Those that it had before are older by these ticks.
-spec fn App.has_looked(self, before: App, ticks: Int) -> Bool {
-  (every link: Link { @watch.ages.has(link) == @game.traffic.has_link(link) })
-    and @watch.has_aged(before.watch, ticks)
-}
-
-// This chain is closed, and each of its links has held for at least this many ticks.
-spec fn App.has_lasted(self, chain: [Size], ticks: Int) -> Bool {
-  @game.traffic.is_gridlock(chain) and every a in chain {
-    every b: Size {
-      if @game.traffic.is_waiting_on(a, b) { @watch.has_held(@game.traffic.link(a, b), ticks) }
-    }
+  prove if not before.game.is_over() and @game.traffic.keeps_places(before.game.traffic) {
+    @chains_have_aged(before)
+  } by {
+    @still_chains_age(before)
   }
 }
 

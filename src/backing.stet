@@ -34,6 +34,7 @@ fn Traffic.start_backing(edit self, index: Size) {
 // That's why every gridlock can be undone.
 fn Traffic.push_off(edit self, index: Size) {
   require index < @street.vehicles.size
+  proved require not course.is_in_queue(@street.vehicles[index])
 
   pushed = @street.remove(index)
   @backlog.push(pushed.driver.trip)

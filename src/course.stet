@@ -61,8 +61,8 @@ pub spec fn is_well_placed(driven: Vehicle) -> Bool {
     }
 }
 
-// A route avoids the cow. Going forward, it takes each cell up to the stop line, and never comes
-// back. Backing out, it ends just as the whole vehicle is behind that line.
+// A route avoids the cow. Going forward, it takes each cell up to the stop line, crosses that, and
+// never comes back. Backing out, it ends just as the whole vehicle is behind that line.
 pub spec fn is_good_route(driven: Vehicle, route: [Cell], cow: Spot) -> Bool {
   trip = driven.driver.trip
   (every i in 0..route.size { is_on_way(trip, route[i]) and not cow.covers(route[i]) })
@@ -71,7 +71,8 @@ pub spec fn is_good_route(driven: Vehicle, route: [Cell], cow: Spot) -> Bool {
       lead(driven) == max(first - 1, -1)
         and every i in 0..route.size { place(trip, route[i]) == max(first + i, -1) }
     } else {
-      every i in 0..route.size { place(trip, route[i]) == max(lead(driven) - 1 - i, -1) }
+      route.size > lead(driven)
+        and every i in 0..route.size { place(trip, route[i]) == max(lead(driven) - 1 - i, -1) }
     }
 }
 

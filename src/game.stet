@@ -61,6 +61,11 @@ pub fn Game.tick(edit self) {
       and if (old @traffic).should_flow() { @traffic.is_emptier(old @traffic) }
   }
 
+  // If it's no emptier, any gridlock is still there.
+  claim if (old @cow).is_asleep() and (old @traffic).is_all_halted() {
+    @traffic.is_emptier(old @traffic) or @traffic.keeps_places(old @traffic)
+  }
+
   if @is_over() { return }
   if @ticks % surge_ticks == 0 { @busiest = Side.all[@arrivals.below(Side.all.size)] }
   if @arrivals.chance(vehicles_per_second(@ticks) / F64(ticks_per_second)) {

@@ -45,6 +45,10 @@ pub type Traffic {
   claim every method except [move_cow] {
     if (old self).is_all_halted() { not (old self).is_emptier(self) }
   }
+  // And until the junction is emptier, nobody in it stirs, so a gridlock lasts until it's called.
+  claim every method except [move_cow] {
+    if (old self).is_all_halted() and not @is_emptier(old self) { @keeps_places(old self) }
+  }
 
 pub spec fn Traffic.keeps_stop_lines(self, before: Traffic) -> Bool {
   every side: Side {
@@ -140,6 +144,7 @@ pub fn Traffic.tick(edit self) -> ignorable Size {
   var noise: Size = 0
   for index in 0..@street.vehicles.size {
     invariant if start.is_all_halted() { not start.is_emptier(self) }
+    invariant if start.is_all_halted() and not @is_emptier(start) { @keeps_places(start) }
     invariant if start.is_all_halted() and not @is_emptier(start) {
       every other: Size {
         if start.can_go(other) { other >= index and @can_go(other) }

@@ -1,7 +1,8 @@
 // Why the junction can always be emptied. Once everyone is halted, what's left to do is measured by
 // two counts: the changes of plan that are left, and then the ticks that the present plans need.
 // Nothing but the cow's moving adds to it, and it can't shrink forever. Backing a vehicle out
-// shrinks it, and so does any tick without a gridlock.
+// shrinks it, and so does any tick without a gridlock. A tick that doesn't shrink it leaves each
+// closed chain as it was, so five of those bring a call.
 part of traffic
 
 // A vehicle may swerve until it has used up its swerves, start backing out, and finish.
@@ -36,6 +37,52 @@ pub spec fn Traffic.is_all_halted(self) -> Bool {
 pub spec fn Traffic.should_flow(self) -> Bool {
   (any driven in @street.vehicles { not course.is_in_queue(driven) })
     and every chain: List<Size> { not @is_gridlock(chain) }
+}
+
+// Everyone who had left their queue is where they were, and needs the same cell.
+pub spec fn Traffic.keeps_places(self, before: Traffic) -> Bool {
+  every i in 0..before.street.vehicles.size {
+    was = before.street.vehicles[i]
+    course.is_in_queue(was)
+      or (i < @street.vehicles.size and is_as_before(@street.vehicles[i], was))
+  }
+}
+
+spec fn is_as_before(now: Vehicle, was: Vehicle) -> Bool {
+  not course.is_in_queue(now)
+    and now.driver.id == was.driver.id
+    and now.cells == was.cells
+    and now.driver.route == was.driver.route
+}
+
+// If nobody has stirred, a gridlock is still there, with the same links.
+pub proof fn Traffic.keeps_gridlock(self, before: Traffic, chain: [Size]) {
+  require @keeps_places(before), before.is_gridlock(chain)
+  claim @is_gridlock(chain)
+  claim every a in chain {
+    every b: Size {
+      if @is_waiting_on(a, b) {
+        before.is_waiting_on(a, b) and @link(a, b) == before.link(a, b)
+      }
+    }
+  }
+
+  prove every i in 0..chain.size {
+    next = chain[if i == chain.size - 1 { 0 } else { i + 1 }]
+    before.is_waiting_on(chain[i], next)
+  }
+
+  prove every i in 0..chain.size {
+    chain[i] < @street.vehicles.size
+      and is_as_before(@street.vehicles[chain[i]], before.street.vehicles[chain[i]])
+  }
+
+  prove every i in 0..chain.size {
+    next = chain[if i == chain.size - 1 { 0 } else { i + 1 }]
+    @is_waiting_on(chain[i], next) and every b: Size {
+      if @is_waiting_on(chain[i], b) { b == next }
+    }
+  }
 }
 
 // This vehicle has left its queue, and nothing is in its way but a queue that can roll back.
