@@ -1,5 +1,6 @@
 // Draws the junction from above. A cell is two columns wide, which makes it about square.
 import extra/tui { Color, Frame, Style }
+import ./course
 import ./cow { Mood }
 import ./game { Game }
 import ./grid { Cell, Lane, Side, map_size }
@@ -105,20 +106,29 @@ fn draw_mood(edit frame: Frame, flow: Traffic, side: Side) {
     return frame.put(column, row + 2, " HONK HONK! ", bold(black, palette.yellow))
   }
 
-  bar = palette.gauge(bar_length(vehicles, side), mood_width)
+  bar = palette.gauge(bar_length(flow, side), mood_width)
   frame.put(column, row + 2, bar, plain(palette.yellow, pavement))
 }
 
 // Measures how near the most impatient driver who has yet to cross from this side is to honking.
-fn bar_length(vehicles: [Vehicle], side: Side) -> Int {
+fn bar_length(flow: Traffic, side: Side) -> Int {
+  claim every driven in flow.street.vehicles { result >= share_of_bar(driven, side) }
+  claim result == 0 or any driven in flow.street.vehicles { result == share_of_bar(driven, side) }
+
   var longest = 0
-  for driven in vehicles {
+  for driven in flow.street.vehicles {
     Driver { trip, temper, .. } = driven.driver
     if trip.from != side or driven.has_crossed() { continue }
     longest = max(longest, temper.waited * mood_width / horns.patience(trip.kind))
   }
 
   longest
+}
+
+// How much of this side's bar one driver would fill. It's none of it for a driver who has crossed.
+spec fn share_of_bar(driven: Vehicle, side: Side) -> Int {
+  if driven.driver.trip.from != side or course.has_crossed(driven) { return 0 }
+  driven.driver.temper.waited * 12 / horns.patience(driven.driver.trip.kind)
 }
 
 pub table color_of(kind: Kind) -> Color {

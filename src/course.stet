@@ -86,6 +86,11 @@ pub spec fn is_in_queue(driven: Vehicle) -> Bool {
     and every cell in driven.cells { behind(driven.driver.trip.from, cell) >= 0 }
 }
 
+// Its nose is on the road that it leaves by.
+pub spec fn has_crossed(driven: Vehicle) -> Bool {
+  not driven.driver.is_backing and behind(driven.driver.trip.to, driven.cells[0]) >= 0
+}
+
 pub proof fn queued_is_in_lane(driven: Vehicle) {
   require is_well_placed(driven)
   claim driven.is_queued() == is_in_queue(driven)

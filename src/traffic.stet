@@ -213,6 +213,12 @@ fn Traffic.drive(edit self, index: Size) -> Size {
       and result == horns.loudness(driver.trip.kind)
   }
 
+  // A driver who has crossed is neither heard nor seen to start a honk.
+  claim if course.has_crossed(@street.vehicles[index]) {
+    (was, now) = ((old @street).vehicles[index].driver, @street.vehicles[index].driver)
+    result == 0 and (was.temper.is_honking() or not now.temper.is_honking())
+  }
+
   // No horn that's sounded is left out.
   claim result == horns.Temper.wait.calls.sum(call => call.result else 0)
 
