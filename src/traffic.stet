@@ -258,7 +258,6 @@ fn Traffic.try_to_move(edit self, index: Size) -> Bool {
     not result and @street == old @street
   }
 
-  proof course.queued_is_in_lane(@street.vehicles[index])
   if @is_held(@street.vehicles[index]) { return false }
   prove every other in 0..@street.vehicles.size {
     if @can_go(index) and @needs_cell_of(index, other) { @street.vehicles[index].driver.is_backing }

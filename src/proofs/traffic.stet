@@ -30,11 +30,6 @@ proof fn Traffic.closed_among(
 
   if chains.is_closed(kept, chain) {
     prove chains.is_closed(waits, chain)
-    prove every i in 0..chain.size {
-      kept[chain[i]] == chain[if i == chain.size - 1 { 0 } else { i + 1 }]
-    }
-
-    prove @is_made_of(chain, links)
   } else {
     prove not (@is_gridlock(chain) and @is_made_of(chain, links))
   }
