@@ -16,33 +16,35 @@ It needs a terminal of at least 80 by 24.
 | Tab | Moves the numbers along the chain, for one that's longer than nine |
 | P, Esc or Q | Pauses. Then Enter resumes, and Q quits |
 
-Dots show where each driver means to go, and the yellow bars show who's about to honk. Scooters dart through gaps, carts keep left the long way round, and buses swing wide. It pays to keep the junction down to two or three carts and buses at a time.
+Dots show where each driver means to go, and the yellow bars show who's about to honk. Scooters dart through gaps, carts keep left the long way round, and buses swing wide. A gridlock turns red once it has lasted half a second, and a driver who has crossed is content. It pays to keep the junction down to two or three carts and buses at a time.
 
 ## What's proved
 These are numbered as the rules in NOTES.md are.
 1. No vehicle is ever on the cow, or on another vehicle, and no vehicle's route goes through her. Which six cells she covers is only tested.
-2. The chain that's picked for highlighting is closed: each vehicle in it has left its queue, and needs a cell that the next is on. Whenever there's such a chain, one is picked. Drawing it, and that its numbers stay put, are only tested.
+2. The chain that's picked for highlighting is closed: each vehicle in it has left its queue, and needs a cell that the next is on. Each of them has also waited on that same next one for five ticks, and whenever there's such a chain, one is picked. No other chain can be backed out. The half second is proved a step at a time: a new wait starts at 0, each tick of the rush adds one, no key adds any, and a wait that a tick or a key breaks is forgotten. That those steps add up to half a second for whole chains is tested, and so is that a pause stops the ticks. Drawing the chain, and that its numbers stay put, are only tested.
 3. Nobody crosses a halted stop line, in a tick or in any other change to the traffic, and a halt lasts until that side is beckoned, which the game's own tick never does. Which key waves which side is only tested, and so is that a beckoned queue goes.
-4. With everyone halted and the cow asleep, backing a vehicle out of each gridlock empties the junction, whichever ones you pick. What's proved is that each of those moves, and each tick without a gridlock, shrinks a count that can't shrink forever, and that no tick adds to it. How long that takes is only tested, and so is emptying it while she walks.
+4. With everyone halted and the cow asleep, backing a vehicle out of each gridlock empties the junction, whichever ones you pick. What's proved is that each of those moves, and each tick without a gridlock, shrinks a count that can't shrink forever, and that no tick adds to it. A tick that doesn't shrink it keeps every closed chain closed, and brings it a tick nearer to being called. How long that takes is only tested, and so is emptying it while she walks.
 5. The cow hears just the horns that were sounded, and each is from a driver on the screen who's standing, and whose patience has run out. She wakes exactly when the noise reaches her limit, and sleeps again only on the spot that she picked. That an impatient driver does honk, how long drivers put up with waiting, how loud they are, and that her spot is a new and worse one are only tested.
 6. The vehicles that have arrived always number those that are waiting, on the road or cleared. Her longest nap is her longest unbroken run of sleep, and the score is worked out from that and the number cleared. A finished rush replaces the best score only by beating it. That a vehicle is counted just as it leaves the screen is only tested.
+7. A driver whose nose is on the road out starts no honk. A bar's length is that of the most impatient of its approach's other drivers. That a driver who has crossed stays so, that a honk which has begun ends as usual, and drawing the bar are only tested.
 
 ## What's checked at run time
 The proofs are about calls that return. Indexes and arithmetic that the compiler can't prove safe are checked as the game runs, and so are a few assumptions, such as that a queued vehicle always has a route and that a route is joined up. Tests cover those two for every trip and every spot of the cow's.
 
 ## What's only tested
 These play whole rush hours with a careless officer, and check each tick against a separate, plain reading of the rules:
-- src/rules.tests checks each move, that vehicles keep to their dots, each vehicle that's cleared and the chain's numbers. It also checks that the junction can be emptied within a minute, with the cow still or free to move.
-- src/noise.tests works out who should honk, what the cow should hear and when she should wake, and checks that she lies down somewhere else.
-- src/view.tests reads each cell of the road back from the screen, with the panel's scores and its list of the chain.
+- src/rules.tests checks each move, that vehicles keep to their dots, each vehicle that's cleared and the chain's numbers. It notes when each whole chain closed, and checks after every tick and key that one is highlighted just when one has lasted half a second. It also checks that the junction can be emptied within a minute, with the cow still or free to move.
+- src/noise.tests works out who has crossed, who should honk, what the cow should hear and when she should wake, and checks that she lies down somewhere else.
+- src/view.tests reads each cell of the road back from the screen, with the yellow bars, the panel's scores and its list of the chain.
 
-Other tests cover the routes, swerving and reversing, how the traffic builds and which approach is busiest, her choice of a worse spot, the keys and the result. They also check that careful play beats waving everyone in, and that each spot she moves to brings a careful officer more gridlocks than her first. That each later move is worse than the last is only checked by her own count.
+Other tests cover the routes, swerving and reversing, how the traffic builds and which approach is busiest, her choice of a worse spot, the keys, the pause and the result. They also check that careful play beats waving everyone in, and that each spot she moves to brings a careful officer more gridlocks than her first. That each later move is worse than the last is only checked by her own count.
 
 ## Where things are
 | In src/ | What it has |
 |-|-|
 | grid, vehicle, street | The map, and who is on each cell |
 | routes, chains | Finding a way across, and finding a closed chain |
+| watch | How long each vehicle has waited on the next |
 | traffic, backing, horns | How drivers move, reverse and honk |
 | course, proofs/ | Terms and lemmas for the proofs. None of it runs |
 | cow, game | Her naps and walks, and the rush hour's clock and score |
