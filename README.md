@@ -14,7 +14,7 @@ It needs a terminal of at least 80 by 24.
 | Space | Halts every approach |
 | 1 to 9 | Backs out the vehicle with that number in a gridlock |
 | Tab | Moves the numbers along the chain, for one that's longer than nine |
-| P, Esc or Q | Pauses. Then Enter resumes, and Q quits |
+| P, Esc or Q | Pauses. Then Enter, P or Esc resumes, and Q quits |
 
 Dots show where each driver means to go, and the yellow bars show who's about to honk. Scooters dart through gaps, carts keep left the long way round, and buses swing wide. A gridlock turns red once it has lasted half a second, and a driver who has crossed is content. It pays to keep the junction down to two or three carts and buses at a time.
 

@@ -24,7 +24,7 @@ pub fn instructions() -> Frame {
 }
 
 pub fn pause() -> Frame {
-  card("PAUSED", ["Even the cow holds her breath."], "Enter resume   Q quit")
+  card("PAUSED", ["Even the cow holds her breath."], "Enter or Esc resume   Q quit")
 }
 
 fn verdict(longest_nap: Size) -> Str {

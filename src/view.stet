@@ -29,7 +29,8 @@ pub fn show(edit state: App) {
 
     match state.phase {
       :playing => play(edit state)
-      :instructions | :paused => if ui.is_pressed(:enter) or is_typed('p') {
+      :instructions => if ui.is_pressed(:enter) or is_typed('p') { state.phase = :playing }
+      :paused => if ui.is_pressed(:enter) or is_typed('p') or ui.is_pressed(:escape) {
         state.phase = :playing
       }
       :over => {

@@ -310,7 +310,7 @@ test "the cow is seen to stir before she gets up" {
 }
 
 test "the rush doesn't start until the instructions are dismissed" {
-  var player = Player(keys: "")
+  var player = Player(keys: each("", "\x1b"))
   player.wait(10)
   expect player.screen().contains("Enter start") and player.state.game.ticks == 0
 }
@@ -318,13 +318,13 @@ test "the rush doesn't start until the instructions are dismissed" {
 test "a pause stops the clock and the signals" {
   var player = Player()
   player.wait(5)
-  player.press(each("p", "q"))
+  player.press(each("p", "q", "\x1b"))
   player.press("w")
   player.wait(10)
   expect player.screen().contains("PAUSED") and not player.session.has_quit()
   expect player.state.game.ticks == 5 and player.state.game.traffic.beckoned.is_empty()
 
-  player.press(each("p", "\r"))
+  player.press(each("p", "\r", "\x1b"))
   player.wait(5)
   expect player.state.game.ticks == 10
 }

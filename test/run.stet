@@ -35,6 +35,10 @@ fn main() {
   terminal.add("w".bytes)
   wait_for(terminal, edit screen, "North  GO")
   wait_for(terminal, edit screen, "Time left    2:59")
+  terminal.add("\x1b".bytes)
+  wait_for(terminal, edit screen, "PAUSED")
+  terminal.add("\x1b".bytes)
+  wait_for(terminal, edit screen, "Time left    2:58")
   terminal.add("qq".bytes)
 
   // Read to the end, since it can't end while the terminal's buffer is full.
