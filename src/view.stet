@@ -82,6 +82,13 @@ fn put_centered(edit frame: Frame, inner: Frame) {
   frame.put_frame(left, top, inner)
 }
 
+// A card hides the whole of its rows, so that it can't cut through a word or a number.
+fn put_card(edit frame: Frame, card: Frame) {
+  var band = palette.blank_frame(frame.columns, card.rows)
+  put_centered(edit band, card)
+  put_centered(edit frame, band)
+}
+
 fn screen(state: App) -> Frame {
   var frame = palette.blank_frame(columns, rows)
   chain = state.chain()
@@ -90,9 +97,9 @@ fn screen(state: App) -> Frame {
   frame.put(0, rows - 1, key_help, plain(palette.gray))
   match state.phase {
     :playing => {}
-    :instructions => put_centered(edit frame, cards.instructions())
-    :paused => put_centered(edit frame, cards.pause())
-    :over => put_centered(edit frame, cards.result(state))
+    :instructions => put_card(edit frame, cards.instructions())
+    :paused => put_card(edit frame, cards.pause())
+    :over => put_card(edit frame, cards.result(state))
   }
 
   frame

@@ -393,6 +393,17 @@ test "the result stays up until another rush is asked for, and the best score is
   expect player.state.game.traffic == fresh.traffic
 }
 
+test "a card is shown whole, with nothing beside it" {
+  var player = gridlocked_player()
+  player.state.phase = each(app.Phase.instructions, app.Phase.paused, app.Phase.over)
+  player.session.resize(each((80, 24), (120, 40)))
+  lines = player.screen().lines().map(line => "{line.trim()}")
+  top = lines.find_where(line => line.starts_with("╭") and line.ends_with("╮"))
+  bottom = lines.find_where(line => line.starts_with("╰") and line.ends_with("╯"))
+  (some(first), some(last)) = (top, bottom) else panic("an edge is cut off, or isn't alone")
+  expect lines[first + 1..last].all(line => line.starts_with("│") and line.ends_with("│"))
+}
+
 // What the two columns of a map cell show.
 data Tile { text: Text, background: Color }
 
