@@ -45,6 +45,7 @@ Other tests cover the routes, swerving and reversing, how the traffic builds and
 | grid, vehicle, street | The map, and who is on each cell |
 | routes, chains | Finding a way across, and finding a closed chain |
 | watch | How long each vehicle has waited on the next |
+| pushes | Who has just been pushed off the road |
 | traffic, backing, horns | How drivers move, reverse and honk |
 | course, proofs/ | Terms and lemmas for the proofs. None of it runs |
 | cow, game | Her naps and walks, and the rush hour's clock and score |

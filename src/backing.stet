@@ -38,6 +38,7 @@ fn Traffic.push_off(edit self, index: Size) {
 
   pushed = @street.remove(index)
   @backlog.push(pushed.driver.trip)
+  @pushed_off.note(pushed.driver.trip)
 }
 
 // Whoever is stuck in the way of a vehicle that's backing out has to back out too.

@@ -5,6 +5,7 @@ import ./chains
 import ./course
 import ./grid { Cell, Lane, Side, junction_start }
 import ./horns
+import ./pushes { Pushes }
 import ./routes
 import ./street { Spot, Street }
 import ./vehicle { Driver, Trip, Vehicle }
@@ -22,6 +23,7 @@ pub type Traffic {
   pub readonly backlog: List<Trip> = [],
   pub readonly arrived: Int = 0,
   pub readonly cleared: Int = 0,
+  pub readonly pushed_off: Pushes = Pushes(),
   next_id: Int = 0,
 }
   // No vehicle vanishes, or is counted twice.
@@ -136,6 +138,7 @@ pub fn Traffic.tick(edit self) -> ignorable Size {
     @someone_can_go()
   }
 
+  @pushed_off.tick()
   for side in Side.all {
     for lane in Lane.all { @admit(side, lane) }
   }

@@ -321,6 +321,7 @@ test "a bus that has no way to reverse is pushed off the road, to the back of it
   expect traffic.street.vehicles.is_empty()
     and traffic.backlog == [cart, bus]
     and traffic.cleared == 0
+  expect traffic.pushed_off.trips() == [bus]
 }
 
 test "the cow doesn't take a step that would leave a vehicle with no way through" {

@@ -6,8 +6,9 @@ import ./board
 import ./cards
 import ./game
 import ./grid { Side }
-import ./palette { plain }
+import ./palette { bold, plain }
 import ./panel
+import ./vehicle { Trip }
 
 const columns = 80
 const rows = 24
@@ -89,11 +90,30 @@ fn put_card(edit frame: Frame, card: Frame) {
   put_centered(edit frame, band)
 }
 
+// Says what became of these vehicles. It counts those that there's no room to name.
+fn pushed_off_notice(trips: [Trip]) -> Text {
+  var names = trips.map(trip => "{trip.from.name} {trip.kind.name}")
+  if names is [name] {
+    return "The {name} was pushed off the road, and has rejoined its queue."
+  }
+
+  while not names.is_empty() {
+    more = if names.size < trips.size { " and {trips.size - names.size} more" } else { "" }
+    notice = "Pushed off, and queuing again: {names.join(", ")}{more}"
+    if notice.size <= columns { return notice }
+    _ = names.pop()
+  }
+
+  ""
+}
+
 fn screen(state: App) -> Frame {
   var frame = palette.blank_frame(columns, rows)
   chain = state.chain()
   frame.put_frame(0, 0, board.draw(state.game, chain))
   frame.put_frame(columns - panel.columns, 0, panel.draw(state.game, chain))
+  notice = pushed_off_notice(state.game.traffic.pushed_off.trips())
+  frame.put(0, rows - 2, notice, bold(palette.yellow))
   frame.put(0, rows - 1, key_help, plain(palette.gray))
   match state.phase {
     :playing => {}

@@ -114,6 +114,30 @@ test "a number that no vehicle shows does nothing" {
   expect player.state.game.traffic == before
 }
 
+test "for three seconds of play, the screen says that a vehicle was pushed off" {
+  notice = "The west bus was pushed off the road, and has rejoined its queue."
+  var player = gridlocked_player()
+  player.press("2")
+  expect not player.screen().contains("pushed off")
+
+  player.state.game.traffic.back_out(1)
+  player.press("p")
+  player.wait(50)
+  player.press("p")
+  for tick in 0..=30 {
+    expect player.screen().contains(notice) == (tick < 30)
+    player.wait(1)
+  }
+}
+
+test "the notice names as many vehicles as fit on its line, and counts the rest" {
+  trips = Side.all.map(from => Trip { kind: :scooter, from, to: from.opposite() })
+  expect pushed_off_notice(trips[..3])
+    == "Pushed off, and queuing again: north scooter, east scooter, south scooter"
+  expect pushed_off_notice(trips)
+    == "Pushed off, and queuing again: north scooter, east scooter and 2 more"
+}
+
 // Starts this rush with every approach beckoned.
 fn reckless_player(rush: Int) -> Player {
   var player = Player()
