@@ -22,7 +22,7 @@ pub fn draw(game: Game, chain: [Size]) -> Frame {
   draw_roads(edit frame)
   draw_scenery(edit frame)
   vehicles = game.traffic.street.vehicles
-  for driven in vehicles { draw_route(edit frame, driven) }
+  draw_routes(edit frame, vehicles)
   if game.cow.target is some(target) { draw_target(edit frame, target) }
   for side in Side.all { draw_signal(edit frame, game.traffic, side) }
   for driven in vehicles { draw_vehicle(edit frame, driven) }
@@ -132,38 +132,56 @@ spec fn share_of_bar(driven: Vehicle, side: Side) -> Int {
 }
 
 pub table color_of(kind: Kind) -> Color {
-  :scooter => palette.cyan
-  :cart    => palette.tan
-  :bus     => palette.blue
+  :scooter   => palette.cyan
+  :cart      => palette.tan
+  :bus       => palette.blue
+  :ambulance => palette.pink
+}
+
+// An ambulance's dots go over any others.
+fn draw_routes(edit frame: Frame, vehicles: [Vehicle]) {
+  for driven in vehicles {
+    if driven.driver.trip.kind is not :ambulance { draw_route(edit frame, driven, "· ") }
+  }
+
+  for driven in vehicles {
+    if driven.driver.trip.kind is :ambulance { draw_route(edit frame, driven, "* ") }
+  }
 }
 
 // Dots show where each driver in the junction, or next into it, means to go.
-fn draw_route(edit frame: Frame, driven: Vehicle) {
+fn draw_route(edit frame: Frame, driven: Vehicle, dot: Str) {
   if driven.is_queued() and not driven.is_at_stop_line() { return }
   style = plain(color_of(driven.driver.trip.kind), asphalt)
   for cell in driven.driver.route {
-    if cell.is_in_junction() { paint(edit frame, cell, "· ", style) }
+    if cell.is_in_junction() { paint(edit frame, cell, dot, style) }
   }
 }
 
 pub table nose(kind: Kind, heading: Side) -> Str {
-  _        | :north => `/\`
-  _        | :south => `\/`
-  :scooter | :east  => "o>"
-  :scooter | :west  => "<o"
-  _        | :east  => "=>"
-  _        | :west  => "<="
+  :ambulance | :north => "^^"
+  :ambulance | :east  => ">>"
+  :ambulance | :south => "vv"
+  :ambulance | :west  => "<<"
+  _          | :north => `/\`
+  _          | :south => `\/`
+  :scooter   | :east  => "o>"
+  :scooter   | :west  => "<o"
+  _          | :east  => "=>"
+  _          | :west  => "<="
 }
 
 pub table body(kind: Kind) -> Str {
-  :bus => "[]"
-  else => "##"
+  :bus       => "[]"
+  :ambulance => "++"
+  else       => "##"
 }
 
 pub table paintwork(kind: Kind) -> Style {
-  :scooter => bold(palette.cyan, asphalt)
-  :cart    => bold(black, palette.tan)
-  :bus     => bold(white, palette.blue)
+  :scooter   => bold(palette.cyan, asphalt)
+  :cart      => bold(black, palette.tan)
+  :bus       => bold(white, palette.blue)
+  :ambulance => bold(black, palette.pink)
 }
 
 fn draw_vehicle(edit frame: Frame, driven: Vehicle) {
@@ -193,7 +211,8 @@ table arrow(heading: Side) -> Str {
 
 // Its leading end has its number, and an arrow to the vehicle that it waits on.
 fn draw_gridlocked(edit frame: Frame, driven: Vehicle, number: Int) {
-  for cell in driven.cells { paint(edit frame, cell, "XX", plain(black, palette.red)) }
+  mark = if driven.driver.trip.kind is :ambulance { body(:ambulance) } else { "XX" }
+  for cell in driven.cells { paint(edit frame, cell, mark, plain(black, palette.red)) }
 
   toward = driven.cells[0].direction_to(driven.driver.route[0]) else panic("a route is joined up")
   digit = if number <= max_number { "{number}" } else { "+" }

@@ -108,10 +108,11 @@ const ranking: List<(Spot, Int)> =
   street.spots().map(spot => (spot, trouble(spot))).sorted_by(((_, amount)) => amount)
 
 // Counts the places where a cart or a bus would meet another trip nose to nose with the cow here.
-// A scooter can usually dodge, so it counts only as something that they meet.
+// A scooter can usually dodge, so it counts only as something that they meet. Ambulances don't
+// count at all.
 fn trouble(spot: Spot) -> Int {
   var moves = Map<(Cell, Cell), Int>(), stubborn_moves = List<(Cell, Cell)>()
-  for kind in Kind.all {
+  for kind in [Kind.scooter, Kind.cart, Kind.bus] {
     for from in Side.all {
       for to in Side.all.filter(side => side != from) {
         driven = Vehicle(0, Trip { kind, from, to }, 0)

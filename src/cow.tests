@@ -50,3 +50,9 @@ test "her next spot is always worse, unless there's none that's worse" {
     expect trouble(next) > trouble(here) or trouble(next) == most_elsewhere
   }
 }
+
+test "ambulances don't change which spots are worse" {
+  expect street.spots().map(spot => trouble(spot)) == [
+    106, 72, 77, 91, 206, 228, 233, 177, 262, 174, 174, 233, 216, 233, 228, 164, 138, 77, 72, 92,
+  ]
+}

@@ -4,10 +4,10 @@ fn Game.run(edit self, ticks: Int) {
   for _ in 0..ticks { @tick() }
 }
 
-test "the rush brings every kind of vehicle from every side" {
+test "the rush brings scooters, carts and buses from every side" {
   var game = Game(1)
   game.run(rush_ticks)
-  for kind in Kind.all {
+  for kind in [Kind.scooter, Kind.cart, Kind.bus] {
     for side in Side.all {
       expect game.traffic.backlog.any(trip => trip.kind == kind and trip.from == side)
     }

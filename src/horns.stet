@@ -1,4 +1,4 @@
-// When a driver honks. Times are in ticks.
+// When a driver honks. An ambulance's siren is its horn. Times are in ticks.
 import ./vehicle { Kind }
 
 // Standing in the junction is this many times as trying as standing in a queue.
@@ -11,15 +11,17 @@ const between_honks = 25
 const honk_ticks = 6
 
 pub table patience(kind: Kind) -> Size {
-  :scooter => 120
-  :cart    => 180
-  :bus     => 150
+  :scooter   => 120
+  :cart      => 180
+  :bus       => 150
+  :ambulance => 50
 }
 
 pub table loudness(kind: Kind) -> Size {
-  :scooter => 20
-  :cart    => 25
-  :bus     => 50
+  :scooter   => 20
+  :cart      => 25
+  :bus       => 50
+  :ambulance => 100
 }
 
 pub type Temper { pub readonly waited: Size = 0, until_next_honk: Size = 0 }

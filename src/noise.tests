@@ -10,15 +10,17 @@ import ./vehicle { Kind, Vehicle }
 
 // Times are in tenths of a second.
 table patience(kind: Kind) -> Int {
-  :scooter => 120
-  :bus     => 150
-  :cart    => 180
+  :scooter   => 120
+  :bus       => 150
+  :cart      => 180
+  :ambulance => 50
 }
 
 table loudness(kind: Kind) -> Int {
-  :scooter => 20
-  :cart    => 25
-  :bus     => 50
+  :scooter   => 20
+  :cart      => 25
+  :bus       => 50
+  :ambulance => 100
 }
 
 data Nerves { waited: Int = 0, honked_at: Int? = none, has_crossed: Bool = false }

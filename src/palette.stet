@@ -14,6 +14,7 @@ pub const cyan: Color = :numbered(87)
 pub const tan: Color = :numbered(179)
 pub const leaf: Color = :numbered(22)
 pub const blue: Color = :numbered(27)
+pub const pink: Color = :numbered(213)
 
 pub fn plain(color: Color, background: Color = night) -> Style { Style { color, background } }
 

@@ -82,9 +82,10 @@ fn draw_scores(edit frame: Frame, game: Game) {
 }
 
 table habit(kind: Kind) -> Str {
-  :scooter => "scooters dart through"
-  :cart    => "carts keep left"
-  :bus     => "buses swing wide"
+  :scooter   => "scooters dart through"
+  :cart      => "carts keep left"
+  :bus       => "buses swing wide"
+  :ambulance => "ambulances can't wait"
 }
 
 fn draw_legend(edit frame: Frame) {

@@ -13,11 +13,11 @@ const standoff_factor = 10
 data Dislikes { turn: Size, wrong_side: Size, beside_cow: Size, traffic: Size }
 
 // Scooters shave past the cow and dart through gaps, carts plod the long way round to keep left,
-// and buses swing wide with as few turns as they can.
+// and buses and ambulances swing wide with as few turns as they can.
 table dislikes(kind: Kind) -> Dislikes {
-  :scooter => Dislikes { turn: 1, wrong_side: 0, beside_cow: 0, traffic: 60 }
-  :cart    => Dislikes { turn: 4, wrong_side: 25, beside_cow: 2, traffic: 0 }
-  :bus     => Dislikes { turn: 30, wrong_side: 4, beside_cow: 15, traffic: 0 }
+  :scooter           => Dislikes { turn: 1, wrong_side: 0, beside_cow: 0, traffic: 60 }
+  :cart              => Dislikes { turn: 4, wrong_side: 25, beside_cow: 2, traffic: 0 }
+  :bus or :ambulance => Dislikes { turn: 30, wrong_side: 4, beside_cow: 15, traffic: 0 }
 }
 
 // In reverse, every kind just wants a clear way out.

@@ -88,3 +88,12 @@ test "only a scooter steers around a vehicle that's in its way" {
   route = plan(road, driven) else panic("there's no route")
   expect route.has(usual[3]) == (kind != :scooter)
 }
+
+test "an ambulance picks its route as a bus does" {
+  road = Street(street.spots()[each(0..street.spots().size)])
+  for from in Side.all {
+    for to in Side.all.filter(side => side != from) {
+      expect picture(road, :ambulance, from, to) == picture(road, :bus, from, to)
+    }
+  }
+}

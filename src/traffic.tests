@@ -393,3 +393,23 @@ test "a driver whose nose has left the junction finishes a honk, and starts no o
 
   expect noise == honks * horns.loudness(:bus)
 }
+
+test "an ambulance is three cells long, and as fast as a scooter" {
+  (kind, length) = each((Kind.scooter, 1), (Kind.ambulance, 3))
+  var traffic = Traffic(middle)
+  traffic.arrive(Trip { kind, from: :north, to: :south })
+  traffic.tick()
+  expect traffic.time_a_move() == 2 and traffic.street.vehicles[0].cells.size == length
+}
+
+test "an ambulance that's blocked keeps to its route, even if another is free" {
+  var traffic = Traffic(middle)
+  trip = Trip { kind: :ambulance, from: :north, to: :east }
+  traffic.place(trip, [(11, 8), (11, 7), (11, 6)], [(10, 8)])
+  traffic.place(Trip { kind: :cart, from: :west, to: :east }, [(10, 8), (9, 8)], [(11, 8)])
+  other = routes.plan(traffic.street, traffic.street.vehicles[0]) else panic("there's no route")
+  expect traffic.street.is_free(other[0])
+
+  traffic.run(50)
+  expect traffic.gridlock() == [0, 1]
+}

@@ -7,6 +7,7 @@ pub table Kind | length: Size | pace: Size | lane: Lane {
   scooter      | 1            | 2          | :curb
   cart         | 2            | 4          | :inner
   bus          | 4            | 3          | :inner
+  ambulance    | 3            | 2          | :inner
 }
 
 pub data Trip { kind: Kind, from: Side, to: Side } where from != to

@@ -313,6 +313,16 @@ test "a bus that has reversed onto its own road still fills its bar, and honks w
   expect player.state.game.traffic.tick() == 50 and bar_of(player.screen(), :north) == honk
 }
 
+test "an ambulance and its dots have a look of their own, which the legend explains" {
+  var player = Player()
+  expect player.screen().contains("++++>>  ambulances") and not player.screen().contains("*")
+
+  player.state.game.traffic.arrive(Trip { kind: :ambulance, from: :west, to: :east })
+  for _ in 0..20 { player.state.game.traffic.tick() }
+  expect player.screen().count("++++>>") == 2 and player.screen().contains("* * * ")
+  check_road(tiles_of(player.frame(), 0, 0), player.state)
+}
+
 test "the panel follows the clock, the nap and the score" {
   var player = Player()
   player.wait(25)
@@ -459,14 +469,15 @@ fn numbered(driven: Vehicle, number: Int) -> Text {
 
 // Returns how a vehicle's cell should look. `place` is its place in the gridlock, if it has one.
 fn tile_for(driven: Vehicle, is_front: Bool, place: Size?) -> Tile {
+  kind = driven.driver.trip.kind
   if place is some(n) {
+    body = if kind is :ambulance { "++" } else { "XX" }
     return Tile {
-      text: if is_front { numbered(driven, n + 1) } else { "XX" },
+      text: if is_front { numbered(driven, n + 1) } else { body },
       background: palette.red,
     }
   }
 
-  kind = driven.driver.trip.kind
   paint = board.paintwork(kind).background
   if not is_front { return Tile { text: board.body(kind), background: paint } }
   if driven.driver.is_backing { return Tile { text: "!!", background: palette.white } }
@@ -506,7 +517,8 @@ fn check_road(take tiles: Map<Cell, Tile>, state: App) {
 }
 
 // An empty cell of the junction shows a halt's bar, or else the outline of the cow's next spot, or
-// else a dot if it's on the route of someone who has reached their stop line.
+// else a dot if it's on the route of someone who has reached their stop line. An ambulance's dot
+// hides any other.
 fn marking(cell: Cell, state: App) -> Str {
   flow = state.game.traffic
   (side, bar) = match (cell.x, cell.y) {
@@ -522,10 +534,11 @@ fn marking(cell: Cell, state: App) -> Str {
     return [["┌ ", "  ", " ┐"], ["└ ", "  ", " ┘"]][cell.y - spot.y][cell.x - spot.x]
   }
 
-  is_on_route = flow.street.vehicles.any(
+  passing = flow.street.vehicles.filter(
     driven => (driven.is_at_stop_line() or not driven.is_queued()) and driven.driver.route.has(cell)
   )
-  if is_on_route { "· " } else { "  " }
+  if passing.any(driven => driven.driver.trip.kind is :ambulance) { return "* " }
+  if passing.is_empty() { "  " } else { "· " }
 }
 
 fn clock(ticks: Int) -> Text { "{ticks / 600}:{(ticks / 10 % 60).zero_pad(2)}" }
