@@ -37,7 +37,7 @@ fn Traffic.push_off(edit self, index: Size) {
   proved require not course.is_in_queue(@street.vehicles[index])
 
   pushed = @street.remove(index)
-  @backlog.push(pushed.driver.trip)
+  wait_for_room(edit @backlog, pushed.driver.trip)
   @pushed_off.note(pushed.driver.trip)
 }
 

@@ -30,7 +30,7 @@ fn taste_of(driver: Driver) -> Dislikes {
 // Returns the cell by which a driver leaves the junction, and the one where the route ends. That's
 // where all of the vehicle is off the screen, or behind its stop line if it's backing out.
 fn goal_of(driver: Driver) -> (Cell, Cell) {
-  Trip { kind, from, to } = driver.trip
+  Trip { kind, from, to, .. } = driver.trip
   if driver.is_backing {
     (grid.way_in(from, kind.lane, 0), grid.way_in(from, kind.lane, kind.length - 1))
   } else {

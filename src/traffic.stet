@@ -85,8 +85,13 @@ pub fn Traffic.halt(edit self, side: Side) {
 }
 
 pub fn Traffic.arrive(edit self, trip: Trip) {
-  @backlog.push(trip)
+  wait_for_room(edit @backlog, trip)
   @arrived += 1
+}
+
+fn wait_for_room(edit backlog: List<Trip>, trip: Trip) {
+  place = backlog.find_where(other => trip.has_priority_over(other)) else backlog.size
+  backlog.insert(place, trip)
 }
 
 // Moves the cow, and sends everyone around her. Returns false, and changes nothing, if she'd tread
@@ -183,12 +188,24 @@ fn Traffic.admit(edit self, side: Side, lane: Lane) {
   index = @backlog.find_where(trip => trip.from == side and trip.kind.lane == lane) else return
   var newcomer = Vehicle(id: @next_id, trip: @backlog[index], back: junction_start)
   if not newcomer.cells.all(cell => @street.is_free(cell)) { return }
+  if newcomer.driver.trip.kind is :ambulance and @is_rolled_past_edge(side, lane) { return }
 
   newcomer.driver.route = routes.plan(@street, newcomer) else panic("there's room around the cow")
   if @street.add(newcomer) {
     _ = @backlog.remove(index)
     @next_id += 1
   }
+}
+
+// Says whether someone in this lane is further back than where newcomers join it.
+fn Traffic.is_rolled_past_edge(self, side: Side, lane: Lane) -> Bool {
+  stop_line = grid.way_in(side, lane, 0)
+  @street.vehicles.any(other => {
+    other.is_queued()
+      and other.driver.trip.from == side
+      and other.driver.trip.kind.lane == lane
+      and other.cells[0].distance(stop_line) > junction_start
+  })
 }
 
 // Says whether it's the officer who keeps this vehicle still: by a halt, or to let someone back

@@ -413,3 +413,63 @@ test "an ambulance that's blocked keeps to its route, even if another is free" {
   traffic.run(50)
   expect traffic.gridlock() == [0, 1]
 }
+
+fn from_north(kind: Kind, call: Size = 0) -> Trip { Trip { kind, from: :north, to: :east, call } }
+
+// Beckons the north, and returns those who were waiting for room, in the order that they get it.
+fn Traffic.joining_order(edit self) -> List<Trip> {
+  @beckon(:north)
+  var joined = List<Trip>()
+  while not @backlog.is_empty() {
+    id = @next_id
+    @tick()
+    for driven in @street.vehicles {
+      if driven.driver.id >= id { joined.push(driven.driver.trip) }
+    }
+  }
+
+  joined
+}
+
+test "ambulances join a full lane in their own order, ahead of those who were waiting for room" {
+  (cart, bus) = (from_north(:cart), from_north(:bus))
+  (first, second) = (from_north(:ambulance, 1), from_north(:ambulance, 2))
+  var traffic = Traffic(middle)
+  for trip in [bus, bus, cart, cart, bus] { traffic.arrive(trip) }
+  traffic.run(100)
+  expect traffic.backlog == [cart, cart, bus]
+
+  // Off the screen, they add nothing to the noise.
+  var without = copy traffic
+  for ambulance in [first, second] {
+    traffic.arrive(ambulance)
+    for _ in 0..250 { expect traffic.tick() == without.tick() }
+  }
+
+  expect traffic.queue_size(:north) == 7
+  expect traffic.joining_order() == [first, second, cart, cart, bus]
+}
+
+test "an ambulance that's pushed off waits behind earlier ambulances, and ahead of everyone else" {
+  calls = List.filled_by(3, i => from_north(:ambulance, i + 1))
+  var traffic = Traffic(middle)
+  traffic.beckon(:north)
+  traffic.arrive(calls[1])
+  while traffic.queue_size(:north) > 0 { traffic.tick() }
+
+  for trip in [from_north(:cart), calls[0], calls[2]] { traffic.arrive(trip) }
+  for _ in 0..2 { traffic.back_out(0) }
+  expect traffic.joining_order() == calls + [from_north(:cart)]
+}
+
+test "an ambulance doesn't take a gap ahead of a cart that was rolled back off the screen" {
+  var traffic = Traffic(middle)
+  traffic.arrive(from_north(:cart))
+  traffic.tick()
+  for _ in 0..each(1..8) { traffic.roll_back(0) }
+
+  traffic.arrive(from_north(:ambulance, 1))
+  traffic.run(100)
+  expect traffic.street.vehicles.map(driven => (driven.driver.trip.kind, driven.cells[0].y))
+    == [(Kind.cart, 6), (Kind.ambulance, 4)]
+}
