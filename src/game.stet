@@ -1,5 +1,6 @@
 // One rush hour: its clock, and the traffic that it brings.
 import random
+import ./calls { Call }
 import ./cow { Cow }
 import ./grid { Side }
 import ./traffic { Traffic }
@@ -15,15 +16,19 @@ pub type Game {
   pub traffic: Traffic,
   pub readonly cow: Cow,
   pub readonly ticks: Size = 0,
+  // The ambulances are planned at the start, from their own stream, and change no other arrival.
+  pub readonly calls: List<Call>,
   // Nothing that the player does draws from this, so a seed always brings the same traffic.
   arrivals: random.Rng,
   busiest: Side = :north,
 }
 
 pub fn Game.new(seed: Int) -> Game {
+  var dice = random.stream(seed, 2)
   Game {
     traffic: Traffic(cow.first_spot),
     cow: Cow(random.stream(seed, 1)),
+    calls: calls.schedule(edit dice),
     arrivals: random.stream(seed, 0),
   }
 }
@@ -76,6 +81,9 @@ pub fn Game.tick(edit self) {
   noise = @traffic.tick()
   @cow.tick(edit @traffic, noise)
   @ticks += 1
+  for call in @calls {
+    if call.arrival() == @ticks { @traffic.arrive(call.trip) }
+  }
 }
 
 // The traffic builds for two thirds of the rush, and then eases a little.

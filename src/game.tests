@@ -4,6 +4,9 @@ fn Game.run(edit self, ticks: Int) {
   for _ in 0..ticks { @tick() }
 }
 
+// Replaces the rush's ambulances, for a case that's set up by hand.
+pub fn set_calls(edit game: Game, trips: [Trip]) { game.calls = trips.map(trip => Call { trip }) }
+
 test "the rush brings scooters, carts and buses from every side" {
   var game = Game(1)
   game.run(rush_ticks)
@@ -16,9 +19,11 @@ test "the rush brings scooters, carts and buses from every side" {
 
 data Arrival { tick: Int, from: Side, busiest: Side }
 
-// Everyone is halted, so each arrival is seen as a queue that has grown.
+// Everyone is halted, so each arrival is seen as a queue that has grown. Ambulances are left out,
+// since they don't follow the busiest approach.
 fn arrivals_in(seed: Int) -> List<Arrival> {
   var game = Game(seed), seen = List<Arrival>()
+  set_calls(edit game, [])
   while not game.is_over() {
     (tick, was_busiest) = (game.ticks, game.busiest)
     queues = Side.all.map(side => game.traffic.queue_size(side))
@@ -79,6 +84,43 @@ test "a seed brings the same traffic, whatever the officer does" {
   expect busy.traffic.arrived == idle.traffic.arrived
   expect busy.traffic.queue_size(:west) == idle.traffic.queue_size(:west)
   expect other.traffic.backlog != idle.traffic.backlog
+}
+
+// Empties the road before each tick, so that whoever is there after it has just arrived.
+fn timetable(seed: Int) -> List<(Int, Trip)> {
+  var game = Game(seed), seen = List<(Int, Trip)>()
+  while not game.is_over() {
+    game.traffic = Traffic(cow.first_spot)
+    game.tick()
+    for driven in game.traffic.street.vehicles { seen.push((game.ticks, driven.driver.trip)) }
+    for trip in game.traffic.backlog { seen.push((game.ticks, trip)) }
+  }
+
+  seen
+}
+
+test "a rush brings an ambulance every 25 seconds, on top of the traffic that it always brought" {
+  // The checksums of the other arrivals were taken before there were ambulances.
+  (seed, total, checksum) = each((8, 304, 994_469_837), (42, 357, 311_550_086))
+  arrivals = timetable(seed)
+  var ambulances = List<Int>(), sum = 0
+  for (tick, trip) in arrivals {
+    if trip.kind is :ambulance {
+      ambulances.push(tick)
+    } else {
+      line = "{tick} {trip.kind.name} {trip.from.name} {trip.to.name}\n"
+      for byte in line.bytes { sum = (sum * 257 + byte) % 1_000_000_007 }
+    }
+  }
+
+  expect ambulances == [250, 500, 750, 1000, 1250, 1500]
+  expect arrivals.size == total and sum == checksum
+}
+
+test "each of a rush's ambulances can make any of the twelve trips" {
+  index = each(0..6)
+  trips = List.filled_by(200, seed => Game(seed).calls[index].trip)
+  expect Set.of(trips.map(trip => (trip.from, trip.to))).size == 12
 }
 
 test "nothing moves once the rush is over" {

@@ -236,7 +236,9 @@ fn bar_of(text: Str, side: Side, left: Size = 0, top: Size = 0) -> Text {
     :west => (1, 8)
   }
 
-  text.lines()[top + row].char_list()[left + column..].first_items(12).map(c => "{c}").join("")
+  // A frame's text leaves out the spaces at the end of a line.
+  line = text.lines()[top + row].pad_end(left + columns)
+  line.char_list()[left + column..].first_items(12).map(c => "{c}").join("")
 }
 
 fn bar(length: Int) -> Text { "■".repeat(length) + "·".repeat(12 - length) }
@@ -598,7 +600,7 @@ test "through a rush of mashed keys, the cow, each vehicle and the gridlock are 
   set_time_limit(120s)
 
   // Rush 65 is played here because it brings a chain that's too long for the nine digits.
-  (rush, seed, long_chain) = each((1, 0, 3), (1, 1, 3), (65, 65, 10))
+  (rush, seed, long_chain) = each((1, 0, 3), (4, 1, 3), (65, 65, 10))
   (left, top) = if seed == 1 { (7, 3) } else { (0, 0) }
   var player = Player(), whims = random.new(seed), longest_chain = 0
   player.state.restart(rush)
