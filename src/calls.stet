@@ -1,12 +1,16 @@
 // The ambulances that a rush brings. Times are in ticks from the start of the rush.
 import random
 import ./grid { Side }
+import ./traffic { Traffic }
 import ./vehicle { Trip }
 
 const calls_per_rush = 6
 const between_calls = 250
+const time_allowed = 80
 
-pub data Call { trip: Trip }
+// This is kept apart from the vehicle, so that nothing on the road can restart its clock or have it
+// cross twice.
+pub data Call { trip: Trip, crossed_at: Size? = none }
 
 pub fn schedule(edit dice: random.Rng) -> List<Call> {
   var planned = List<Call>()
@@ -20,3 +24,15 @@ pub fn schedule(edit dice: random.Rng) -> List<Call> {
 }
 
 pub fn Call.arrival(self) -> Int { between_calls * @trip.call }
+
+pub fn Call.deadline(self) -> Int { @arrival() + time_allowed }
+
+pub fn Call.is_on_time(self) -> Bool { @crossed_at is some(tick) and tick <= @deadline() }
+
+// Notes the time if this ambulance has just crossed.
+pub fn Call.look(edit self, flow: Traffic, now: Size) {
+  if @crossed_at is not none { return }
+  if flow.street.vehicles.any(driven => driven.driver.trip == @trip and driven.has_crossed()) {
+    @crossed_at = now
+  }
+}

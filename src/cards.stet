@@ -36,9 +36,11 @@ fn verdict(longest_nap: Size) -> Str {
 
 pub fn result(state: App) -> Frame {
   rush = state.game
+  on_time = "{rush.ambulances_on_time()} of {rush.calls.size}"
   lines = [
     tally("Vehicles cleared", "{rush.traffic.cleared}", rush.vehicle_points()),
     tally("Longest nap", panel.minutes(rush.cow.longest_nap / ticks_per_second), rush.nap_points()),
+    tally("Ambulances on time", on_time, rush.ambulance_points()),
     tally("Score", "", rush.score()),
     "",
     tally("Best this sitting", "", state.best_score),
@@ -50,7 +52,7 @@ pub fn result(state: App) -> Frame {
 }
 
 fn tally(label: Str, amount: Str, points: Int) -> Text {
-  label.pad_end(18) + amount.pad_start(6) + "{points}".pad_start(10)
+  label.pad_end(18) + amount.pad_start(8) + "{points}".pad_start(8)
 }
 
 fn card(title: Str, lines: [Text], keys: Str) -> Frame {

@@ -37,15 +37,20 @@ pub fn Game.is_over(self) -> Bool { @ticks >= rush_ticks }
 
 const points_per_vehicle = 10
 const points_per_second = 10
+pub const ambulance_bonus = 300
 
 pub fn Game.vehicle_points(self) -> Int { points_per_vehicle * @traffic.cleared }
 
 pub fn Game.nap_points(self) -> Int { points_per_second * (@cow.longest_nap / ticks_per_second) }
 
-pub fn Game.score(self) -> Int {
-  claim result == 10 * @traffic.cleared + 10 * (@cow.longest_nap / 10)
+pub fn Game.ambulances_on_time(self) -> Int { @calls.count(call => call.is_on_time()) }
 
-  @vehicle_points() + @nap_points()
+pub fn Game.ambulance_points(self) -> Int { ambulance_bonus * @ambulances_on_time() }
+
+pub fn Game.score(self) -> Int {
+  claim result == 10 * @traffic.cleared + 10 * (@cow.longest_nap / 10) + 300 * @ambulances_on_time()
+
+  @vehicle_points() + @nap_points() + @ambulance_points()
 }
 
 pub fn Game.tick(edit self) {
@@ -81,6 +86,7 @@ pub fn Game.tick(edit self) {
   noise = @traffic.tick()
   @cow.tick(edit @traffic, noise)
   @ticks += 1
+  for edit call in @calls { call.look(@traffic, @ticks) }
   for call in @calls {
     if call.arrival() == @ticks { @traffic.arrive(call.trip) }
   }

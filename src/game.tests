@@ -7,6 +7,12 @@ fn Game.run(edit self, ticks: Int) {
 // Replaces the rush's ambulances, for a case that's set up by hand.
 pub fn set_calls(edit game: Game, trips: [Trip]) { game.calls = trips.map(trip => Call { trip }) }
 
+// Makes the next tick bring no traffic but an ambulance. This seed's first two draws bring nobody.
+pub fn hush(edit game: Game) { game.arrivals = random.new(0) }
+
+// Sets the clock, with no time passing on the road or for the cow.
+pub fn skip_to(edit game: Game, ticks: Size) { game.ticks = ticks }
+
 test "the rush brings scooters, carts and buses from every side" {
   var game = Game(1)
   game.run(rush_ticks)
@@ -150,6 +156,74 @@ test "the score is 10 for each vehicle, and 10 for each whole second of the long
   expect game.score() == 10 * game.traffic.cleared + 100
 }
 
+fn Game.run_quietly_until(edit self, ticks: Size) {
+  while @ticks < ticks {
+    hush(edit self)
+    @tick()
+  }
+}
+
+// The first ambulance has just arrived, on an empty road.
+fn lone_ambulance(from: Side, to: Side) -> Game {
+  var game = Game(0)
+  set_calls(edit game, [Trip { kind: :ambulance, from, to, call: 1 }])
+  game.run_quietly_until(250)
+  expect game.traffic.arrived == 1 and game.traffic.queue_size(from) == 1
+  game
+}
+
+test "an ambulance earns 300 as it crosses at tick 330, but not at 331, and 10 when it's cleared" {
+  (crossing, bonus) = each((329, 300), (330, 300), (331, 0))
+  var game = lone_ambulance(:north, :east)
+
+  // From the line, this turn takes it eight moves, which are two ticks apart.
+  game.run_quietly_until(crossing - 15)
+  game.traffic.beckon(:north)
+  game.run_quietly_until(crossing - 1)
+  expect not game.traffic.street.vehicles[0].has_crossed() and game.score() == game.nap_points()
+
+  game.run_quietly_until(crossing)
+  expect game.traffic.street.vehicles[0].has_crossed()
+  while game.traffic.cleared == 0 {
+    expect game.score() == game.nap_points() + bonus
+    game.run_quietly_until(game.ticks + 1)
+  }
+
+  expect game.score() == game.nap_points() + bonus + 10
+}
+
+test "alone on a beckoned road, an ambulance is on time for every trip and every spot of the cow's" {
+  spot = street.spots()[each(0..street.spots().size)]
+  for from in Side.all {
+    for to in Side.all.filter(side => side != from) {
+      var game = lone_ambulance(from, to)
+      expect game.traffic.move_cow(spot)
+      game.traffic.beckon(from)
+      game.run_quietly_until(330)
+      expect game.ambulance_points() == 300
+    }
+  }
+}
+
+test "backing out and being pushed off neither restart an ambulance's clock nor earn it anything" {
+  // One pick backs it out, and a second pushes it off.
+  picks = each(1, 2)
+  (last_beckon, bonus) = each((330 - 15, 300), (331 - 15, 0))
+  var game = lone_ambulance(:north, :east)
+  for _ in 0..2 {
+    game.traffic.beckon(:north)
+    while game.traffic.queue_size(:north) == 1 { game.run_quietly_until(game.ticks + 1) }
+    for _ in 0..picks { game.traffic.back_out(0) }
+    while game.traffic.queue_size(:north) == 0 { game.run_quietly_until(game.ticks + 1) }
+  }
+
+  game.run_quietly_until(last_beckon)
+  expect game.ambulance_points() == 0
+  game.traffic.beckon(:north)
+  game.run_quietly_until(450)
+  expect game.ambulance_points() == bonus and game.traffic.cleared == 1
+}
+
 // Holds everyone while the junction is crowded, and otherwise beckons whoever has waited longest.
 fn wave_with_care(edit flow: Traffic) {
   vehicles = flow.street.vehicles
@@ -169,13 +243,23 @@ fn wave_with_care(edit flow: Traffic) {
   if halted.size > 1 and neediest is some(side) { flow.beckon(side) }
 }
 
+// Keeps an ambulance's approach going, from five seconds before it arrives until its deadline.
+fn wave_ambulance_on(edit game: Game) {
+  for call in game.calls {
+    if call.crossed_at is none and call.arrival() - 50 <= game.ticks < call.deadline() {
+      game.traffic.beckon(call.trip.from)
+    }
+  }
+}
+
 // Plays at about a person's speed.
-fn played(seed: Int, is_careful: Bool) -> Game {
+fn played(seed: Int, is_careful: Bool, heeds_ambulances: Bool = false) -> Game {
   var game = Game(seed), locked_ticks = 0
   while not game.is_over() {
     if game.ticks % 8 == 0 {
       if is_careful {
         wave_with_care(edit game.traffic)
+        if heeds_ambulances { wave_ambulance_on(edit game) }
       } else {
         for side in Side.all { game.traffic.beckon(side) }
       }
@@ -194,7 +278,13 @@ test "care pays: it beats waving everyone in, and can keep the cow asleep all th
   set_time_limit(120s)
   careful = List.filled_by(6, seed => played(seed, is_careful: true))
   careless = List.filled_by(6, seed => played(seed, is_careful: false))
-  expect careful.sum(game => game.score()) > careless.sum(game => game.score())
+  heedful = List.filled_by(6, seed => played(seed, is_careful: true, heeds_ambulances: true))
+  expect heedful.sum(game => game.score()) > careless.sum(game => game.score())
+  expect heedful.sum(game => game.score()) > careful.sum(game => game.score())
+
+  // Care that ignores the ambulances still pays, apart from their bonus.
+  expect careful.sum(game => game.score() - game.ambulance_points())
+    > careless.sum(game => game.score() - game.ambulance_points())
   expect careful.any(game => game.cow.times_woken == 0)
   expect careless.all(game => game.cow.times_woken > 0)
 }

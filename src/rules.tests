@@ -4,7 +4,7 @@ import random
 import ./app { App }
 import ./grid { Cell, Side }
 import ./traffic { Traffic }
-import ./vehicle { Vehicle }
+import ./vehicle { Trip, Vehicle }
 
 fn cow_cells(flow: Traffic) -> List<Cell> {
   List.filled_by(6, i => Cell { x: flow.street.cow.x + i % 3, y: flow.street.cow.y + i / 3 })
@@ -61,6 +61,8 @@ data Referee {
   now: Int = 0,
   // Each chain that's closed, and the tick that it has been closed since.
   closed_at: Map<List<Int>, Int> = Map(),
+  // The tick when each ambulance was first seen on its road out, by its number.
+  crossed_at: Map<Int, Int> = Map(),
 }
 
 // This is called after every tick and every key.
@@ -74,6 +76,32 @@ fn Referee.check_gridlock(edit self, state: App) {
   if shown.find_min_by(id => id) is some(lowest) {
     expect due.has(shown[lowest..] + shown[..lowest])
   }
+}
+
+// Each ambulance is about just once, on the trip that was planned, from its arrival until it has
+// crossed. Returns the bonus that they have earned.
+fn Referee.check_ambulances(edit self, flow: Traffic, planned: [Trip]) -> Int {
+  for driven in flow.street.vehicles {
+    trip = driven.driver.trip
+    if trip.kind is :ambulance and driven.cells.any(cell => cell.road() == trip.to) {
+      _ = @crossed_at.get_or_insert(trip.call, @now)
+    }
+  }
+
+  about = flow.backlog + flow.street.vehicles.map(driven => driven.driver.trip)
+  expect about.all(trip => trip.kind is not :ambulance or planned.has(trip))
+  var bonus = 0
+  for index, arrival in [250, 500, 750, 1000, 1250, 1500] {
+    copies = about.count(trip => trip == planned[index])
+    if @crossed_at.get(index + 1) is some(tick) {
+      expect copies <= 1 and not flow.backlog.has(planned[index])
+      if tick - arrival <= 80 { bonus += 300 }
+    } else {
+      expect copies == if @now >= arrival { 1 } else { 0 }
+    }
+  }
+
+  bonus
 }
 
 fn find(flow: Traffic, id: Int) -> Vehicle? {
@@ -107,6 +135,29 @@ fn check_moves(before: Traffic, after: Traffic) {
   }
 
   expect after.cleared == before.cleared + left_screen
+}
+
+// Nobody joins a lane before an ambulance that's waiting for room, except an earlier one. An
+// ambulance neither jumps anyone who's on the road, nor is jumped there.
+fn check_newcomers(before: Traffic, after: Traffic) {
+  for newcomer in after.street.vehicles {
+    trip = newcomer.driver.trip
+    if trip.kind is :scooter or find(before, newcomer.driver.id) is not none { continue }
+    for waiting in before.backlog {
+      if waiting.kind is :ambulance and waiting.from == trip.from {
+        expect trip.kind is :ambulance and trip.call <= waiting.call
+      }
+    }
+
+    line = grid.way_in(trip.from, :inner, 0)
+    for other in after.street.vehicles {
+      kind = other.driver.trip.kind
+      if kind is :scooter or other.cells[0].road() != trip.from { continue }
+      if other.driver.trip.from == trip.from and (kind is :ambulance or trip.kind is :ambulance) {
+        expect other.cells[0].distance(line) <= newcomer.cells[0].distance(line)
+      }
+    }
+  }
 }
 
 // Once its dots are shown, a vehicle keeps to them, unless it swerves or backs out or the cow
@@ -150,6 +201,7 @@ fn checked_tick(edit state: App, edit referee: Referee) {
   state.tick()
   check_numbers(shown, state)
   check_moves(before, state.game.traffic)
+  check_newcomers(before, state.game.traffic)
   check_dots(before, state.game.traffic)
   referee.now += 1
   referee.check_gridlock(state)
@@ -187,6 +239,7 @@ test "the rules hold under a careless officer, who can always empty the junction
 
   var state = App(seed), whims = random.new(seed), nap = 0, longest_nap = 0, gridlocks = 0
   var referee = Referee {}
+  planned = state.game.calls.map(call => call.trip)
   for side in Side.all { state.wave(side) }
   while not state.game.is_over() {
     if whims.below(wave_ticks) == 0 {
@@ -206,6 +259,8 @@ test "the rules hold under a careless officer, who can always empty the junction
     checked_tick(edit state, edit referee)
     nap = if was_asleep and state.game.cow.is_asleep() { nap + 1 } else { 0 }
     longest_nap = max(longest_nap, nap)
+    bonus = referee.check_ambulances(state.game.traffic, planned)
+    expect state.game.score() == 10 * state.game.traffic.cleared + 10 * (longest_nap / 10) + bonus
 
     if state.game.ticks % 200 == 0 {
       for can_cow_move in [false, true] {
@@ -215,5 +270,4 @@ test "the rules hold under a careless officer, who can always empty the junction
   }
 
   expect gridlocks > 0
-  expect state.game.score() == 10 * state.game.traffic.cleared + 10 * (longest_nap / 10)
 }

@@ -429,6 +429,41 @@ test "the result stays up until another rush is asked for, and the best score is
   expect player.state.game.traffic == fresh.traffic
 }
 
+// Waits with no new traffic but ambulances.
+fn Player.wait_quietly_until(edit self, ticks: Int) {
+  while @state.game.ticks < ticks {
+    game.hush(edit @state.game)
+    @state.tick()
+  }
+}
+
+test "the result counts the ambulances that were on time, in the score and in the best score" {
+  var player = Player()
+  player.state.best_score = 5000
+  player.press("wasd")
+  edit traffic = player.state.game.traffic
+  for _ in 0..266 {
+    traffic.arrive(Trip { kind: :scooter, from: :north, to: :south })
+  }
+
+  while traffic.cleared < 266 { traffic.tick() }
+
+  // Four ambulances get through, and the clock skips the other two.
+  player.wait_quietly_until(1249)
+  game.skip_to(edit player.state.game, 1799)
+  player.wait_quietly_until(1800)
+  player.session.resize(each((80, 24), (120, 40)))
+  for words in [
+    "Vehicles cleared 270 2700",
+    "Longest nap 2:05 1250",
+    "Ambulances on time 4 of 6 1200",
+    "Score 5150",
+    "Best this sitting 5150",
+  ] {
+    expect has_words(player.screen(), "│ {words} │")
+  }
+}
+
 test "a card is shown whole, with nothing beside it" {
   var player = gridlocked_player()
   player.state.phase = each(app.Phase.instructions, app.Phase.paused, app.Phase.over)
