@@ -25,6 +25,10 @@ pub fn draw(game: Game, chain: [Size]) -> Frame {
   draw_routes(edit frame, vehicles)
   if game.cow.target is some(target) { draw_target(edit frame, target) }
   for side in Side.all { draw_signal(edit frame, game.traffic, side) }
+  for call in game.calls {
+    if call.is_awaited(game.ticks) { mark_sign(edit frame, call.trip.from) }
+  }
+
   for driven in vehicles { draw_vehicle(edit frame, driven) }
   for place, index in chain { draw_gridlocked(edit frame, vehicles[index], place + 1) }
   draw_cow(edit frame, game)
@@ -72,14 +76,15 @@ table edge(side: Side) -> Str {
   :west  => "▏ "
 }
 
-// Each approach has a sign on the pavement beside its stop line.
-data Sign { title: Str, column: Int, row: Int }
+// Each approach has a sign on the pavement beside its stop line. An ambulance is marked on the row
+// just above or below it.
+data Sign { title: Str, column: Int, row: Int, mark_row: Int }
 
 table sign_for(side: Side) -> Sign {
-  :north => Sign { title: "↑ North", column: 27, row: 3 }
-  :east  => Sign { title: "→ East ", column: 31, row: 13 }
-  :south => Sign { title: "↓ South", column: 4, row: 16 }
-  :west  => Sign { title: "← West ", column: 1, row: 6 }
+  :north => Sign { title: "↑ North", column: 27, row: 3, mark_row: 2 }
+  :east  => Sign { title: "→ East ", column: 31, row: 13, mark_row: 16 }
+  :south => Sign { title: "↓ South", column: 4, row: 16, mark_row: 15 }
+  :west  => Sign { title: "← West ", column: 1, row: 6, mark_row: 5 }
 }
 
 fn draw_signal(edit frame: Frame, flow: Traffic, side: Side) {
@@ -95,6 +100,11 @@ fn draw_signal(edit frame: Frame, flow: Traffic, side: Side) {
   for lane in Lane.all {
     paint(edit frame, grid.way_in(side, lane, -1), edge(side), bold(palette.red, asphalt))
   }
+}
+
+fn mark_sign(edit frame: Frame, side: Side) {
+  sign = sign_for(side)
+  frame.put(sign.column, sign.mark_row, "++ AMBULANCE", paintwork(:ambulance))
 }
 
 const mood_width = 12

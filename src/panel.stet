@@ -2,13 +2,14 @@
 import extra/tui { Color, Frame }
 import ./board
 import ./cow { Mood, waking_din }
-import ./game { Game, rush_ticks, ticks_per_second }
+import ./game { Game, ambulance_bonus, rush_ticks, ticks_per_second }
 import ./palette { bold, gray, plain, white }
 import ./vehicle { Kind, Vehicle }
 
 pub const columns = 34
 
 const gauge_width = 20
+const news_row = 14
 const notice_row = 15
 const max_listed = 4
 
@@ -18,6 +19,7 @@ pub fn draw(game: Game, chain: [Size]) -> Frame {
   frame.put(0, 0, "LET THE COW SLEEP", bold(palette.yellow))
   draw_cow(edit frame, game)
   draw_scores(edit frame, game)
+  draw_news(edit frame, game)
   if chain.is_empty() {
     draw_legend(edit frame)
   } else {
@@ -52,17 +54,17 @@ const standing = [
 fn draw_cow(edit frame: Frame, game: Game) {
   mood = game.cow.mood()
   for row, line in if mood is :up { standing } else { lying } {
-    frame.put(0, 2 + row, line.replace("EE", board.eyes(mood)), bold(white))
+    frame.put(0, 1 + row, line.replace("EE", board.eyes(mood)), bold(white))
   }
 
   if mood is :deep_asleep | :stirring {
-    frame.put(6, 2, "z Z z".first_bytes(1 + 2 * (game.ticks / 8 % 3)), plain(palette.cyan))
+    frame.put(6, 1, "z Z z".first_bytes(1 + 2 * (game.ticks / 8 % 3)), plain(palette.cyan))
   }
 
-  frame.put(0, 6, caption(mood), bold(alarm(mood)))
-  frame.put(0, 7, "Noise", plain(gray))
+  frame.put(0, 5, caption(mood), bold(alarm(mood)))
+  frame.put(0, 6, "Noise", plain(gray))
   noise = palette.gauge(game.cow.din * gauge_width / waking_din, gauge_width)
-  frame.put(13, 7, noise, plain(alarm(mood)))
+  frame.put(13, 6, noise, plain(alarm(mood)))
 }
 
 pub fn minutes(seconds: Int) -> Text { "{seconds / 60}:{(seconds % 60).zero_pad(2)}" }
@@ -73,12 +75,28 @@ fn draw_scores(edit frame: Frame, game: Game) {
     ("Cleared", "{game.traffic.cleared}"),
     ("This nap", minutes(game.cow.nap / ticks_per_second)),
     ("Longest nap", minutes(game.cow.longest_nap / ticks_per_second)),
+    ("Ambulances", "{game.ambulances_on_time()} on time"),
     ("Score", "{game.score()}"),
   ]
   for row, (label, value) in lines {
-    frame.put(0, 9 + row, label, plain(gray))
-    frame.put(13, 9 + row, value, bold(white))
+    frame.put(0, 8 + row, label, plain(gray))
+    frame.put(13, 8 + row, value, bold(white))
   }
+}
+
+// Follows the latest ambulance to be announced.
+fn draw_news(edit frame: Frame, game: Game) {
+  call = game.calls.last_where(planned => planned.is_announced(game.ticks)) else return
+  news = call.news(game.ticks) else return
+  (words, color) = match news {
+    :arrives_in(ticks) => ("Arrives in {ticks.ceil_div(ticks_per_second)}", palette.pink)
+    :deadline_in(ticks) => ("Cross within {ticks.ceil_div(ticks_per_second)}", palette.pink)
+    :on_time => ("On time +{ambulance_bonus}", palette.green)
+    :late => ("Late", palette.yellow)
+  }
+
+  line = " {call.trip.from.name} ambulance: {words}"
+  frame.put(0, news_row, line.pad_end(columns - 1), bold(palette.black, color))
 }
 
 table habit(kind: Kind) -> Str {

@@ -236,9 +236,13 @@ fn bar_of(text: Str, side: Side, left: Size = 0, top: Size = 0) -> Text {
     :west => (1, 8)
   }
 
+  sign_row(text, left + column, top + row)
+}
+
+fn sign_row(text: Str, column: Size, row: Size) -> Text {
   // A frame's text leaves out the spaces at the end of a line.
-  line = text.lines()[top + row].pad_end(left + columns)
-  line.char_list()[left + column..].first_items(12).map(c => "{c}").join("")
+  line = text.lines()[row].pad_end(column + 12)
+  line.char_list()[column..].first_items(12).map(c => "{c}").join("")
 }
 
 fn bar(length: Int) -> Text { "■".repeat(length) + "·".repeat(12 - length) }
@@ -437,6 +441,73 @@ fn Player.wait_quietly_until(edit self, ticks: Int) {
   }
 }
 
+// Reads the panel's line about the latest ambulance. It's empty if there's none.
+fn news_of(text: Str) -> Text {
+  for side in Side.all {
+    (_, some(rest)) = text.cut_text("{side.name} ambulance: ") else continue
+    return "{side.name}: {rest.lines()[0].trim()}"
+  }
+
+  ""
+}
+
+// Returns the approaches whose signs are marked.
+fn marks_of(text: Str, left: Size = 0, top: Size = 0) -> List<Side> {
+  marked = Side.all.filter(side => {
+    (column, row) = [(27, 2), (31, 16), (4, 15), (1, 5)][Int(side)]
+    sign_row(text, left + column, top + row) == "++ AMBULANCE"
+  })
+
+  expect text.count("AMBULANCE") == marked.size
+  marked
+}
+
+test "an ambulance is announced at tick 200 and arrives at 250, with or without a pause" {
+  var player = Player()
+  player.state.restart(each(0..4))
+  trip = player.state.game.calls[0].trip
+  player.wait_until(199)
+  expect news_of(player.screen()) == "" and marks_of(player.screen()) == []
+
+  player.wait_until(200)
+  expect news_of(player.screen()) == "{trip.from.name}: Arrives in 5"
+  expect marks_of(player.screen()) == [trip.from]
+  expect player.screen().count("HALT") == 4 and player.screen().count(" waiting") == 4
+
+  player.wait_until(220)
+  if each(false, true) {
+    player.press("\x1b")
+    player.wait(100)
+    player.press("\x1b")
+  }
+
+  expect player.state.game.ticks == 220
+  player.wait_until(249)
+  expect news_of(player.screen()) == "{trip.from.name}: Arrives in 1"
+  waiting = player.state.game.traffic.queue_size(trip.from)
+
+  player.wait_quietly_until(250)
+  expect news_of(player.screen()) == "{trip.from.name}: Cross within 8"
+  expect player.state.game.traffic.queue_size(trip.from) == waiting + 1
+  expect player.state.game.traffic.backlog.has(trip)
+}
+
+test "the panel says On time for three seconds, and goes on counting that ambulance" {
+  var player = reckless_player(1)
+  from = player.state.game.calls[0].trip.from
+  player.wait_quietly_until(251)
+  while not player.first_vehicle().has_crossed() {
+    expect marks_of(player.screen()) == [from] and player.screen().contains("0 on time")
+    player.wait_quietly_until(player.state.game.ticks + 1)
+  }
+
+  for tick in 0..=30 {
+    expect news_of(player.screen()) == if tick < 30 { "{from.name}: On time +300" } else { "" }
+    expect marks_of(player.screen()) == [] and player.screen().contains("1 on time")
+    player.wait_quietly_until(player.state.game.ticks + 1)
+  }
+}
+
 test "the result counts the ambulances that were on time, in the score and in the best score" {
   var player = Player()
   player.state.best_score = 5000
@@ -592,6 +663,30 @@ fn check_scores(text: Str, rush: game.Game) {
   expect has_words(text, "Longest nap {clock(rush.cow.longest_nap)}")
 }
 
+fn check_calls(text: Str, left: Size, top: Size, rush: game.Game) {
+  var news = "", awaited = Set<Side>(), on_time = 0
+  for index, call in rush.calls {
+    (arrival, now) = (250 * (index + 1), rush.ticks)
+    if now < arrival - 50 { break }
+    if call.crossed_at is some(crossed) {
+      if crossed <= arrival + 80 { on_time += 1 }
+      news = if crossed <= arrival + 80 and now - crossed < 30 { "On time +300" } else { "" }
+    } else {
+      awaited.add(call.trip.from)
+      news = match now - arrival {
+        -50..=-1 => "Arrives in {(arrival - now + 9) / 10}"
+        0..=79 => "Cross within {8 - (now - arrival) / 10}"
+        else => "Late"
+      }
+    }
+
+    if news != "" { news = "{call.trip.from.name}: {news}" }
+  }
+
+  expect news_of(text) == news and Set.of(marks_of(text, left, top)) == awaited
+  expect has_words(text, "Ambulances {on_time} on time")
+}
+
 // A bar is as long as the wait of its most impatient driver, leaving out those on their road out.
 fn check_bars(text: Str, left: Size, top: Size, vehicles: [Vehicle]) {
   for side in Side.all {
@@ -650,6 +745,7 @@ test "through a rush of mashed keys, the cow, each vehicle and the gridlock are 
     check_road(tiles_of(frame, left, top), player.state)
     check_panel(frame.text(), player.state)
     check_scores(frame.text(), player.state.game)
+    check_calls(frame.text(), left, top, player.state.game)
     check_bars(frame.text(), left, top, player.state.game.traffic.street.vehicles)
     if player.state.chain().size > longest_chain {
       check_digits(player.state)
