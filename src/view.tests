@@ -4,7 +4,7 @@ import extra/tui { Color }
 import ./grid { Cell }
 import ./horns
 import ./street { Spot }
-import ./vehicle { Trip, Vehicle }
+import ./vehicle { Kind, Trip, Vehicle }
 
 type Player { state: App, session: ui.Session }
 
@@ -506,6 +506,148 @@ test "the panel says On time for three seconds, and goes on counting that ambula
     expect marks_of(player.screen()) == [] and player.screen().contains("1 on time")
     player.wait_quietly_until(player.state.game.ticks + 1)
   }
+}
+
+fn ambulance(call: Size, from: Side, to: Side) -> Trip { Trip { kind: :ambulance, from, to, call } }
+
+// Starts a rush that brings just these ambulances.
+fn player_with_calls(trips: [Trip]) -> Player {
+  var player = Player()
+  game.set_calls(edit player.state.game, trips)
+  player
+}
+
+test "a lone ambulance sounds its siren after 50 ticks at a halt, and the seventh wakes the cow" {
+  var player = player_with_calls([ambulance(1, :north, :south)])
+  player.wait_quietly_until(251)
+  while not player.first_vehicle().is_at_stop_line() or player.first_vehicle().driver.rest > 0 {
+    player.wait_quietly_until(player.state.game.ticks + 1)
+    expect player.state.game.cow.din == 0
+  }
+
+  stopped = player.state.game.ticks
+  var sirens = List<(Int, Int)>()
+  for stood in 1..=200 {
+    din = player.state.game.cow.din
+    player.wait_quietly_until(stopped + stood)
+    if player.state.game.cow.din > din { sirens.push((stood, player.state.game.cow.din)) }
+    expect player.state.game.cow.is_asleep() == (stood < 200)
+  }
+
+  expect sirens == List.filled_by(7, i => (50 + 25 * i, 100 + 50 * i))
+  expect player.first_vehicle().is_at_stop_line() and news_of(player.screen()) == "north: Late"
+}
+
+test "a sign is marked until all its ambulances have crossed, and the panel follows the latest" {
+  second = ambulance(2, each(Side.north, Side.east), :south)
+  var player = player_with_calls([ambulance(1, :north, :east), second])
+  for kind in [Kind.bus, Kind.bus, Kind.cart, Kind.cart, Kind.bus] {
+    player.state.game.traffic.arrive(Trip { kind, from: :north, to: :east })
+  }
+
+  player.wait_quietly_until(449)
+  expect news_of(player.screen()) == "north: Late"
+  player.wait_quietly_until(450)
+  expect news_of(player.screen()) == "{second.from.name}: Arrives in 5"
+  player.wait_quietly_until(500)
+  expect news_of(player.screen()) == "{second.from.name}: Cross within 8"
+
+  player.press("wd")
+  var awaited = player.state.game.calls.map(call => call.trip)
+  for now in 501..=800 {
+    player.wait_quietly_until(now)
+    for driven in player.state.game.traffic.street.vehicles {
+      if driven.has_crossed() { awaited.retain(trip => trip != driven.driver.trip) }
+    }
+
+    expect Set.of(marks_of(player.screen())) == Set.of(awaited.map(trip => trip.from))
+  }
+
+  expect awaited.is_empty()
+}
+
+test "the panel shows a gridlocked ambulance's seconds, and backing it out earns nothing" {
+  var player = player_with_calls([ambulance(1, :north, :west)])
+  expect player.state.game.traffic.move_cow(Spot { x: 10, y: 10 })
+  player.wait_quietly_until(230)
+  player.state.game.traffic.arrive(Trip { kind: :bus, from: :west, to: :east })
+  player.wait_quietly_until(270)
+  player.press("wa")
+  player.wait_quietly_until(290)
+  expect player.sees_gridlock() and player.screen().contains("2  north ambulance waits on 1")
+  expect news_of(player.screen()) == "north: Cross within 4"
+  check_road(tiles_of(player.frame(), 0, 0), player.state)
+
+  player.press("2")
+  expect player.screen().contains("North HALT")
+  player.wait_quietly_until(330)
+  expect player.state.game.traffic.queue_size(:north) == 1
+  expect news_of(player.screen()) == "north: Late" and marks_of(player.screen()) == [Side.north]
+
+  player.press("w")
+  player.wait_quietly_until(400)
+  expect player.state.game.traffic.cleared == 2 and player.state.game.ambulance_points() == 0
+  expect news_of(player.screen()) == "" and marks_of(player.screen()) == []
+}
+
+// An ambulance and a bus have reversed into each other. Behind the ambulance, its lane is full, and
+// a cart is waiting for room.
+fn reversing_gridlock() -> Player {
+  var player = player_with_calls([ambulance(1, :north, :east)])
+  player.wait_quietly_until(200)
+  player.state.game.traffic.arrive(Trip { kind: :bus, from: :south, to: :north })
+  player.wait_quietly_until(250)
+  for _ in 0..5 {
+    player.state.game.traffic.arrive(Trip { kind: :cart, from: :north, to: :east })
+  }
+
+  for (key, until) in [("s", 270), ("w", 271), ("w", 286)] {
+    player.press(key)
+    player.wait_quietly_until(until)
+  }
+
+  for index in [1, 0] { player.state.game.traffic.back_out(index) }
+  player.wait_quietly_until(300)
+  expect player.screen().contains("2  north ambulance waits on 1")
+  player
+}
+
+test "an ambulance that's pushed off keeps its mark, its deadline and its priority" {
+  notice = "The north ambulance was pushed off the road, and has rejoined its queue."
+  var player = reversing_gridlock()
+  player.press("2")
+  for now in 300..=330 {
+    player.wait_quietly_until(now)
+    text = player.screen()
+    expect text.contains(notice) == (now < 330) and marks_of(text) == [Side.north]
+    expect news_of(text)
+      == if now < 330 { "north: Cross within {33 - now / 10}" } else { "north: Late" }
+  }
+
+  player.press("w")
+  edit traffic = player.state.game.traffic
+  expect traffic.backlog.size == 2
+  while traffic.backlog.size == 2 { traffic.tick() }
+  expect traffic.backlog[0].kind is :cart
+
+  player.wait_quietly_until(600)
+  expect player.state.game.traffic.cleared == 6 and player.state.game.ambulance_points() == 0
+}
+
+test "a retry brings the same ambulances, with none on time and no notice left over" {
+  var player = reckless_player(each(8, 42))
+  fresh = player.state.game.calls
+  player.wait_quietly_until(1780)
+  player.state.game.traffic.arrive(Trip { kind: :scooter, from: :north, to: :south })
+  player.wait_quietly_until(1799)
+  for _ in 0..2 { player.state.game.traffic.back_out(0) }
+  player.wait(1)
+  expect player.screen().contains("6 of 6") and player.screen().contains("pushed off")
+
+  player.press("r")
+  text = player.screen()
+  expect player.state.game.calls == fresh and has_words(text, "Ambulances 0 on time")
+  expect news_of(text) == "" and marks_of(text) == [] and not text.contains("pushed off")
 }
 
 test "the result counts the ambulances that were on time, in the score and in the best score" {
