@@ -1,6 +1,6 @@
 # Let the Cow Sleep
 
-A terminal game. A cow is dozing in a junction, and you're the traffic officer. Wave scooters, carts and buses around her through a three-minute rush hour. Drivers who wait too long honk, and enough noise sends her somewhere worse. You score 10 for each vehicle cleared, and 10 for each second of her longest nap.
+A terminal game. A cow is dozing in a junction, and you're the traffic officer. Wave scooters, carts and buses around her through a three-minute rush hour. Drivers who wait too long honk, and enough noise sends her somewhere worse. You score 10 for each vehicle cleared, 10 for each second of her longest nap, and 300 for each ambulance that's on time.
 
     stet build
     tmp/main              # plays a random rush hour
@@ -12,11 +12,16 @@ It needs a terminal of at least 80 by 24.
 |-|-|
 | ↑ → ↓ ← or W D S A | Beckons the approach on that side, or halts it |
 | Space | Halts every approach |
-| 1 to 9 | Backs out the vehicle with that number in a gridlock |
+| 1 to 9 | Backs out the vehicle with that number in a gridlock, and halts its approach |
 | Tab | Moves the numbers along the chain, for one that's longer than nine |
 | P, Esc or Q | Pauses. Then Enter, P or Esc resumes, and Q quits |
 
 Dots show where each driver means to go, and the yellow bars show who's about to honk. Scooters dart through gaps, carts keep left the long way round, and buses swing wide. A gridlock turns red once it has lasted half a second, and a driver who has crossed is content. It pays to keep the junction down to two or three carts and buses at a time.
+
+## Ambulances
+A rush brings six ambulances (`++++>>`, with `*` for dots), one every 25 seconds. Five seconds before each arrives, its approach's sign is marked and the panel starts counting down. Get its nose out of the junction within eight seconds of its arrival, and it earns 300. A late one costs nothing, and either is worth the usual 10 once it's cleared.
+
+An ambulance joins the inner lane ahead of those who are waiting for room, but jumps nobody who's on the road, so get that lane moving before it comes. It obeys halts and gets gridlocked like anyone else, and backing it out doesn't restart its clock. After waiting five seconds it sounds its siren, which is twice as loud as a bus.
 
 ## What's proved
 These are numbered as the rules in NOTES.md are.

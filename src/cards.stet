@@ -16,9 +16,13 @@ pub fn instructions() -> Frame {
     "she moves somewhere worse.",
     "",
     "Let too many in at once and they'll lock. The chain turns red:",
-    "press a vehicle's number to back it out.",
+    "press a vehicle's number to back it out, which halts its approach.",
     "",
-    "You score for each vehicle cleared, and for her longest nap.",
+    "Six ambulances (++++>>) will come, each announced 5 seconds ahead.",
+    "Get one across within 8 seconds of its arrival to earn 300. Keep",
+    "it waiting for 5, and its siren is twice as loud as a bus.",
+    "",
+    "You also score for each vehicle cleared, and for her longest nap.",
   ]
   card("LET THE COW SLEEP", lines.map(line => "{line}"), "Enter start   Q quit")
 }

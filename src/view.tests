@@ -355,6 +355,13 @@ test "the rush doesn't start until the instructions are dismissed" {
   expect player.screen().contains("Enter start") and player.state.game.ticks == 0
 }
 
+test "the instructions explain ambulances, and that backing out halts an approach" {
+  var player = Player(keys: "")
+  for words in ["Six ambulances", "within 8 seconds", "300", "siren", "halts its approach"] {
+    expect player.screen().contains(words)
+  }
+}
+
 test "a pause stops the clock and the signals" {
   var player = Player()
   player.wait(5)
