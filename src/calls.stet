@@ -1,5 +1,6 @@
 // The ambulances that a rush brings. Times are in ticks from the start of the rush.
 import random
+import ./course
 import ./grid { Side }
 import ./traffic { Traffic }
 import ./vehicle { Trip }
@@ -15,6 +16,8 @@ const praise_ticks = 30
 pub data Call { trip: Trip, crossed_at: Size? = none }
 
 pub fn schedule(edit dice: random.Rng) -> List<Call> {
+  claim is_fresh_schedule(result)
+
   var planned = List<Call>()
   for index in 0..calls_per_rush {
     from = dice.choice(Side.all) else panic("there are four sides")
@@ -23,6 +26,14 @@ pub fn schedule(edit dice: random.Rng) -> List<Call> {
   }
 
   planned
+}
+
+// There are six ambulances, numbered in order, and none has crossed.
+pub spec fn is_fresh_schedule(planned: [Call]) -> Bool {
+  planned.size == 6 and every i in 0..6 {
+    Call { trip, crossed_at } = planned[i]
+    trip.kind is :ambulance and trip.call == i + 1 and crossed_at is none
+  }
 }
 
 pub fn Call.arrival(self) -> Int { between_calls * @trip.call }
@@ -41,6 +52,9 @@ pub type News = arrives_in(Int) | deadline_in(Int) | on_time | late
 
 // Returns none once there's no more to say of an ambulance that was announced.
 pub fn Call.news(self, now: Size) -> News? {
+  claim if result is some(:arrives_in(ticks)) { now + ticks == 250 * @trip.call }
+  claim if result is some(:deadline_in(ticks)) { now + ticks == 250 * @trip.call + 80 }
+
   if @crossed_at is some(tick) {
     return if @is_on_time() and now < tick + praise_ticks { :on_time } else { none }
   }
@@ -49,10 +63,36 @@ pub fn Call.news(self, now: Size) -> News? {
   if now < @deadline() { :deadline_in(@deadline() - now) } else { :late }
 }
 
-// Notes the time if this ambulance has just crossed.
-pub fn Call.look(edit self, flow: Traffic, now: Size) {
+// Notes the time for each ambulance that has just crossed.
+pub fn note_crossings(edit planned: [Call], flow: Traffic, now: Size) {
+  claim every i in 0..planned.size { planned[i].has_looked((old planned)[i], flow, now) }
+
+  for edit call in planned { call.look(flow, now) }
+}
+
+fn Call.look(edit self, flow: Traffic, now: Size) {
+  claim @has_looked(old self, flow, now)
+
   if @crossed_at is not none { return }
   if flow.street.vehicles.any(driven => driven.driver.trip == @trip and driven.has_crossed()) {
     @crossed_at = now
   }
+}
+
+// It's the same trip, and the time is that of the first look which found it across.
+pub spec fn Call.has_looked(self, before: Call, flow: Traffic, now: Int) -> Bool {
+  @trip == before.trip
+    and if before.crossed_at is none and is_across(@trip, flow) {
+      @crossed_at is some(tick) and tick == now
+    } else {
+      @crossed_at == before.crossed_at
+    }
+}
+
+pub spec fn is_across(trip: Trip, flow: Traffic) -> Bool {
+  any driven in flow.street.vehicles { driven.driver.trip == trip and course.has_crossed(driven) }
+}
+
+pub spec fn Call.has_earned_bonus(self) -> Bool {
+  @crossed_at is some(tick) and tick - 250 * @trip.call <= 80
 }

@@ -22,8 +22,17 @@ pub type Game {
   arrivals: random.Rng,
   busiest: Side = :north,
 }
+  // No ambulance is added, dropped or sent another way, and no bonus is taken back.
+  claim every method {
+    @calls.size == old @calls.size and every i in 0..@calls.size {
+      (was, now) = ((old @calls)[i], @calls[i])
+      now.trip == was.trip and if was.has_earned_bonus() { now.has_earned_bonus() }
+    }
+  }
 
 pub fn Game.new(seed: Int) -> Game {
+  claim calls.is_fresh_schedule(result.calls) and result.ticks == 0
+
   var dice = random.stream(seed, 2)
   Game {
     traffic: Traffic(cow.first_spot),
@@ -48,7 +57,10 @@ pub fn Game.ambulances_on_time(self) -> Int { @calls.count(call => call.is_on_ti
 pub fn Game.ambulance_points(self) -> Int { ambulance_bonus * @ambulances_on_time() }
 
 pub fn Game.score(self) -> Int {
-  claim result == 10 * @traffic.cleared + 10 * (@cow.longest_nap / 10) + 300 * @ambulances_on_time()
+  claim result
+    == 10 * @traffic.cleared
+      + 10 * (@cow.longest_nap / 10)
+      + 300 * @calls.count(call => call.has_earned_bonus())
 
   @vehicle_points() + @nap_points() + @ambulance_points()
 }
@@ -76,6 +88,35 @@ pub fn Game.tick(edit self) {
     @traffic.is_emptier(old @traffic) or @traffic.keeps_places(old @traffic)
   }
 
+  // The clock skips no tick. Each ambulance arrives at its own, and at no other.
+  claim @ticks == old @ticks + if (old self).is_over() { 0 } else { 1 }
+  claim before Traffic.arrive(trip: arriving) {
+    if arriving.kind is :ambulance {
+      old @ticks + 1 == 250 * arriving.call and any call in old @calls { call.trip == arriving }
+    }
+  }
+
+  claim every call in @calls {
+    if not (old self).is_over() and @ticks == 250 * call.trip.call {
+      @traffic.backlog.has(call.trip)
+    }
+  }
+
+  // Each crossing is noted at the end of its tick, and only once.
+  claim if (old self).is_over() {
+    @calls == old @calls
+  } else {
+    every i in 0..@calls.size { @calls[i].has_looked((old @calls)[i], @traffic, @ticks) }
+  }
+
+  // No bonus goes to an ambulance that's still waiting, reversing or in the junction, or is late.
+  claim every i in 0..@calls.size {
+    call = @calls[i]
+    if call.has_earned_bonus() and not (old @calls)[i].has_earned_bonus() {
+      calls.is_across(call.trip, @traffic) and @ticks <= 250 * call.trip.call + 80
+    }
+  }
+
   if @is_over() { return }
   if @ticks % surge_ticks == 0 { @busiest = Side.all[@arrivals.below(Side.all.size)] }
   if @arrivals.chance(vehicles_per_second(@ticks) / F64(ticks_per_second)) {
@@ -86,7 +127,7 @@ pub fn Game.tick(edit self) {
   noise = @traffic.tick()
   @cow.tick(edit @traffic, noise)
   @ticks += 1
-  for edit call in @calls { call.look(@traffic, @ticks) }
+  calls.note_crossings(edit @calls, @traffic, @ticks)
   for call in @calls {
     if call.arrival() == @ticks { @traffic.arrive(call.trip) }
   }
