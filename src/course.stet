@@ -112,7 +112,6 @@ proof fn is_next_in_lane(trip: Trip, ahead: Cell, cell: Cell, driven: Vehicle) {
   require is_well_placed(driven), driven.cells.has(cell), not driven.cells.has(ahead)
   claim driven.is_queued() and driven.cells[0] == cell and lead(driven) == place(trip, cell)
 
-  queued_is_in_lane(driven)
   lane_is_private(trip, driven.driver.trip, cell)
   prove every i in 0..driven.cells.size {
     place(driven.driver.trip, driven.cells[i]) != place(trip, ahead)

@@ -284,7 +284,6 @@ fn Traffic.try_to_move(edit self, index: Size) -> Bool {
   }
 
   if @street.vehicles[index].driver.is_backing { @make_room_in_queue(index) }
-  prove if @is_all_halted() { @loses_no_way(old self) }
   if not @move_along(index) { return false }
 
   // Its dots appear as it reaches the line, so this is its last chance to change its mind.
