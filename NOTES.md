@@ -1,5 +1,8 @@
 # Notes
 
+## Open question
+Should an approach that I've halted myself go again after a backing out? The ticket for WAIT makes no exception for it, but that would break rule 3, and rule 4 relies on halting everyone. So my own halt wins: picking a vehicle from an approach that says HALT leaves it at HALT, and Space turns a WAIT into a HALT.
+
 ## Rules that must always hold
 1. No vehicle is ever on the cow, or on another vehicle.
 2. Whatever is highlighted as a gridlock is a chain of vehicles, each waiting on the next, that's closed right now and has been for half a second. Whenever some chain has stayed closed for that long, one is highlighted.
@@ -10,9 +13,11 @@
 7. A driver who has crossed never starts a honk or fills a bar.
 8. Each ambulance earns its bonus once if it crosses in time, and never otherwise, however often it's backed out or pushed off.
 9. Each ambulance arrives when and where it was announced, whatever I do.
+10. An approach never goes again by itself while one of its vehicles is reversing, or less than two seconds after one was.
+11. A sign says GO just when its approach is beckoned, and one that says WAIT lets nobody over its line.
 
 ## Other rules
-- Every approach starts halted. A vehicle whose nose is over the line keeps going after a halt.
+- Every approach starts halted, in a retry too. A vehicle whose nose is over the line keeps going after a halt or a WAIT.
 - Traffic keeps left. Scooters queue in the curb lane, and carts, buses and ambulances in the inner one.
 - A driver picks a route on reaching the stop line, and its dots then change only if the cow moves, or it swerves or backs out.
 - Traffic builds for two minutes and then eases. Every 20 seconds, one approach is picked to be twice as busy.
@@ -30,7 +35,11 @@
 - A gridlock is called once the same chain, with each vehicle waiting on the same next one, has stayed closed for five ticks after it first closed. Paused time doesn't count. Until then nothing marks it, and the digits and Tab do nothing to it. The wait changes only what's shown and what can be picked.
 - The call ends the moment that the chain is broken, by a tick or by a key. If it closes again, or closes with other vehicles, the wait starts afresh.
 - Each chain has its own wait, which runs while another is shown. One is shown at a time, and its numbers stay put until it's broken.
-- A backed-out vehicle reverses to its own stop line at half speed, and so does anyone stuck in its way. Only the picked vehicle's approach is halted. A queue waits and rolls back to make room for one that's reversing into it.
+- A backed-out vehicle reverses to its own stop line at half speed, and so does anyone stuck in its way. A queue waits and rolls back to make room for one that's reversing into it.
+- Only the picked vehicle's approach is stopped. Unless I've halted it, its sign says WAIT, in yellow. It has a halt's red stop line, and its drivers queue and grow impatient as at a halt.
+- An approach that says WAIT is beckoned once none of its vehicles has been reversing for 20 ticks, and its first vehicle can go in the tick after that. Each approach has its own wait, and paused time doesn't count.
+- Those ticks start afresh when another of its vehicles is picked, or reverses for any reason. If the picked vehicle is pushed off, they run from the pick. One that's pushed off only because it's in someone's way, and can't reverse, doesn't restart them.
+- An approach's key ends its wait and beckons it at once, even while one of its vehicles is reversing.
 - Off the screen, a newcomer may get ahead of a vehicle that was rolled back, but an ambulance never does.
 - If a vehicle is picked while it's already reversing, or has no way to reverse, bystanders push it off the road and it rejoins its queue, at the back unless it's an ambulance. The line under the map says so for three seconds of play. If there are more than it can name, it names the latest and counts the rest.
 - An ambulance's trip depends only on the rush's number, and all twelve are equally likely. Ambulances are extra, and change no other arrival.
