@@ -68,7 +68,7 @@ pub fn App.wave(edit self, side: Side) {
   claim @game.traffic.street == old @game.traffic.street and identical(@watch, old @watch)
 
   edit traffic = @game.traffic
-  if traffic.beckoned.has(side) { traffic.halt(side) } else { traffic.beckon(side) }
+  if traffic.is_beckoned(side) { traffic.halt(side) } else { traffic.beckon(side) }
 }
 
 pub fn App.halt_all(edit self) {

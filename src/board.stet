@@ -92,7 +92,7 @@ fn draw_signal(edit frame: Frame, flow: Traffic, side: Side) {
   frame.put(sign.column, sign.row, sign.title, bold(white, pavement))
   frame.put(sign.column, sign.row + 1, "{flow.queue_size(side)} waiting", plain(white, pavement))
   draw_mood(edit frame, flow, side)
-  if flow.beckoned.has(side) {
+  if flow.is_beckoned(side) {
     return frame.put(sign.column + 8, sign.row, " GO ", bold(black, palette.green))
   }
 

@@ -69,7 +69,7 @@ pub fn Game.tick(edit self) {
   claim @traffic.keeps_stop_lines(old @traffic)
 
   // Time alone never changes a signal.
-  claim identical(@traffic.beckoned, old @traffic.beckoned)
+  claim @traffic.signals == old @traffic.signals
 
   // The cow hears just the noise that the traffic made in this tick.
   claim before Cow.tick(noise: heard) { last Traffic.tick returned made and heard == made }

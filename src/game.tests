@@ -233,7 +233,7 @@ fn wave_with_care(edit flow: Traffic) {
     return
   }
 
-  halted = Side.all.filter(side => not flow.beckoned.has(side))
+  halted = Side.all.filter(side => not flow.is_beckoned(side))
   neediest = halted.max_by(side => {
     vehicles
       .filter(driven => driven.driver.trip.from == side)

@@ -129,7 +129,7 @@ fn check_moves(before: Traffic, after: Traffic) {
     expect now.cells.any(cell => cell.is_on_screen() or cell.road() == now.driver.trip.from)
 
     was_behind_line = was.cells.all(cell => cell.road() == was.driver.trip.from)
-    if was_behind_line and not before.beckoned.has(was.driver.trip.from) {
+    if was_behind_line and not before.is_beckoned(was.driver.trip.from) {
       expect not now.cells.any(cell => cell.is_in_junction())
     }
   }

@@ -7,6 +7,7 @@ import ./grid { Cell, Lane, Side, junction_start }
 import ./horns
 import ./pushes { Pushes }
 import ./routes
+import ./signal { Signal }
 import ./street { Spot, Street }
 import ./vehicle { Driver, Trip, Vehicle }
 import ./watch { Link }
@@ -17,8 +18,8 @@ const max_swerves = 12
 
 pub type Traffic {
   pub readonly street: Street,
-  // The approaches that may go. The others are halted.
-  pub readonly beckoned: Set<Side> = Set(),
+  // These are in the order of the sides.
+  pub readonly signals: [Signal; 4] = [:halt; 4],
   // Those who have arrived, but whose queue reaches past the edge of the screen.
   pub readonly backlog: List<Trip> = [],
   pub readonly arrived: Int = 0,
@@ -40,7 +41,7 @@ pub type Traffic {
   // A halt lasts until the officer beckons that side.
   claim every method except [beckon] {
     every side: Side {
-      if @beckoned.has(side) { (old @beckoned).has(side) }
+      if (old self).signal(side) is :halt { @signal(side) is :halt }
     }
   }
   // While everyone is halted, only the cow can set back the emptying of the junction.
@@ -55,7 +56,7 @@ pub type Traffic {
 pub spec fn Traffic.keeps_stop_lines(self, before: Traffic) -> Bool {
   every side: Side {
     every id: Int {
-      if not before.beckoned.has(side) and @is_over_line(side, id) { before.is_over_line(side, id) }
+      if not before.is_beckoned(side) and @is_over_line(side, id) { before.is_over_line(side, id) }
     }
   }
 }
@@ -68,20 +69,24 @@ spec fn Traffic.is_over_line(self, side: Side, id: Int) -> Bool {
 
 pub fn Traffic.new(cow: Spot) -> Traffic { Traffic { street: Street(cow) } }
 
+pub fn Traffic.signal(self, side: Side) -> Signal { @signals[Int(side)] }
+
+pub fn Traffic.is_beckoned(self, side: Side) -> Bool { @signal(side) is :go }
+
 pub fn Traffic.beckon(edit self, side: Side) {
   claim every other: Side {
-    @beckoned.has(other) == (other == side or (old @beckoned).has(other))
+    @signal(other) == if other == side { :go } else { (old self).signal(other) }
   }
 
-  @beckoned.add(side)
+  @signals[Int(side)] = :go
 }
 
 pub fn Traffic.halt(edit self, side: Side) {
   claim every other: Side {
-    @beckoned.has(other) == (other != side and (old @beckoned).has(other))
+    @signal(other) == if other == side { :halt } else { (old self).signal(other) }
   }
 
-  _ = @beckoned.swap_remove(side)
+  @signals[Int(side)] = :halt
 }
 
 pub fn Traffic.arrive(edit self, trip: Trip) {
@@ -212,7 +217,7 @@ fn Traffic.is_rolled_past_edge(self, side: Side, lane: Lane) -> Bool {
 // into its queue.
 pub fn Traffic.is_held(self, driven: Vehicle) -> Bool {
   side = driven.driver.trip.from
-  (driven.is_at_stop_line() and not @beckoned.has(side))
+  (driven.is_at_stop_line() and not @is_beckoned(side))
     or (driven.is_queued() and @is_backing_into(side))
 }
 
@@ -274,7 +279,7 @@ fn Traffic.try_to_move(edit self, index: Size) -> Bool {
 
   // A vehicle at a halted stop line stays where it is.
   claim if (old @street).vehicles[index].is_at_stop_line()
-      and not @beckoned.has((old @street).vehicles[index].driver.trip.from) {
+      and not @is_beckoned((old @street).vehicles[index].driver.trip.from) {
     not result and @street == old @street
   }
 
@@ -295,7 +300,7 @@ fn Traffic.try_to_move(edit self, index: Size) -> Bool {
 fn Traffic.move_along(edit self, index: Size) -> Bool {
   require index < @street.vehicles.size
   proved require not @street.vehicles[index].is_at_stop_line()
-    or @beckoned.has(@street.vehicles[index].driver.trip.from)
+    or @is_beckoned(@street.vehicles[index].driver.trip.from)
   proved require @street.vehicles[index].driver.rest == 0
   claim @street.vehicles.size == old @street.vehicles.size
   claim result == (old @street).is_free((old @street).vehicles[index].driver.route[0])

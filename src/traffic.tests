@@ -109,7 +109,7 @@ test "backing either bus out lets the other through, and the first goes when it'
   traffic.run(200)
   trip = traffic.street.vehicles[chosen].driver.trip
   traffic.back_out(chosen)
-  expect traffic.gridlock() is none and traffic.beckoned.size == 1
+  expect traffic.gridlock() is none and traffic.signals.count(shown => shown is :go) == 1
 
   traffic.run(200)
   expect traffic.cleared == 1

@@ -369,7 +369,7 @@ test "a pause stops the clock and the signals" {
   player.press("w")
   player.wait(10)
   expect player.screen().contains("PAUSED") and not player.session.has_quit()
-  expect player.state.game.ticks == 5 and player.state.game.traffic.beckoned.is_empty()
+  expect player.state.game.ticks == 5 and player.state.game.traffic.signals == [:halt; 4]
 
   player.press(each("p", "\r", "\x1b"))
   player.wait(5)
@@ -786,7 +786,7 @@ fn marking(cell: Cell, state: App) -> Str {
     else => (Side.north, "")
   }
 
-  if bar != "" and not flow.beckoned.has(side) { return bar }
+  if bar != "" and not flow.is_beckoned(side) { return bar }
   if state.game.cow.target is some(spot) and spot.covers(cell) {
     return [["┌ ", "  ", " ┐"], ["└ ", "  ", " ┘"]][cell.y - spot.y][cell.x - spot.x]
   }

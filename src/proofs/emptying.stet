@@ -30,7 +30,7 @@ pub spec fn Traffic.is_emptier(self, before: Traffic) -> Bool {
 }
 
 pub spec fn Traffic.is_all_halted(self) -> Bool {
-  every side: Side { not @beckoned.has(side) }
+  every side: Side { @signal(side) is :halt }
 }
 
 // Someone is still out of their queue, and there's no gridlock for the officer to break.
