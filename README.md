@@ -51,7 +51,7 @@ Other tests cover the routes, swerving and reversing, how the traffic builds and
 |-|-|
 | grid, vehicle, street | The map, and who is on each cell |
 | routes, chains | Finding a way across, and finding a closed chain |
-| signal | What an approach's sign says |
+| signal | What an approach's sign says, and how its wait runs down |
 | watch | How long each vehicle has waited on the next |
 | pushes | Who has just been pushed off the road |
 | traffic, backing, horns | How drivers move, reverse and honk |

@@ -63,7 +63,7 @@ pub fn App.tick(edit self) {
   }
 }
 
-// Beckons an approach that's halted, or halts one that's going.
+// Beckons an approach that's halted or waiting, or halts one that's going.
 pub fn App.wave(edit self, side: Side) {
   claim @game.traffic.street == old @game.traffic.street and identical(@watch, old @watch)
 

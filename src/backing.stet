@@ -1,14 +1,15 @@
 // Backing a vehicle out of a gridlock, and making way for it.
 part of traffic
 
-// Sends a gridlocked vehicle back behind its stop line, and halts its approach so that it doesn't
+// Sends a gridlocked vehicle back behind its stop line, and stops its approach so that it doesn't
 // drive straight back in.
 pub fn Traffic.back_out(edit self, index: Size) {
   require index < @street.vehicles.size
   proved require not course.is_in_queue(@street.vehicles[index])
   claim if (old self).is_all_halted() { @is_emptier(old self) }
 
-  @halt(@street.vehicles[index].driver.trip.from)
+  side = @street.vehicles[index].driver.trip.from
+  @signals[Int(side)] = @signal(side).after_pick()
   if @street.vehicles[index].driver.is_backing { @push_off(index) } else { @start_backing(index) }
   @clear_way_back()
 }

@@ -6,6 +6,7 @@ import ./game { Game }
 import ./grid { Cell, Lane, Side, map_size }
 import ./horns
 import ./palette { asphalt, black, bold, pavement, plain, white }
+import ./signal { Signal }
 import ./street { Spot }
 import ./traffic { Traffic }
 import ./vehicle { Driver, Kind, Vehicle }
@@ -87,16 +88,21 @@ table sign_for(side: Side) -> Sign {
   :west  => Sign { title: "← West ", column: 1, row: 6, mark_row: 5 }
 }
 
+table lamp(shown: Signal) -> (Str, Style) {
+  :halt    => ("HALT", bold(white, palette.red))
+  :wait(_) => ("WAIT", bold(black, palette.yellow))
+  :go      => (" GO ", bold(black, palette.green))
+}
+
 fn draw_signal(edit frame: Frame, flow: Traffic, side: Side) {
   sign = sign_for(side)
   frame.put(sign.column, sign.row, sign.title, bold(white, pavement))
   frame.put(sign.column, sign.row + 1, "{flow.queue_size(side)} waiting", plain(white, pavement))
   draw_mood(edit frame, flow, side)
-  if flow.is_beckoned(side) {
-    return frame.put(sign.column + 8, sign.row, " GO ", bold(black, palette.green))
-  }
+  (word, style) = lamp(flow.signal(side))
+  frame.put(sign.column + 8, sign.row, word, style)
+  if flow.is_beckoned(side) { return }
 
-  frame.put(sign.column + 8, sign.row, "HALT", bold(white, palette.red))
   for lane in Lane.all {
     paint(edit frame, grid.way_in(side, lane, -1), edge(side), bold(palette.red, asphalt))
   }

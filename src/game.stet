@@ -68,8 +68,11 @@ pub fn Game.score(self) -> Int {
 pub fn Game.tick(edit self) {
   claim @traffic.keeps_stop_lines(old @traffic)
 
-  // Time alone never changes a signal.
-  claim @traffic.signals == old @traffic.signals
+  // Time alone changes no signal but a wait.
+  claim every side: Side {
+    was = (old @traffic).signal(side)
+    was is :wait(_) or @traffic.signal(side) == was
+  }
 
   // The cow hears just the noise that the traffic made in this tick.
   claim before Cow.tick(noise: heard) { last Traffic.tick returned made and heard == made }

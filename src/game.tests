@@ -214,6 +214,7 @@ test "backing out and being pushed off neither restart an ambulance's clock nor 
     game.traffic.beckon(:north)
     while game.traffic.queue_size(:north) == 1 { game.run_quietly_until(game.ticks + 1) }
     for _ in 0..picks { game.traffic.back_out(0) }
+    game.traffic.halt(:north)
     while game.traffic.queue_size(:north) == 0 { game.run_quietly_until(game.ticks + 1) }
   }
 

@@ -36,7 +36,7 @@ pub type Traffic {
     id = @street.vehicles[i].driver.id
     id < @next_id and every j in 0..i { @street.vehicles[j].driver.id < id }
   }
-  // Nobody crosses a halted stop line: whoever is over it was over it already.
+  // Nobody crosses a stop line at a halt or a wait: whoever is over it was over it already.
   claim every method { @keeps_stop_lines(old self) }
   // A halt lasts until the officer beckons that side.
   claim every method except [beckon] {
@@ -148,6 +148,7 @@ pub fn Traffic.tick(edit self) -> ignorable Size {
     @someone_can_go()
   }
 
+  were_backing = Side.all.map(side => @is_backing_into(side))
   @pushed_off.tick()
   for side in Side.all {
     for lane in Lane.all { @admit(side, lane) }
@@ -174,6 +175,13 @@ pub fn Traffic.tick(edit self) -> ignorable Size {
   // This comes after all the moves, so that a scooter can swerve before it's seen in a gridlock.
   for index in 0..@street.vehicles.size { @weave(index) }
   @clear_way_back()
+
+  // This comes last, so that it sees anyone who has only just begun to reverse.
+  for side in Side.all {
+    has_reversed = were_backing[Int(side)] or @is_backing_into(side)
+    @signals[Int(side)] = @signal(side).after_tick(has_reversed)
+  }
+
   noise
 }
 
@@ -213,8 +221,8 @@ fn Traffic.is_rolled_past_edge(self, side: Side, lane: Lane) -> Bool {
   })
 }
 
-// Says whether it's the officer who keeps this vehicle still: by a halt, or to let someone back
-// into its queue.
+// Says whether it's the officer who keeps this vehicle still: by a halt or a wait, or to let
+// someone back into its queue.
 pub fn Traffic.is_held(self, driven: Vehicle) -> Bool {
   side = driven.driver.trip.from
   (driven.is_at_stop_line() and not @is_beckoned(side))
@@ -277,7 +285,7 @@ fn Traffic.try_to_move(edit self, index: Size) -> Bool {
   claim if @is_all_halted() { @loses_no_way(old self) }
   claim if @is_all_halted() and (old self).can_go(index) { @is_emptier(old self) }
 
-  // A vehicle at a halted stop line stays where it is.
+  // A vehicle at its stop line stays where it is unless it's beckoned.
   claim if (old @street).vehicles[index].is_at_stop_line()
       and not @is_beckoned((old @street).vehicles[index].driver.trip.from) {
     not result and @street == old @street

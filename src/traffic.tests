@@ -103,7 +103,7 @@ test "a scooter weaves past a gridlock that it isn't part of" {
   expect traffic.cleared == 1 and traffic.gridlock() == [0, 1]
 }
 
-test "backing either bus out lets the other through, and the first goes when it's beckoned again" {
+test "backing either bus out lets the other through, and then the first goes again by itself" {
   chosen = each(0, 1)
   var traffic = head_on()
   traffic.run(200)
@@ -111,8 +111,29 @@ test "backing either bus out lets the other through, and the first goes when it'
   traffic.back_out(chosen)
   expect traffic.gridlock() is none and traffic.signals.count(shown => shown is :go) == 1
 
+  while traffic.is_backing_into(trip.from) { traffic.tick() }
+  for _ in 0..20 {
+    expect traffic.signal(trip.from) is :wait(_)
+    traffic.tick()
+  }
+
+  expect traffic.is_beckoned(trip.from)
   traffic.run(200)
-  expect traffic.cleared == 1
+  expect traffic.cleared == 2
+}
+
+test "a bus that's backed out stays at its line if it's halted, before the pick or after" {
+  chosen = each(0, 1)
+  is_halted_first = each(false, true)
+  var traffic = head_on()
+  traffic.run(200)
+  trip = traffic.street.vehicles[chosen].driver.trip
+  if is_halted_first { traffic.halt(trip.from) }
+  traffic.back_out(chosen)
+  if not is_halted_first { traffic.halt(trip.from) }
+
+  traffic.run(200)
+  expect traffic.cleared == 1 and traffic.signal(trip.from) is :halt
   expect traffic.street.vehicles[0].cells == Vehicle(0, trip, 0).cells
 
   traffic.beckon(trip.from)
@@ -125,6 +146,7 @@ test "those behind a bus back out with it, and the queue rolls back and keeps it
   for _ in 0..9 { traffic.arrive(Trip { kind: :bus, from: :north, to: :west }) }
   traffic.run(200)
   traffic.back_out(0)
+  traffic.halt(:north)
   for _ in 0..200 {
     expect traffic.gridlock() is none
     traffic.tick()
@@ -154,6 +176,7 @@ test "a vehicle that's backed out twice is pushed off the road, and queues again
   traffic.back_out(1)
   traffic.back_out(1)
   expect traffic.street.vehicles.size == 1 and traffic.queue_size(:west) == 1
+  traffic.halt(:west)
   traffic.run(200)
   expect traffic.cleared == 1 and traffic.street.vehicles[0].is_at_stop_line()
 }

@@ -200,7 +200,7 @@ test "in rush 8, the digits and Tab do nothing until the gridlock is called" {
   expect player.screen().contains("2  north bus waits on 1")
   player.press("1")
   expect player.state.game.traffic.is_backing_into(:south) and not player.sees_gridlock()
-  expect player.screen().contains("South HALT") and player.screen().count("  GO") == 3
+  expect player.screen().contains("South WAIT") and player.screen().count("  GO") == 3
 }
 
 test "paused time doesn't count toward calling a gridlock" {
@@ -586,7 +586,8 @@ test "the panel shows a gridlocked ambulance's seconds, and backing it out earns
   check_road(tiles_of(player.frame(), 0, 0), player.state)
 
   player.press("2")
-  expect player.screen().contains("North HALT")
+  expect player.screen().contains("North WAIT")
+  player.press(" ")
   player.wait_quietly_until(330)
   expect player.state.game.traffic.queue_size(:north) == 1
   expect news_of(player.screen()) == "north: Late" and marks_of(player.screen()) == [Side.north]
@@ -637,8 +638,9 @@ test "an ambulance that's pushed off keeps its mark, its deadline and its priori
   while traffic.backlog.size == 2 { traffic.tick() }
   expect traffic.backlog[0].kind is :cart
 
+  // The bus is cleared too, since the south has gone again by itself.
   player.wait_quietly_until(600)
-  expect player.state.game.traffic.cleared == 6 and player.state.game.ambulance_points() == 0
+  expect player.state.game.traffic.cleared == 7 and player.state.game.ambulance_points() == 0
 }
 
 test "a retry brings the same ambulances, with none on time and no notice left over" {
@@ -878,8 +880,8 @@ fn check_panel(text: Str, state: App) {
 test "through a rush of mashed keys, the cow, each vehicle and the gridlock are drawn where they are" {
   set_time_limit(120s)
 
-  // Rush 65 is played here because it brings a chain that's too long for the nine digits.
-  (rush, seed, long_chain) = each((1, 0, 3), (4, 1, 3), (65, 65, 10))
+  // Rush 51 is played here because it brings a chain that's too long for the nine digits.
+  (rush, seed, long_chain) = each((1, 0, 3), (4, 1, 3), (51, 51, 10))
   (left, top) = if seed == 1 { (7, 3) } else { (0, 0) }
   var player = Player(), whims = random.new(seed), longest_chain = 0
   player.state.restart(rush)
