@@ -283,6 +283,14 @@ fn Traffic.place(
   @next_id += 1
 }
 
+// Puts a vehicle into a gridlock, with a scooter that's on `ahead` and has no swerves left. The
+// vehicle can't move for `rest` ticks.
+pub fn trap(edit traffic: Traffic, trip: Trip, cells: [(Int, Int)], ahead: (Int, Int), rest: Size) {
+  traffic.place(trip, cells, [ahead])
+  traffic.street.edit_driver(traffic.street.vehicles.size - 1, (edit driver) => driver.rest = rest)
+  traffic.place(Trip { kind: :scooter, from: trip.to, to: trip.from }, [ahead], [cells[0]], 12)
+}
+
 fn scooters_nose_to_nose(swerves: Size) -> Traffic {
   var traffic = Traffic(Spot { x: 9, y: 9 })
   traffic.place(Trip { kind: :scooter, from: :west, to: :east }, [(10, 8)], [(11, 8)], swerves)

@@ -4,6 +4,7 @@ import extra/tui { Color }
 import ./grid { Cell }
 import ./horns
 import ./street { Spot }
+import ./traffic { trap }
 import ./vehicle { Kind, Trip, Vehicle }
 
 type Player { state: App, session: ui.Session }
@@ -683,6 +684,172 @@ test "the result counts the ambulances that were on time, in the score and in th
     "Best this sitting 5150",
   ] {
     expect has_words(player.screen(), "│ {words} │")
+  }
+}
+
+// Reads the word on an approach's sign.
+fn sign_of(text: Str, side: Side) -> Text {
+  (_, some(rest)) = text.cut_text(["↑ North", "→ East ", "↓ South", "← West "][Int(side)]) else {
+    panic("the {side.name} sign is missing")
+  }
+
+  "{rest.first_bytes(5).trim()}"
+}
+
+// Lists the signs clockwise from the north.
+fn Player.signs(edit self) -> Text {
+  text = @screen()
+  Side.all.map(side => sign_of(text, side)).join(" ")
+}
+
+fn Player.is_reversing(self, side: Side) -> Bool { @state.game.traffic.is_backing_into(side) }
+
+// Picks the south cart in rush 8's first gridlock, at tick 87.
+fn waiting_player() -> Player {
+  var player = reckless_player(8)
+  player.wait_until(87)
+  expect player.screen().contains("1  south cart waits on 2")
+  player.press("1")
+  player
+}
+
+test "in rush 8, the south goes again 20 ticks after its cart has reversed, pause or no pause" {
+  is_paused = each(false, true)
+  var player = waiting_player()
+  for now in 87..=132 {
+    player.wait_until(now)
+    if is_paused and now == 120 {
+      player.press("p")
+      player.wait(100)
+      player.press("p")
+    }
+
+    expect player.signs() == if now < 132 { "GO GO WAIT GO" } else { "GO GO GO GO" }
+    expect player.is_reversing(:south) == (now < 112)
+    expect player.state.game.traffic.street.vehicles.any(driven => {
+      driven.driver.trip.kind is :cart
+        and driven.driver.trip.from == :south
+        and driven.is_at_stop_line()
+    }) == (now >= 112)
+  }
+}
+
+test "an approach's key or Space ends a wait, and nothing happens when it would have run out" {
+  (keys, signs) = each(
+    ("\x1b[B", "GO GO GO GO"),
+    ("\x1b[B,\x1b[B", "GO GO HALT GO"),
+    (" ", "HALT HALT HALT HALT"),
+  )
+
+  // The cart is still reversing at tick 100.
+  pressed = each(100, 120)
+  var player = waiting_player()
+  player.wait_until(pressed)
+  for key in keys.split(',') { player.press(key) }
+  for now in pressed..=160 {
+    player.wait_until(now)
+    expect player.signs() == signs
+  }
+}
+
+test "in rush 7, a bus that only reverses to make way starts no wait on its approach" {
+  var player = reckless_player(7), has_bus_reversed = false
+  player.wait_until(209)
+  expect player.screen().contains("1  east cart waits on 2") and player.state.chain().size == 3
+  player.press("1")
+  for now in 209..=284 {
+    player.wait_until(now)
+    expect player.signs() == if now < 284 { "GO WAIT GO GO" } else { "GO GO GO GO" }
+    expect player.is_reversing(:east) == (now < 264)
+    has_bus_reversed = has_bus_reversed or player.is_reversing(:south)
+  }
+
+  expect has_bus_reversed
+}
+
+// Beckons every approach, on an empty road with no ambulances to come.
+fn beckoning_player(now: Size) -> Player {
+  var player = player_with_calls([])
+  game.skip_to(edit player.state.game, now)
+  player.press("wasd")
+  player
+}
+
+// Presses 1, which has to be this vehicle's number.
+fn Player.pick(edit self, name: Str) {
+  expect @screen().contains("1  {name} waits on 2")
+  @press("1")
+}
+
+test "two approaches wait at once, and each goes 20 ticks after its own vehicle has reversed" {
+  var player = beckoning_player(380)
+  edit road = player.state.game.traffic
+  bus = Trip { kind: :bus, from: :north, to: :south }
+  trap(edit road, bus, [(11, 14), (11, 13), (11, 12), (11, 11)], ahead: (12, 14), rest: 0)
+  cart = Trip { kind: :cart, from: :west, to: :east }
+  trap(edit road, cart, [(7, 11), (7, 10)], ahead: (7, 12), rest: 0)
+
+  player.wait_quietly_until(387)
+  player.pick("north bus")
+  player.wait_quietly_until(391)
+  player.pick("west cart")
+  for now in 391..=450 {
+    player.wait_quietly_until(now)
+    expect player.is_reversing(:west) == (now < 400) and player.is_reversing(:north) == (now < 430)
+    expect player.signs() == match now {
+      391..=419 => "WAIT GO GO WAIT"
+      420..=449 => "WAIT GO GO GO"
+      else => "GO GO GO GO"
+    }
+  }
+}
+
+test "a second pick from the same approach starts its wait afresh" {
+  var player = beckoning_player(380)
+  edit road = player.state.game.traffic
+  cart = Trip { kind: :cart, from: :south, to: :north }
+  trap(edit road, cart, [(10, 13), (10, 14)], ahead: (9, 13), rest: 0)
+  bus = Trip { kind: :bus, from: :south, to: :north }
+  trap(edit road, bus, [(14, 10), (14, 11), (13, 11), (12, 11)], ahead: (14, 9), rest: 31)
+
+  player.wait_quietly_until(391)
+  player.pick("south cart")
+  for now in 391..=480 {
+    player.wait_quietly_until(now)
+    if now == 410 { player.pick("south bus") }
+    expect player.is_reversing(:south) == (now < 400 or 410 <= now < 460)
+    expect player.signs() == if now < 480 { "GO GO WAIT GO" } else { "GO GO GO GO" }
+  }
+}
+
+test "if the picked vehicle is pushed off, the wait runs from the pick" {
+  var player = beckoning_player(490)
+
+  // Its own nose is across its way back.
+  cart = Trip { kind: :cart, from: :east, to: :south }
+  trap(edit player.state.game.traffic, cart, [(14, 11), (13, 11)], ahead: (14, 12), rest: 0)
+  player.wait_quietly_until(500)
+  player.pick("east cart")
+  expect player.screen().contains("The east cart was pushed off")
+  for now in 500..=520 {
+    player.wait_quietly_until(now)
+    expect player.signs() == if now < 520 { "GO WAIT GO GO" } else { "GO GO GO GO" }
+  }
+}
+
+test "no wait is left over for a retry or the next rush" {
+  var player = beckoning_player(1785)
+  cart = Trip { kind: :cart, from: :north, to: :south }
+  trap(edit player.state.game.traffic, cart, [(11, 8), (11, 7)], ahead: (11, 9), rest: 0)
+  player.wait_quietly_until(1795)
+  player.pick("north cart")
+  player.wait_quietly_until(1800)
+  expect player.screen().contains("IS OVER") and player.screen().contains("North WAIT")
+
+  player.press(each("r", "\r"))
+  for now in 0..=100 {
+    player.wait_until(now)
+    expect player.signs() == "HALT HALT HALT HALT"
   }
 }
 
