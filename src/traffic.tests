@@ -181,6 +181,23 @@ test "a vehicle that's backed out twice is pushed off the road, and queues again
   expect traffic.cleared == 1 and traffic.street.vehicles[0].is_at_stop_line()
 }
 
+test "a queue stands and grows impatient at a wait just as it does at a halt" {
+  var waiting = head_on()
+  waiting.run(200)
+  waiting.back_out(1)
+  for kind in Kind.all { waiting.arrive(Trip { kind, from: :west, to: :north }) }
+
+  var halted = copy waiting, noise = 0
+  halted.halt(:west)
+  while not waiting.is_beckoned(:west) {
+    made = waiting.tick()
+    expect made == halted.tick() and waiting.street == halted.street
+    noise += made
+  }
+
+  expect noise > 0
+}
+
 test "a driver who's kept waiting honks, and one who's waved through doesn't" {
   kind = each(Kind.all)
   is_beckoned = each(false, true)

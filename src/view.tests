@@ -1018,6 +1018,22 @@ fn check_bars(text: Str, left: Size, top: Size, vehicles: [Vehicle]) {
   }
 }
 
+// Each sign has the word and the color for its approach's signal.
+fn check_signs(frame: Frame, top: Size, state: App) {
+  (text, lines) = (frame.text(), frame.runs())
+  for side in Side.all {
+    (word, color) = match state.game.traffic.signal(side) {
+      :halt => ("HALT", palette.red)
+      :wait(_) => ("WAIT", palette.yellow)
+      :go => ("GO", palette.green)
+    }
+
+    runs = lines[top + [3, 13, 16, 6][Int(side)]]
+    expect sign_of(text, side) == word
+    expect runs.any(run => run.text.trim() == word and run.style.background == color)
+  }
+}
+
 // Presses each digit in a copy of the game. Its vehicle backs out, or is pushed off the road.
 fn check_digits(state: App) {
   for place, index in state.chain().first_items(9) {
@@ -1061,6 +1077,7 @@ test "through a rush of mashed keys, the cow, each vehicle and the gridlock are 
 
     frame = player.frame()
     check_road(tiles_of(frame, left, top), player.state)
+    check_signs(frame, top, player.state)
     check_panel(frame.text(), player.state)
     check_scores(frame.text(), player.state.game)
     check_calls(frame.text(), left, top, player.state.game)
