@@ -10,13 +10,18 @@ It needs a terminal of at least 80 by 24.
 
 | Key | What it does |
 |-|-|
-| ↑ → ↓ ← or W D S A | Beckons the approach on that side, or halts it |
-| Space | Halts every approach |
-| 1 to 9 | Backs out the vehicle with that number in a gridlock, and halts its approach |
+| ↑ → ↓ ← or W D S A | Beckons the approach on that side, or halts it if it says GO |
+| Space | Halts every approach, even one that says WAIT |
+| 1 to 9 | Backs out the vehicle with that number in a gridlock, and makes its approach WAIT |
 | Tab | Moves the numbers along the chain, for one that's longer than nine |
 | P, Esc or Q | Pauses. Then Enter, P or Esc resumes, and Q quits |
 
 Dots show where each driver means to go, and the yellow bars show who's about to honk. Scooters dart through gaps, carts keep left the long way round, and buses swing wide. A gridlock turns red once it has lasted half a second, and a driver who has crossed is content. It pays to keep the junction down to two or three carts and buses at a time.
+
+## WAIT
+Backing a vehicle out stops its approach, whose sign says WAIT in yellow. It goes again by itself once none of its vehicles has been reversing for two seconds, and its key beckons it sooner. Those two seconds start afresh if another of its vehicles is picked or has to reverse.
+
+Your own halts last until you end them. An approach that says HALT stays that way when one of its vehicles is picked, and Space turns a WAIT into a HALT.
 
 ## Ambulances
 A rush brings six ambulances (`++++>>`, with `*` for dots), one every 25 seconds. Five seconds before each arrives, its approach's sign is marked and the panel starts counting down. Get its nose out of the junction within eight seconds of its arrival, and it earns 300. A late one costs nothing, and either is worth the usual 10 once it's cleared.

@@ -16,7 +16,8 @@ pub fn instructions() -> Frame {
     "she moves somewhere worse.",
     "",
     "Let too many in at once and they'll lock. The chain turns red:",
-    "press a vehicle's number to back it out, which halts its approach.",
+    "press a vehicle's number to back it out. Unless you've halted it,",
+    "its approach says WAIT, and goes 2 seconds after the reversing ends.",
     "",
     "Six ambulances (++++>>) will come, each announced 5 seconds ahead.",
     "Get one across within 8 seconds of its arrival to earn 300. Keep",

@@ -356,11 +356,13 @@ test "the rush doesn't start until the instructions are dismissed" {
   expect player.screen().contains("Enter start") and player.state.game.ticks == 0
 }
 
-test "the instructions explain ambulances, and that backing out halts an approach" {
+test "the instructions explain ambulances and WAIT, and leave the keys in sight" {
   var player = Player(keys: "")
-  for words in ["Six ambulances", "within 8 seconds", "300", "siren", "halts its approach"] {
+  for words in ["Six ambulances", "within 8 seconds", "300", "siren", "says WAIT", "2 seconds"] {
     expect player.screen().contains(words)
   }
+
+  expect player.screen().contains(key_help)
 }
 
 test "a pause stops the clock and the signals" {
