@@ -32,13 +32,15 @@ An ambulance joins the inner lane ahead of those who are waiting for room, but j
 These are numbered as the rules in NOTES.md are.
 1. No vehicle is ever on the cow, or on another vehicle, and no vehicle's route goes through her. Which six cells she covers is only tested.
 2. The chain that's picked for highlighting is closed: each vehicle in it has left its queue, and needs a cell that the next is on. Each of them has also waited on that same next one for five ticks, and whenever there's such a chain, one is picked. No other chain can be backed out. The half second is proved a step at a time: a new wait starts at 0, each tick of the rush adds one, no key adds any, and a wait that a tick or a key breaks is forgotten. That those steps add up to half a second for whole chains is tested, and so is that a pause stops the ticks. Drawing the chain, and that its numbers stay put, are only tested.
-3. Nobody crosses a halted stop line, in a tick or in any other change to the traffic, and a halt lasts until that side is beckoned, which the game's own tick never does. Which key waves which side is only tested, and so is that a beckoned queue goes.
+3. Nobody crosses a halted stop line, in a tick or in any other change to the traffic, and a halt lasts until you beckon that side. Neither a tick nor a backing out ends it. Which key waves which side is only tested, and so is that a beckoned queue goes.
 4. With everyone halted and the cow asleep, backing a vehicle out of each gridlock empties the junction, whichever ones you pick. What's proved is that each of those moves, and each tick without a gridlock, shrinks a count that can't shrink forever, and that no tick adds to it. A tick that doesn't shrink it keeps every closed chain closed, and brings it a tick nearer to being called. How long that takes is only tested, and so is emptying it while she walks.
 5. The cow hears just the horns that were sounded, and each is from a driver on the screen who's standing, and whose patience has run out. She wakes exactly when the noise reaches her limit, and sleeps again only on the spot that she picked. That an impatient driver does honk, how long drivers put up with waiting, how loud they are, and that her spot is a new and worse one are only tested.
 6. The vehicles that have arrived always number those that are waiting, on the road or cleared. Her longest nap is her longest unbroken run of sleep, and the score is worked out from that, the number cleared and the ambulances that were on time. A finished rush replaces the best score only by beating it. That a vehicle is counted just as it leaves the screen is only tested.
 7. A driver whose nose is on the road out starts no honk. A bar's length is that of the most impatient of its approach's other drivers. That a driver who has crossed stays so, that a honk which has begun ends as usual, and drawing the bar are only tested.
 8. An ambulance's crossing is noted at the first tick that ends with its nose on its road out, and no later tick changes that. The score has 300 for each one that was noted within 80 ticks of its planned arrival, and no bonus for any other. A bonus is never taken back. That it's still the same ambulance after backing out or being pushed off is only tested.
 9. A rush starts with six ambulances planned, 25 seconds apart, and that plan never changes. Each is among those waiting at its own tick, on its planned trip, and the rush brings no ambulance at any other tick or on any other trip. The countdowns' ticks run to that arrival and to its deadline. That each arrives only once, its priority in the queue, and what the panel and the signs show are only tested.
+10. Backing a vehicle out gives its own approach a fresh wait, unless that's halted, and changes no other signal. A tick starts a wait afresh if one of that approach's vehicles is reversing as the tick begins or ends. Left to the ticks, a wait turns to GO at the 20th in a row with no such reversing, and never before. That a pause stops the ticks, and that a new rush has no wait, are only tested.
+11. Nobody crosses the stop line of an approach that's waiting, even in the tick that ends its wait. What the signs show is only tested.
 
 ## What's checked at run time
 The proofs are about calls that return. Indexes and arithmetic that the compiler can't prove safe are checked as the game runs, and so are a few assumptions, such as that a queued vehicle always has a route and that a route is joined up. Tests cover those two for every trip and every spot of the cow's.
@@ -47,7 +49,8 @@ The proofs are about calls that return. Indexes and arithmetic that the compiler
 These play whole rush hours with a careless officer, and check each tick against a separate, plain reading of the rules:
 - src/rules.tests checks each move, that vehicles keep to their dots, each vehicle that's cleared, the chain's numbers, and each ambulance's arrival, priority and bonus. It notes when each whole chain closed, and checks after every tick and key that one is highlighted just when one has lasted half a second. It also checks that the junction can be emptied within a minute, with the cow still or free to move.
 - src/noise.tests works out who has crossed, who should honk, what the cow should hear and when she should wake, and checks that she lies down somewhere else.
-- src/view.tests reads each cell of the road back from the screen, with the yellow bars, the signs' marks, and the panel's scores, countdown and list of the chain.
+- src/signal.tests works out when each approach should be halted, waiting or going, and checks after every tick and key.
+- src/view.tests reads each cell of the road back from the screen, with the yellow bars, the signs' words, colors and marks, and the panel's scores, countdown and list of the chain.
 
 Other tests cover the routes, swerving and reversing, how the traffic builds and which approach is busiest, her choice of a worse spot, that ambulances change no other arrival, the pushed-off notice, the keys, the pause and the result. They also check that careful play which heeds the ambulances beats waving everyone in, and that each spot she moves to brings a careful officer more gridlocks than her first. That each later move is worse than the last is only checked by her own count.
 

@@ -8,6 +8,13 @@ pub fn Traffic.back_out(edit self, index: Size) {
   proved require not course.is_in_queue(@street.vehicles[index])
   claim if (old self).is_all_halted() { @is_emptier(old self) }
 
+  // Its own approach has all of two seconds to wait, unless it's halted. No other signal changes.
+  claim every other: Side {
+    was = (old self).signal(other)
+    is_stopped = other == (old @street).vehicles[index].driver.trip.from and was is not :halt
+    @signal(other) == if is_stopped { :wait(20) } else { was }
+  }
+
   side = @street.vehicles[index].driver.trip.from
   @signals[Int(side)] = @signal(side).after_pick()
   if @street.vehicles[index].driver.is_backing { @push_off(index) } else { @start_backing(index) }
@@ -16,6 +23,10 @@ pub fn Traffic.back_out(edit self, index: Size) {
 
 pub fn Traffic.is_backing_into(self, side: Side) -> Bool {
   @street.vehicles.any(other => other.driver.is_backing and other.driver.trip.from == side)
+}
+
+pub spec fn Traffic.has_reverser(self, side: Side) -> Bool {
+  any driven in @street.vehicles { driven.driver.trip.from == side and driven.driver.is_backing }
 }
 
 fn Traffic.start_backing(edit self, index: Size) {

@@ -44,6 +44,8 @@ pub type Traffic {
       if (old self).signal(side) is :halt { @signal(side) is :halt }
     }
   }
+  // Only the officer's keys and the passing of time change a signal.
+  claim every method except [beckon, halt, back_out, tick] { @signals == old @signals }
   // While everyone is halted, only the cow can set back the emptying of the junction.
   claim every method except [move_cow] {
     if (old self).is_all_halted() { not (old self).is_emptier(self) }
@@ -136,6 +138,19 @@ pub fn Traffic.queue_size(self, side: Side) -> Int {
 // Returns the noise of the horns that were sounded.
 pub fn Traffic.tick(edit self) -> ignorable Size {
   claim result == Traffic.drive.calls.sum(call => call.result else 0)
+
+  // A wait runs down by a tick, unless one of its vehicles was reversing before this tick or after.
+  claim every side: Side {
+    has_reversed = (old self).has_reverser(side) or @has_reverser(side)
+    signal.follows((old self).signal(side), has_reversed, @signal(side))
+  }
+
+  // No approach goes by itself while one of its vehicles is reversing, or has only just stopped.
+  claim every side: Side {
+    if @is_beckoned(side) and not (old self).is_beckoned(side) {
+      not (old self).has_reverser(side) and not @has_reverser(side)
+    }
+  }
 
   // There's no jam but a gridlock.
   claim if (old self).is_all_halted() and (old self).should_flow() { @is_emptier(old self) }
