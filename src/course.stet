@@ -113,6 +113,8 @@ proof fn is_next_in_lane(trip: Trip, ahead: Cell, cell: Cell, driven: Vehicle) {
   claim driven.is_queued() and driven.cells[0] == cell and lead(driven) == place(trip, cell)
 
   lane_is_private(trip, driven.driver.trip, cell)
+
+  // No part of it is at the place ahead, which the next step relies on.
   prove every i in 0..driven.cells.size {
     place(driven.driver.trip, driven.cells[i]) != place(trip, ahead)
   }

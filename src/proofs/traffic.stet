@@ -28,11 +28,7 @@ proof fn Traffic.closed_among(
   require chains.is_closed(waits, chain) == @is_gridlock(chain)
   claim chains.is_closed(kept, chain) == (@is_gridlock(chain) and @is_made_of(chain, links))
 
-  if chains.is_closed(kept, chain) {
-    prove chains.is_closed(waits, chain)
-  } else {
-    prove not (@is_gridlock(chain) and @is_made_of(chain, links))
-  }
+  if chains.is_closed(kept, chain) { prove chains.is_closed(waits, chain) }
 }
 
 // Of the queued vehicles in a chain, the one that's furthest back would have nobody to wait on it.
