@@ -29,18 +29,21 @@ A rush brings six ambulances (`++++>>`, with `*` for dots), one every 25 seconds
 An ambulance joins the inner lane ahead of those who are waiting for room, but jumps nobody who's on the road, so get that lane moving before it comes. It obeys halts and gets gridlocked like anyone else, and backing it out doesn't restart its clock. After waiting five seconds it sounds its siren, which is twice as loud as a bus.
 
 ## What's proved
-These are numbered as the rules in NOTES.md are.
+These are numbered as the rules in NOTES.md are. A tick is a tenth of a second of play.
+
+For all of them, what the screen shows, which key does what, and that a pause stops the ticks are only tested. Halts and waits (3, 10 and 11) are proved for the traffic's own steps, such as moving the vehicles or backing one out. That no other part of the game beckons an approach for you is only tested.
+
 1. No vehicle is ever on the cow, or on another vehicle, and no vehicle's route goes through her. Which six cells she covers is only tested.
-2. The chain that's picked for highlighting is closed: each vehicle in it has left its queue, and needs a cell that the next is on. Each of them has also waited on that same next one for five ticks, and whenever there's such a chain, one is picked. No other chain can be backed out. The half second is proved a step at a time: a new wait starts at 0, each tick of the rush adds one, no key adds any, and a wait that a tick or a key breaks is forgotten. That those steps add up to half a second for whole chains is tested, and so is that a pause stops the ticks. Drawing the chain, and that its numbers stay put, are only tested.
-3. Nobody crosses a halted stop line, in a tick or in any other change to the traffic, and a halt lasts until you beckon that side. Neither a tick nor a backing out ends it. Which key waves which side is only tested, and so is that a beckoned queue goes.
-4. With everyone halted and the cow asleep, backing a vehicle out of each gridlock empties the junction, whichever ones you pick. What's proved is that each of those moves, and each tick without a gridlock, shrinks a count that can't shrink forever, and that no tick adds to it. A tick that doesn't shrink it keeps every closed chain closed, and brings it a tick nearer to being called. How long that takes is only tested, and so is emptying it while she walks.
+2. A chain is called a gridlock only if it's closed: each vehicle in it has left its queue, and needs a cell that the next is on. Each must also have waited on that same vehicle for five ticks, and whenever there's such a chain, one is called. A vehicle's count of those ticks starts at 0, goes up by one each tick, and is dropped when it stops waiting on that vehicle. No key adds to it. A digit does nothing unless the called chain has that number. That it backs out the vehicle with that number, that the numbers stay put, and that the counts add up to half a second for a whole chain are only tested.
+3. Nobody crosses a halted stop line, and a halt lasts until that approach is beckoned. That a beckoned queue goes is only tested.
+4. With everyone halted and the cow asleep, backing a vehicle out of each gridlock empties the junction, whichever ones you pick. Each pick brings it nearer to empty, and so does each tick with no closed chain. No tick sets it back, and one that gains nothing brings each closed chain nearer to being called. How long that takes is only tested, and so is emptying it while she walks.
 5. The cow hears just the horns that were sounded, and each is from a driver on the screen who's standing, and whose patience has run out. She wakes exactly when the noise reaches her limit, and sleeps again only on the spot that she picked. That an impatient driver does honk, how long drivers put up with waiting, how loud they are, and that her spot is a new and worse one are only tested.
-6. The vehicles that have arrived always number those that are waiting, on the road or cleared. Her longest nap is her longest unbroken run of sleep, and the score is worked out from that, the number cleared and the ambulances that were on time. A finished rush replaces the best score only by beating it. That a vehicle is counted just as it leaves the screen is only tested.
-7. A driver whose nose is on the road out starts no honk. A bar's length is that of the most impatient of its approach's other drivers. That a driver who has crossed stays so, that a honk which has begun ends as usual, and drawing the bar are only tested.
-8. An ambulance's crossing is noted at the first tick that ends with its nose on its road out, and no later tick changes that. The score has 300 for each one that was noted within 80 ticks of its planned arrival, and no bonus for any other. A bonus is never taken back. That it's still the same ambulance after backing out or being pushed off is only tested.
-9. A rush starts with six ambulances planned, 25 seconds apart, and that plan never changes. Each is among those waiting at its own tick, on its planned trip, and the rush brings no ambulance at any other tick or on any other trip. The countdowns' ticks run to that arrival and to its deadline. That each arrives only once, its priority in the queue, and what the panel and the signs show are only tested.
-10. Backing a vehicle out gives its own approach a fresh wait, unless that's halted, and changes no other signal. A tick starts a wait afresh if one of that approach's vehicles is reversing as the tick begins or ends. Left to the ticks, a wait turns to GO at the 20th in a row with no such reversing, and never before. That a pause stops the ticks, and that a new rush has no wait, are only tested.
-11. Nobody crosses the stop line of an approach that's waiting, even in the tick that ends its wait. What the signs show is only tested.
+6. As many vehicles have arrived as are waiting, on the road or cleared. Her longest nap is her longest unbroken run of sleep, and the score is worked out from that, the number cleared and the ambulances that were on time. A finished rush replaces the best score only by beating it. That a vehicle is counted just as it leaves the screen is only tested.
+7. A driver whose nose is on the road out starts no honk. An approach's bar measures the most impatient of its drivers who haven't crossed. That a driver who has crossed stays so, and that a honk which has begun ends as usual, are only tested.
+8. An ambulance has crossed at the first tick that ends with its nose on its road out. The score has 300 for each one that crossed within eight seconds of its planned arrival, and no bonus for any other. A bonus is never taken back. That it's still the same ambulance after backing out or being pushed off is only tested.
+9. A rush starts with six ambulances planned, 25 seconds apart, and that plan never changes. Each arrives at its planned tick, on its planned trip, and no ambulance comes at any other tick or on any other trip. The countdowns run to that arrival and to its deadline. That each arrives only once, and its priority in the queue, are only tested.
+10. Backing a vehicle out starts a fresh wait on its own approach, unless that's halted, and changes no other signal. The wait starts afresh at each tick that begins or ends with one of that approach's vehicles reversing. Unless the approach is beckoned or halted first, it turns to GO after exactly 20 ticks in a row with no such reversing. That a new rush has no wait is only tested.
+11. Nobody crosses the stop line of an approach that's waiting, even in the tick that ends its wait.
 
 ## What's checked at run time
 The proofs are about calls that return. Indexes and arithmetic that the compiler can't prove safe are checked as the game runs, and so are a few assumptions, such as that a queued vehicle always has a route and that a route is joined up. Tests cover those two for every trip and every spot of the cow's.
