@@ -1,8 +1,5 @@
 # Notes
 
-## Open question
-Should an approach that I've halted myself go again after a backing out? The ticket for WAIT makes no exception for it, but that would break rule 3, and rule 4 relies on halting everyone. So my own halt wins: picking a vehicle from an approach that says HALT leaves it at HALT, and Space turns a WAIT into a HALT.
-
 ## Rules that must always hold
 1. No vehicle is ever on the cow, or on another vehicle.
 2. Whatever is highlighted as a gridlock is a chain of vehicles, each waiting on the next, that's closed right now and has been for half a second. Whenever some chain has stayed closed for that long, one is highlighted.
@@ -15,6 +12,7 @@ Should an approach that I've halted myself go again after a backing out? The tic
 9. Each ambulance arrives when and where it was announced, whatever I do.
 10. An approach never goes again by itself while one of its vehicles is reversing, or less than two seconds after one was.
 11. A sign says GO just when its approach is beckoned, and one that says WAIT lets nobody over its line.
+12. A sign shows REVERSING just when one of its approach's vehicles is reversing.
 
 ## Other rules
 - Every approach starts halted, in a retry too. A vehicle whose nose is over the line keeps going after a halt or a WAIT.
@@ -40,6 +38,7 @@ Should an approach that I've halted myself go again after a backing out? The tic
 - An approach that says WAIT is beckoned once none of its vehicles has been reversing for 20 ticks, and its first vehicle can go in the tick after that. Each approach has its own wait, and paused time doesn't count.
 - Those ticks start afresh when another of its vehicles is picked, or reverses for any reason. If the picked vehicle is pushed off, they run from the pick. One that's pushed off only because it's in someone's way, and can't reverse, doesn't restart them.
 - An approach's key ends its wait and beckons it at once, even while one of its vehicles is reversing.
+- REVERSING has a row of its own on each sign, so it hides no road and nothing else that the sign says.
 - Off the screen, a newcomer may get ahead of a vehicle that was rolled back, but an ambulance never does.
 - If a vehicle is picked while it's already reversing, or has no way to reverse, bystanders push it off the road and it rejoins its queue, at the back unless it's an ambulance. The line under the map says so for three seconds of play. If there are more than it can name, it names the latest and counts the rest.
 - An ambulance's trip depends only on the rush's number, and all twelve are equally likely. Ambulances are extra, and change no other arrival.
