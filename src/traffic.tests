@@ -308,6 +308,11 @@ pub fn trap(edit traffic: Traffic, trip: Trip, cells: [(Int, Int)], ahead: (Int,
   traffic.place(Trip { kind: :scooter, from: trip.to, to: trip.from }, [ahead], [cells[0]], 12)
 }
 
+// Lets a scooter that `trap` placed swerve again, so that the next tick undoes its gridlock.
+pub fn restore_swerves(edit traffic: Traffic, index: Size) {
+  traffic.street.edit_driver(index, (edit driver) => driver.swerves = 0)
+}
+
 fn scooters_nose_to_nose(swerves: Size) -> Traffic {
   var traffic = Traffic(Spot { x: 9, y: 9 })
   traffic.place(Trip { kind: :scooter, from: :west, to: :east }, [(10, 8)], [(11, 8)], swerves)

@@ -4,7 +4,7 @@ import extra/tui { Color }
 import ./grid { Cell }
 import ./horns
 import ./street { Spot }
-import ./traffic { trap }
+import ./traffic { restore_swerves, trap }
 import ./vehicle { Kind, Trip, Vehicle }
 
 type Player { state: App, session: ui.Session }
@@ -853,6 +853,81 @@ test "no wait is left over for a retry or the next rush" {
     player.wait_until(now)
     expect player.signs() == "HALT HALT HALT HALT"
   }
+}
+
+test "in rush 196, the digits do nothing for five ticks of play after another chain takes over" {
+  var player = reckless_player(196)
+  for now in 274..=328 {
+    player.wait_until(now)
+    expect player.screen().contains("1  west cart waits on 2") and player.state.chain().size == 3
+  }
+
+  for now in 329..=333 {
+    player.wait_until(now)
+    if now == 330 {
+      player.press("p")
+      player.wait(100)
+      player.press("p")
+    }
+
+    if now is 329 | 333 { player.press("1") }
+    expect player.screen().contains("1  west bus waits on 2")
+    expect player.screen().contains("2  south bus waits on 1")
+    expect player.signs() == "GO GO GO GO" and not Side.all.any(side => player.is_reversing(side))
+  }
+
+  player.wait_until(334)
+  bus = player.state.chain()[0]
+  player.pick("west bus")
+  expect player.state.game.traffic.street.vehicles[bus].driver.is_backing
+  expect player.signs() == "GO GO GO WAIT"
+}
+
+test "in rush 196, Tab moves the numbers as soon as another chain takes over" {
+  var player = reckless_player(196)
+  player.wait_until(329)
+  player.press("\t")
+  expect player.screen().contains("1  south bus waits on 2")
+
+  player.wait_until(334)
+  player.pick("south bus")
+  expect player.signs() == "GO GO WAIT GO"
+}
+
+test "in rush 196, a pick doesn't delay the next one" {
+  var player = reckless_player(196)
+  player.wait_until(284)
+  player.pick("west cart")
+  expect player.is_reversing(:west) and player.screen().contains("1  west bus waits on 2")
+
+  player.wait_until(each(284, 285))
+  expect player.screen().contains("2  south bus waits on 1")
+  player.press("2")
+  expect player.is_reversing(:south) and player.signs() == "GO GO WAIT WAIT"
+}
+
+test "the digits' five ticks run from when a gridlock undid itself, if the next is called later" {
+  var player = beckoning_player(380)
+  bus = Trip { kind: :bus, from: :north, to: :south }
+  cells = [(11, 14), (11, 13), (11, 12), (11, 11)]
+  trap(edit player.state.game.traffic, bus, cells, ahead: (12, 14), rest: 0)
+  player.wait_quietly_until(396)
+  cart = Trip { kind: :cart, from: :west, to: :east }
+  trap(edit player.state.game.traffic, cart, [(7, 11), (7, 10)], ahead: (7, 12), rest: 0)
+  for now in 397..=404 {
+    player.wait_quietly_until(now)
+    expect player.sees_gridlock() == (now < 400 or now >= 402)
+    if now == 399 { restore_swerves(edit player.state.game.traffic, 1) }
+  }
+
+  before = player.state.game.traffic
+  player.pick("west cart")
+  expect player.state.game.traffic == before
+
+  player.wait_quietly_until(405)
+  expect not player.is_reversing(:west)
+  player.pick("west cart")
+  expect player.is_reversing(:west) and player.signs() == "GO GO GO WAIT"
 }
 
 test "a card is shown whole, with nothing beside it" {
