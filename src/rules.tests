@@ -2,6 +2,7 @@
 // from the rules' words, and only read the game's state.
 import random
 import ./app { App }
+import ./game
 import ./grid { Cell, Side }
 import ./traffic { Traffic }
 import ./vehicle { Trip, Vehicle }
@@ -56,6 +57,12 @@ fn closed_chains(flow: Traffic) -> List<List<Int>> {
   closed
 }
 
+// Turns a chain so that it starts as those from `closed_chains` do.
+fn from_lowest(ids: [Int]) -> List<Int> {
+  lowest = ids.find_min_by(id => id) else return []
+  ids[lowest..] + ids[..lowest]
+}
+
 // Follows whole chains, where the game times each link.
 data Referee {
   now: Int = 0,
@@ -73,9 +80,7 @@ fn Referee.check_gridlock(edit self, state: App) {
 
   shown = numbered_ids(state)
   expect shown.is_empty() == due.is_empty()
-  if shown.find_min_by(id => id) is some(lowest) {
-    expect due.has(shown[lowest..] + shown[..lowest])
-  }
+  expect shown.is_empty() or due.has(from_lowest(shown))
 }
 
 // Each ambulance is about just once, on the trip that was planned, from its arrival until it has
@@ -270,4 +275,48 @@ test "the rules hold under a careless officer, who can always empty the junction
   }
 
   expect gridlocks > 0
+}
+
+// Presses a digit in a copy of the game. Unless it's dropped, the vehicle with that number backs
+// out, or is pushed off the road.
+fn check_digit(before: App, number: Int, is_dropped: Bool) {
+  var after = copy before
+  after.back_out(number)
+  if is_dropped {
+    expect after.game.traffic == before.game.traffic and numbered_ids(after) == numbered_ids(before)
+    return
+  }
+
+  id = numbered_ids(before)[number - 1]
+  picked = find(after.game.traffic, id) else return
+  expect picked.driver.is_backing and find(before.game.traffic, id)?.driver.is_backing == false
+}
+
+test "a digit backs out its vehicle, except for five ticks after the shown gridlock undoes itself" {
+  set_time_limit(120s)
+  reaction_ticks = each(3, 30)
+  var dropped = 0
+  for seed in 0..8 {
+    var state = App(seed), whims = random.new(seed), undone_at: Int? = none
+    for side in Side.all { state.wave(side) }
+    for now in 1..game.rush_ticks {
+      shown = numbered_ids(state)
+      state.tick()
+      if not shown.is_empty() and not closed_chains(state.game.traffic).has(from_lowest(shown)) {
+        undone_at = now
+      }
+
+      // The officer may pick several times in a tick, or press Tab.
+      is_dropped = undone_at is some(tick) and now - tick < 5
+      while not state.chain().is_empty() {
+        number = 1 + whims.below(state.chain().size)
+        check_digit(state, number, is_dropped)
+        if is_dropped { dropped += 1 }
+        if whims.below(reaction_ticks) > 0 { break }
+        if whims.below(4) == 0 { state.renumber_from(1) } else { state.back_out(number) }
+      }
+    }
+  }
+
+  expect dropped > 0
 }
