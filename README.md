@@ -18,6 +18,8 @@ It needs a terminal of at least 80 by 24.
 
 Dots show where each driver means to go, and the yellow bars show who's about to honk. Scooters dart through gaps, carts keep left the long way round, and buses swing wide. A gridlock turns red once it has lasted half a second, and a driver who has crossed is content. It pays to keep the junction down to two or three carts and buses at a time.
 
+If the gridlock that's shown undoes itself, the digits do nothing for half a second of play, so that one which was meant for it can't back a vehicle out of the next. Your own pick brings no such delay.
+
 ## WAIT
 Backing a vehicle out stops its approach, whose sign says WAIT in yellow. It goes again by itself once none of its vehicles has been reversing for two seconds, and its key beckons it sooner. Those two seconds start afresh if another of its vehicles is picked or has to reverse.
 

@@ -5,6 +5,9 @@ import ./game { Game }
 import ./grid { Side }
 import ./watch { Link, Watch }
 
+// This is half a second.
+const digit_delay_ticks = 5
+
 pub type Phase = instructions | playing | paused | over
 
 pub data App {
@@ -17,6 +20,8 @@ pub data App {
   // The id of the vehicle that's number 1 in the gridlock. Keeping it stops the numbers from
   // changing under the player's fingers when a second chain closes.
   first_in_chain: Int? = none,
+  // The latest tick of this rush in which the gridlock that was shown undid itself.
+  undone_at: Size? = none,
   best_score: Int = 0,
 }
 
@@ -48,8 +53,10 @@ pub fn App.tick(edit self) {
 
   spec before = self
   started = @game.ticks
+  shown = @shown_links()
   @game.tick()
   @watch.look(@game.traffic.links(), @game.ticks - started)
+  if shown.any(link => not @watch.ages.has(link)) { @undone_at = @game.ticks }
   @renumber_from(0)
   if @game.is_over() {
     @phase = :over
@@ -90,6 +97,15 @@ pub fn App.chain(self) -> List<Size> {
   @game.traffic.gridlock(@first_in_chain, among: @watch.lasting()) else []
 }
 
+// Returns who waits on whom in the gridlock that's highlighted.
+fn App.shown_links(self) -> List<Link> {
+  traffic = @game.traffic
+  @chain().map(index => {
+    next = traffic.blocker(traffic.street.vehicles[index]) else panic("a gridlock is closed")
+    traffic.link(index, next)
+  })
+}
+
 // Gives the number 1 to the vehicle at this place in the chain, counting from 0.
 pub fn App.renumber_from(edit self, place: Size) {
   claim identical(self, App { ..old self, first_in_chain: @first_in_chain })
@@ -97,7 +113,14 @@ pub fn App.renumber_from(edit self, place: Size) {
   @first_in_chain = @chain().get(place).map(index => @game.traffic.street.vehicles[index].driver.id)
 }
 
-// Does nothing unless a vehicle in the gridlock has this number.
+// A digit that comes just after a gridlock has undone itself was meant for that one, and not for
+// whichever has taken its numbers.
+fn App.takes_digits(self) -> Bool {
+  undone_at = @undone_at else return true
+  @game.ticks >= undone_at + digit_delay_ticks
+}
+
+// Does nothing unless digits are being taken, and a vehicle in the gridlock has this number.
 pub fn App.back_out(edit self, number: Int) {
   // Whichever vehicle the player picks, it helps.
   claim if (old @game.traffic).is_all_halted() and 1 <= number <= (old self).chain().size {
@@ -111,6 +134,7 @@ pub fn App.back_out(edit self, number: Int) {
     identical(self, old self)
   }
 
+  if not @takes_digits() { return }
   index = @chain().get(number - 1) else return
   @game.traffic.back_out(index)
   @watch.look(@game.traffic.links(), ticks: 0)

@@ -63,6 +63,10 @@ fn from_lowest(ids: [Int]) -> List<Int> {
   ids[lowest..] + ids[..lowest]
 }
 
+fn has_come_apart(shown: [Int], flow: Traffic) -> Bool {
+  not shown.is_empty() and not closed_chains(flow).has(from_lowest(shown))
+}
+
 // Follows whole chains, where the game times each link.
 data Referee {
   now: Int = 0,
@@ -224,10 +228,13 @@ fn check_can_empty(start: App, take referee: Referee, edit whims: random.Rng, ca
       referee.check_gridlock(state)
     }
 
+    shown = numbered_ids(state)
     noise = state.game.traffic.tick()
     if can_cow_move { cow.tick(edit state.game.traffic, noise) }
     state.watch.look(state.game.traffic.links(), ticks: 1)
     referee.now += 1
+    game.skip_to(edit state.game, referee.now)
+    if has_come_apart(shown, state.game.traffic) { state.undone_at = referee.now }
     referee.check_gridlock(state)
   }
 
@@ -302,9 +309,7 @@ test "a digit backs out its vehicle, except for five ticks after the shown gridl
     for now in 1..game.rush_ticks {
       shown = numbered_ids(state)
       state.tick()
-      if not shown.is_empty() and not closed_chains(state.game.traffic).has(from_lowest(shown)) {
-        undone_at = now
-      }
+      if has_come_apart(shown, state.game.traffic) { undone_at = now }
 
       // The officer may pick several times in a tick, or press Tab.
       is_dropped = undone_at is some(tick) and now - tick < 5

@@ -73,11 +73,12 @@ fn play_checked(seed: Int, wave_ticks: Int) -> List<Approach> {
       check_signals(edit approaches, state)
     }
 
+    is_dropped = state.undone_at is some(tick) and state.game.ticks - tick < 5
     while not state.chain().is_empty() and whims.below(4) == 0 {
       place = whims.below(state.chain().size)
       from = state.game.traffic.street.vehicles[state.chain()[place]].driver.trip.from
       state.back_out(place + 1)
-      approaches[Int(from)].note_pick(state.game.ticks)
+      if not is_dropped { approaches[Int(from)].note_pick(state.game.ticks) }
       check_signals(edit approaches, state)
     }
 

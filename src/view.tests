@@ -930,6 +930,23 @@ test "the digits' five ticks run from when a gridlock undid itself, if the next 
   expect player.is_reversing(:west) and player.signs() == "GO GO GO WAIT"
 }
 
+test "the digits' delay isn't left over for a retry or the next rush" {
+  var player = beckoning_player(1785)
+  cart = Trip { kind: :cart, from: :north, to: :south }
+  trap(edit player.state.game.traffic, cart, [(11, 8), (11, 7)], ahead: (11, 9), rest: 0)
+  player.wait_quietly_until(1799)
+  restore_swerves(edit player.state.game.traffic, 1)
+  player.wait_quietly_until(1800)
+  expect player.state.undone_at == 1800
+
+  (rush, key) = each((8, "r"), (7, "\r"))
+  player.state.seed = rush
+  player.press(key + "wasd")
+  player.wait_until(75)
+  player.pick("south cart")
+  expect player.is_reversing(:south)
+}
+
 test "a card is shown whole, with nothing beside it" {
   var player = gridlocked_player()
   player.state.phase = each(app.Phase.instructions, app.Phase.paused, app.Phase.over)
@@ -1111,12 +1128,18 @@ fn check_signs(frame: Frame, top: Size, state: App) {
   }
 }
 
-// Presses each digit in a copy of the game. Its vehicle backs out, or is pushed off the road.
+// Presses each digit in a copy of the game. Its vehicle backs out, or is pushed off the road,
+// unless a gridlock has only just undone itself.
 fn check_digits(state: App) {
   for place, index in state.chain().first_items(9) {
     var player = Player()
     player.state = state
     player.press("{place + 1}")
+    if state.undone_at is some(undone) and state.game.ticks - undone < 5 {
+      expect player.state.game.traffic == state.game.traffic
+      continue
+    }
+
     picked = state.game.traffic.street.vehicles[index].driver
     now = player.state.game.traffic.street.vehicles.first_where(
       driven => driven.driver.id == picked.id
