@@ -754,6 +754,48 @@ test "an approach's key or Space ends a wait, and nothing happens when it would 
   }
 }
 
+test "in rush 8, a key that's up to five ticks late for a wait leaves the south at GO, but once" {
+  key = each("s", "\x1b[B")
+  (first, second, halted_at): (Int, Int?, Int?) = each(
+    (132, none, none),
+    (136, none, none),
+    (137, none, 137),
+    (132, 132, 132),
+    (132, 133, 133),
+    (130, 132, 132),  // This GO comes from the key, so it has no grace.
+  )
+
+  var player = waiting_player()
+  for now in 130..=140 {
+    player.wait_until(now)
+    if now == first { player.press(key) }
+    if now == second { player.press(key) }
+    is_halted = halted_at is some(halted) and now >= halted
+    south = if is_halted { "HALT" } else if now >= min(first, 132) { "GO" } else { "WAIT" }
+    expect player.signs() == "GO GO {south} GO"
+  }
+}
+
+test "Space halts an approach that has just gone by itself, and leaves it no grace" {
+  var player = waiting_player()
+  for (now, key, south) in [(132, " ", "HALT"), (133, "s", "GO"), (134, "s", "HALT")] {
+    player.wait_until(now)
+    player.press(key)
+    expect player.signs() == "HALT HALT {south} HALT"
+  }
+}
+
+test "neither a pause nor another approach's key uses up an approach's grace" {
+  var player = waiting_player()
+  player.wait_until(133)
+  player.press("wps")
+  player.wait(100)
+  player.press("p")
+  player.wait_until(136)
+  player.press("s")
+  expect player.signs() == "HALT GO GO GO"
+}
+
 test "in rush 7, a bus that only reverses to make way starts no wait on its approach" {
   var player = reckless_player(7), has_bus_reversed = false
   player.wait_until(209)
