@@ -1,5 +1,5 @@
-// Follows rules 3, 10 and 11 through whole rush hours. The model notes when things happened, where
-// the game counts down, and learns who is reversing by watching the vehicles.
+// Follows rules 3, 10, 11 and 14 through whole rush hours. The model notes when things happened,
+// where the game counts down, and learns who is reversing by watching the vehicles.
 import random
 import ./app { App }
 import ./grid { Side }
@@ -10,9 +10,23 @@ data Approach {
   is_reversing: Bool = false,
   // The tick of its latest pick, or when its vehicles were first seen to have stopped reversing.
   quiet_since: Int = 0,
+  // When it last went by itself. It's none once its key has been pressed since.
+  gone_at: Int? = none,
+  // For each first press of its key after it went by itself, the ticks in between.
+  late_by: List<Int> = [],
   times_gone: Int = 0,
   // Counts the waits that were started afresh by a vehicle that nobody had picked.
   times_put_back: Int = 0,
+}
+
+fn Approach.note_key(edit self, now: Int) {
+  var is_meant_to_beckon = @sign != "GO"
+  if @gone_at.take() is some(gone) and @sign == "GO" {
+    @late_by.push(now - gone)
+    is_meant_to_beckon = now - gone < 5
+  }
+
+  @sign = if is_meant_to_beckon { "GO" } else { "HALT" }
 }
 
 fn Approach.note_pick(edit self, now: Int) {
@@ -25,7 +39,7 @@ fn Approach.look(edit self, is_reversing: Bool, now: Int) {
   if @sign == "WAIT" and is_reversing and not @is_reversing { @times_put_back += 1 }
   @is_reversing = is_reversing
   if @sign == "WAIT" and not is_reversing and now == @quiet_since + 20 {
-    @sign = "GO"
+    (@sign, @gone_at) = ("GO", now)
     @times_gone += 1
   }
 }
@@ -53,16 +67,19 @@ fn over_line(flow: Traffic, side: Side) -> Set<Int> {
   Set.of(over.map(driven => driven.driver.id))
 }
 
-// Plays a rush with about `wave_ticks` between waves, and returns what the model saw.
-fn play_checked(seed: Int, wave_ticks: Int) -> List<Approach> {
+// Plays a rush with about `wave_ticks` between waves, and returns what the model saw. An officer
+// who `is_late` also waves a lot at any approach that has just gone by itself.
+fn play_checked(seed: Int, wave_ticks: Int, is_late: Bool = false) -> List<Approach> {
   var state = App(seed), whims = random.new(seed), approaches = List.filled(4, Approach {})
   while not state.game.is_over() {
     for side in Side.all {
       // Halted approaches are soon beckoned, so that there are plenty of gridlocks.
       edit approach = approaches[Int(side)]
-      if whims.below(if approach.sign == "HALT" { 10 } else { wave_ticks }) == 0 {
+      var gap = if approach.sign == "HALT" { 10 } else { wave_ticks }
+      if is_late and 20 <= state.game.ticks - approach.quiet_since < 30 { gap = 5 }
+      if whims.below(gap) == 0 {
         state.wave(side)
-        approach.sign = if approach.sign == "GO" { "HALT" } else { "GO" }
+        approach.note_key(state.game.ticks)
         check_signals(edit approaches, state)
       }
     }
@@ -100,4 +117,10 @@ test "each approach waits and goes just when it should, and lets nobody over its
   seen = List.filled_by(8, seed => play_checked(seed, wave_ticks)).flat_map(rush => rush)
   expect seen.sum(approach => approach.times_gone) > 0
   expect seen.sum(approach => approach.times_put_back) > 0
+}
+
+test "a key never halts an approach at its first press in the five ticks after a wait" {
+  set_time_limit(120s)
+  seen = List.filled_by(8, seed => play_checked(seed, 60, is_late: true)).flat_map(rush => rush)
+  for ticks in 0..=6 { expect seen.any(approach => approach.late_by.has(ticks)) }
 }
