@@ -14,6 +14,7 @@
 11. A sign says GO just when its approach is beckoned, and one that says WAIT lets nobody over its line.
 12. A sign shows REVERSING just when one of its approach's vehicles is reversing.
 13. No digit backs anyone out within half a second of the shown gridlock undoing itself. At any other time in play, a digit backs out the vehicle that has its number.
+14. The first press of an approach's key during its WAIT, or within half a second of its going by itself, never halts it.
 
 ## Other rules
 - Every approach starts halted, in a retry too. A vehicle whose nose is over the line keeps going after a halt or a WAIT.

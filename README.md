@@ -10,7 +10,7 @@ It needs a terminal of at least 80 by 24.
 
 | Key | What it does |
 |-|-|
-| ↑ → ↓ ← or W D S A | Beckons the approach on that side, or halts it if it says GO |
+| ↑ → ↓ ← or W D S A | Beckons the approach on that side, or halts it if it says GO (but see WAIT) |
 | Space | Halts every approach, even one that says WAIT |
 | 1 to 9 | Backs out the vehicle with that number in a gridlock, and makes its approach WAIT |
 | Tab | Moves the numbers along the chain, for one that's longer than nine |
@@ -22,6 +22,8 @@ If the gridlock that's shown undoes itself, the digits do nothing for half a sec
 
 ## WAIT
 Backing a vehicle out stops its approach, whose sign says WAIT in yellow. It goes again by itself once none of its vehicles has been reversing for two seconds, and its key beckons it sooner. Those two seconds start afresh if another of its vehicles is picked or has to reverse.
+
+For half a second of play after an approach goes by itself, the first press of its key leaves it at GO, in case you meant to end the WAIT. A second press halts it, and Space halts it at once. A GO that came from your own key has no such grace.
 
 Your own halts last until you end them. An approach that says HALT stays that way when one of its vehicles is picked, and Space turns a WAIT into a HALT.
 

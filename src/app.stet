@@ -70,12 +70,13 @@ pub fn App.tick(edit self) {
   }
 }
 
-// Beckons an approach that's halted or waiting, or halts one that's going.
+// Halts an approach that's going, unless it has only just gone by itself. Any other is beckoned,
+// and left with no grace.
 pub fn App.wave(edit self, side: Side) {
   claim @game.traffic.street == old @game.traffic.street and identical(@watch, old @watch)
 
   edit traffic = @game.traffic
-  if traffic.is_beckoned(side) { traffic.halt(side) } else { traffic.beckon(side) }
+  if traffic.signal(side) == :go(grace: 0) { traffic.halt(side) } else { traffic.beckon(side) }
 }
 
 pub fn App.halt_all(edit self) {

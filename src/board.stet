@@ -91,7 +91,7 @@ table sign_for(side: Side) -> Sign {
 table lamp(shown: Signal) -> (Str, Style) {
   :halt    => ("HALT", bold(white, palette.red))
   :wait(_) => ("WAIT", bold(black, palette.yellow))
-  :go      => (" GO ", bold(black, palette.green))
+  :go(_)   => (" GO ", bold(black, palette.green))
 }
 
 fn draw_signal(edit frame: Frame, flow: Traffic, side: Side) {

@@ -68,10 +68,14 @@ pub fn Game.score(self) -> Int {
 pub fn Game.tick(edit self) {
   claim @traffic.keeps_stop_lines(old @traffic)
 
-  // Time alone changes no signal but a wait.
+  // Time alone changes no sign but a WAIT. One that ends has five ticks of grace, which run down.
   claim every side: Side {
-    was = (old @traffic).signal(side)
-    was is :wait(_) or @traffic.signal(side) == was
+    (was, now) = ((old @traffic).signal(side), @traffic.signal(side))
+    match was {
+      :halt => now is :halt
+      :wait(_) => now is :wait(_) | :go(5)
+      :go(grace) => now is :go(rest) and rest == max(grace - (@ticks - old @ticks), 0)
+    }
   }
 
   // The cow hears just the noise that the traffic made in this tick.

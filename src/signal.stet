@@ -3,10 +3,15 @@
 // This is two seconds.
 const ticks_to_wait = 20
 
-pub type TicksLeft = Int where 1 <= it <= ticks_to_wait
+// This is half a second.
+const grace_ticks = 5
 
-// Only the officer ends a halt, but a wait ends by itself.
-pub type Signal = halt | wait(TicksLeft) | go
+pub type TicksLeft = Int where 1 <= it <= ticks_to_wait
+pub type GraceLeft = Int where 0 <= it <= grace_ticks
+
+// Only the officer ends a halt, but a wait ends by itself. Then it has some ticks of grace, in
+// which the approach's key is taken to have been meant for the wait.
+pub type Signal = halt | wait(TicksLeft) | go(grace: GraceLeft)
 
 // Returns the signal once one of the approach's vehicles has been picked in a gridlock. A halt
 // stays, since nobody may cross a line that the officer has halted.
@@ -18,17 +23,21 @@ pub fn Signal.after_pick(self) -> Signal {
 pub fn Signal.after_tick(self, has_reversed: Bool) -> Signal {
   claim follows(self, has_reversed, result)
 
-  :wait(left) = self else return self
-  if has_reversed { return :wait(ticks_to_wait) }
-  if left > 1 { :wait(left - 1) } else { :go }
+  match self {
+    :halt | :go(0) => self
+    :go(grace) => :go(grace - 1)
+    :wait(_) if has_reversed => :wait(ticks_to_wait)
+    :wait(left) => if left > 1 { :wait(left - 1) } else { :go(grace_ticks) }
+  }
 }
 
 // How a tick may change a signal.
 pub spec fn follows(was: Signal, has_reversed: Bool, now: Signal) -> Bool {
   match was {
-    :halt | :go => now == was
+    :halt => now == was
+    :go(grace) => now is :go(rest) and rest == max(grace - 1, 0)
     :wait(_) if has_reversed => now is :wait(20)
-    :wait(1) => now is :go
+    :wait(1) => now is :go(5)
     :wait(left) => now is :wait(rest) and rest == left - 1
   }
 }
@@ -38,8 +47,8 @@ pub spec fn follows(was: Signal, has_reversed: Bool, now: Signal) -> Bool {
 pub proof fn waits_two_seconds(signals: [Signal], has_reversed: [Bool], now: Size) {
   require signals.size == has_reversed.size + 1, now < signals.size, signals[0] is :wait(20)
   require every i in 0..has_reversed.size { follows(signals[i], has_reversed[i], signals[i + 1]) }
-  require every i in 0..now { signals[i] is not :go }
-  claim (signals[now] is :go) == (now >= 20 and every i in now - 20..now { not has_reversed[i] })
+  require every i in 0..now { signals[i] is not :go(_) }
+  claim (signals[now] is :go(_)) == (now >= 20 and every i in now - 20..now { not has_reversed[i] })
 
   // Until then, it has run down by just the ticks since the last one with any reversing.
   claim signals[now] is not :halt

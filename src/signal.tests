@@ -54,7 +54,7 @@ fn check_signals(edit approaches: [Approach], state: App) {
     expect approach.sign == match flow.signal(side) {
       :halt => "HALT"
       :wait(_) => "WAIT"
-      :go => "GO"
+      :go(_) => "GO"
     }
   }
 }
@@ -114,7 +114,7 @@ fn play_checked(seed: Int, wave_ticks: Int, is_late: Bool = false) -> List<Appro
 test "each approach waits and goes just when it should, and lets nobody over its line until then" {
   set_time_limit(120s)
   wave_ticks = each(60, 1000)
-  seen = List.filled_by(8, seed => play_checked(seed, wave_ticks)).flat_map(rush => rush)
+  seen = List.filled_by(10, seed => play_checked(seed, wave_ticks)).flat_map(rush => rush)
   expect seen.sum(approach => approach.times_gone) > 0
   expect seen.sum(approach => approach.times_put_back) > 0
 }

@@ -73,14 +73,14 @@ pub fn Traffic.new(cow: Spot) -> Traffic { Traffic { street: Street(cow) } }
 
 pub fn Traffic.signal(self, side: Side) -> Signal { @signals[Int(side)] }
 
-pub fn Traffic.is_beckoned(self, side: Side) -> Bool { @signal(side) is :go }
+pub fn Traffic.is_beckoned(self, side: Side) -> Bool { @signal(side) is :go(_) }
 
 pub fn Traffic.beckon(edit self, side: Side) {
   claim every other: Side {
-    @signal(other) == if other == side { :go } else { (old self).signal(other) }
+    @signal(other) == if other == side { :go(grace: 0) } else { (old self).signal(other) }
   }
 
-  @signals[Int(side)] = :go
+  @signals[Int(side)] = :go(grace: 0)
 }
 
 pub fn Traffic.halt(edit self, side: Side) {

@@ -109,7 +109,7 @@ test "backing either bus out lets the other through, and then the first goes aga
   traffic.run(200)
   trip = traffic.street.vehicles[chosen].driver.trip
   traffic.back_out(chosen)
-  expect traffic.gridlock() is none and traffic.signals.count(shown => shown is :go) == 1
+  expect traffic.gridlock() is none and traffic.signals.count(shown => shown is :go(_)) == 1
 
   while traffic.is_backing_into(trip.from) { traffic.tick() }
   for _ in 0..20 {

@@ -897,6 +897,20 @@ test "no wait is left over for a retry or the next rush" {
   }
 }
 
+test "no grace is left over for a retry or the next rush" {
+  var player = waiting_player()
+  player.wait_until(131)
+  game.skip_to(edit player.state.game, 1799)
+  player.wait(1)
+  expect player.screen().contains("IS OVER") and player.state.game.traffic.is_beckoned(:south)
+
+  player.press(each("r", "\r"))
+  for south in ["HALT", "GO", "HALT"] {
+    expect player.signs() == "HALT HALT {south} HALT"
+    player.press("s")
+  }
+}
+
 test "in rush 196, the digits do nothing for five ticks of play after another chain takes over" {
   var player = reckless_player(196)
   for now in 274..=328 {
@@ -1161,7 +1175,7 @@ fn check_signs(frame: Frame, top: Size, state: App) {
     (word, color) = match state.game.traffic.signal(side) {
       :halt => ("HALT", palette.red)
       :wait(_) => ("WAIT", palette.yellow)
-      :go => ("GO", palette.green)
+      :go(_) => ("GO", palette.green)
     }
 
     runs = lines[top + [3, 13, 16, 6][Int(side)]]
@@ -1205,8 +1219,8 @@ fn check_panel(text: Str, state: App) {
 test "through a rush of mashed keys, the cow, each vehicle and the gridlock are drawn where they are" {
   set_time_limit(120s)
 
-  // Rush 51 is played here because it brings a chain that's too long for the nine digits.
-  (rush, seed, long_chain) = each((1, 0, 3), (4, 1, 3), (51, 51, 10))
+  // Rush 116 is played here because it brings a chain that's too long for the nine digits.
+  (rush, seed, long_chain) = each((1, 0, 3), (4, 1, 3), (51, 51, 7), (116, 116, 10))
   (left, top) = if seed == 1 { (7, 3) } else { (0, 0) }
   var player = Player(), whims = random.new(seed), longest_chain = 0
   player.state.restart(rush)
