@@ -2,6 +2,7 @@
 import sockets { FakeSignals }
 import system { FakeEnv, FakeLog, FakeStdin, FakeStdout }
 import unix { FakeTerminal }
+import extra/tui
 
 with Env = FakeEnv.new(),
   Log = FakeLog.new(),
@@ -44,4 +45,36 @@ test "a whole rush takes three minutes, and --seed picks it" {
   Stdin.after(1s, "\r")
   Stdin.after(182s, "q")
   expect main() == 0 and Stdout.out.contains("RUSH HOUR 77 IS OVER")
+}
+
+// Types each of these at its time in rush 8, and returns the screen as it is two seconds later.
+fn screen_after(typed: [(Duration, Str)]) -> Text {
+  run_as_written()
+  Env.arguments = ["--seed", "8"]
+  Stdout.out.clear()
+  Stdin.after(0s, "\r")
+  for (time, keys) in typed { Stdin.after(time, keys) }
+  Stdin.after(typed[typed.size - 1].0 + 2s, "\x03")
+  _ = main()
+
+  // The game's screen goes when the terminal is put back.
+  (drawn, _) = Stdout.out.cut_bytes("\x1b[?1049l")
+  var pane = tui.Pane(80, 24, 0)
+  _ = pane.push(drawn)
+  pane.frame(0).text()
+}
+
+test "Esc pauses and resumes, even if W or the up arrow follows at once" {
+  (key, gap) = (each("w", "\x1b[A"), each(0ms, 30ms))
+  typed = [(1s, "\x1b"), (1s + gap, key), (2s, "\x1b"), (2s + gap, key)]
+  paused = screen_after(typed[..2])
+  expect paused.contains("PAUSED") and paused.contains("North HALT")
+  resumed = screen_after(typed)
+  expect not resumed.contains("PAUSED") and resumed.contains("North  GO")
+}
+
+test "an arrow alone never pauses, even if its bytes come apart" {
+  (rest, gap) = (each("[A", "OA"), each(0ms, 30ms))
+  text = screen_after([(1s, "\x1b"), (1s + gap, rest)])
+  expect not text.contains("PAUSED") and text.contains("North  GO")
 }
