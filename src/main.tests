@@ -78,3 +78,18 @@ test "an arrow alone never pauses, even if its bytes come apart" {
   text = screen_after([(1s, "\x1b"), (1s + gap, rest)])
   expect not text.contains("PAUSED") and text.contains("North  GO")
 }
+
+test "Esc pauses whichever key follows at once, and then that key acts" {
+  set_time_limit(120s)
+  printable = List.filled_by(95, i => "{Char(u8(32 + i))}")
+  keys = printable + ["\r", "\t", "\x7f", "é", "\x1b", "\x1b[B", "\x1bOC", "\x1b[15~"]
+  (key, gap) = (keys[each(0..keys.size)], each(0ms, 30ms))
+  text = screen_after([(1s, "\x1b"), (1s + gap, key[..])])
+  if key is "q" | "Q" {
+    expect Stdin.scheduled.size == 1  // It has quit before the Ctrl-C.
+  } else if key is "p" | "P" | "\r" | "\x1b" {
+    expect not text.contains("PAUSED") and text.contains("Time left    2:58")
+  } else {
+    expect text.contains("PAUSED") and text.contains("North HALT")
+  }
+}
