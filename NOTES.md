@@ -50,6 +50,7 @@
 - An approach's sign is marked from an ambulance's announcement until that one has crossed.
 - The panel follows the latest ambulance to be announced, in whole seconds rounded up. It never shows 0: one that hasn't crossed when its eight seconds are up is "Late", until it crosses or the next is announced. "On time +300" stays for three seconds from the crossing.
 - In a gridlock, an ambulance turns red and has a number like the others, but keeps its crosses.
+- Esc acts, and then the next key, however close they are. So Alt with a letter counts as Esc and that letter. But three or more quick keys that spell one of the terminal's own codes, as Esc [ A does, are read as that code.
 - A card hides the whole of the rows that it's on.
 - The game pauses in a terminal that's too small, and takes no key there but Q.
 - At the result, Enter starts the rush hour with the next number, and R repeats this one. The best score lasts until the program ends, and nothing is saved.

@@ -27,7 +27,8 @@ fn run_on_screen(edit app: App) -> ui.Ending {
   (ending, received) = terminal.full_screen(time_to_stop, screen => with ScreenIo = screen.io() {
     ui.run(
       edit app,
-      ui.Options { uses_mouse: false },
+      // Otherwise Esc and a quick second key would be read as one key with Alt.
+      ui.Options { uses_alt: false, uses_mouse: false },
       (edit draft, edit provider) => with ui.View = edit provider { view.show(edit draft) },
     )
   })

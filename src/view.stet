@@ -31,7 +31,7 @@ pub fn show(edit state: App) {
     match state.phase {
       :playing => play(edit state)
       :instructions => if ui.is_pressed(:enter) or is_typed('p') { state.phase = :playing }
-      :paused => if ui.is_pressed(:enter) or is_typed('p') or ui.is_pressed(:escape) {
+      :paused => if ui.is_pressed(:enter) or is_typed('p') or is_escape_pressed() {
         state.phase = :playing
       }
       :over => {
@@ -59,6 +59,11 @@ fn is_typed(letter: Char) -> Bool {
   ui.is_pressed(:char(letter)) or ui.is_pressed(:char(letter.upper_ascii()))
 }
 
+// Esc and then [ or O could begin an arrow, so they're read as Alt even though main turns that off.
+fn is_escape_pressed() -> Bool {
+  ui.is_pressed(:escape) or ['[', 'O'].any(key => ui.is_pressed(:char(key), mods: :alt))
+}
+
 fn play(edit state: App) {
   if ui.every("tick", tick) { state.tick() }
 
@@ -75,7 +80,7 @@ fn play(edit state: App) {
   if ui.is_pressed(:char(' ')) { state.halt_all() }
 
   // Q is next to W and A, so it only pauses. A second one quits.
-  if is_typed('p') or is_typed('q') or ui.is_pressed(:escape) { state.phase = :paused }
+  if is_typed('p') or is_typed('q') or is_escape_pressed() { state.phase = :paused }
 }
 
 fn put_centered(edit frame: Frame, inner: Frame) {

@@ -24,7 +24,7 @@ fn Player.frame(edit self) -> Frame {
 fn Player.screen(edit self) -> Text { @frame().text() }
 
 fn Player.press(edit self, keys: Str) {
-  @session.send_keys(keys)
+  @session.send_keys(keys, uses_alt: false)
   _ = @screen()
 }
 

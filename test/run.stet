@@ -39,6 +39,10 @@ fn main() {
   wait_for(terminal, edit screen, "PAUSED")
   terminal.add("\x1b".bytes)
   wait_for(terminal, edit screen, "Time left    2:58")
+  terminal.add("\x1bs".bytes)
+  wait_for(terminal, edit screen, "PAUSED")
+  terminal.add("\x1b\x1b[B".bytes)
+  wait_for(terminal, edit screen, "South  GO")
   terminal.add("qq".bytes)
 
   // Read to the end, since it can't end while the terminal's buffer is full.
