@@ -27,6 +27,9 @@ For half a second of play after an approach goes by itself, the first press of i
 
 Your own halts last until you end them. An approach that says HALT stays that way when one of its vehicles is picked, and Space turns a WAIT into a HALT.
 
+## REVERSING
+A sign also shows REVERSING while any of its approach's vehicles is reversing, whether you picked it or it's only making way. Its queue stands until the reversing ends, even if the sign says GO, so there's no need to press its key again. GO, WAIT and HALT mean what they always do.
+
 ## Ambulances
 A rush brings six ambulances (`++++>>`, with `*` for dots), one every 25 seconds. Five seconds before each arrives, its approach's sign is marked and the panel starts counting down. Get its nose out of the junction within eight seconds of its arrival, and it earns 300. A late one costs nothing, and either is worth the usual 10 once it's cleared.
 

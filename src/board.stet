@@ -57,7 +57,7 @@ fn draw_roads(edit frame: Frame) {
 }
 
 fn draw_scenery(edit frame: Frame) {
-  for (column, row) in [(2, 0), (10, 2), (37, 17), (29, 19)] {
+  for (column, row) in [(2, 0), (10, 2), (37, 18), (29, 19)] {
     frame.put(column + 1, row, "&%&", plain(palette.green, palette.leaf))
     frame.put(column, row + 1, "%&&%&", plain(palette.green, palette.leaf))
     frame.put(column + 2, row + 2, "┃", plain(palette.tan, pavement))
@@ -77,15 +77,15 @@ table edge(side: Side) -> Str {
   :west  => "▏ "
 }
 
-// Each approach has a sign on the pavement beside its stop line. An ambulance is marked on the row
-// just above or below it.
-data Sign { title: Str, column: Int, row: Int, mark_row: Int }
+// Each approach has a sign on the pavement beside its stop line. An ambulance and a vehicle that's
+// reversing are each marked on a row of their own, above or below it.
+data Sign { title: Str, column: Int, row: Int, mark_row: Int, reversing_row: Int }
 
 table sign_for(side: Side) -> Sign {
-  :north => Sign { title: "↑ North", column: 27, row: 3, mark_row: 2 }
-  :east  => Sign { title: "→ East ", column: 31, row: 13, mark_row: 16 }
-  :south => Sign { title: "↓ South", column: 4, row: 16, mark_row: 15 }
-  :west  => Sign { title: "← West ", column: 1, row: 6, mark_row: 5 }
+  :north => Sign { title: "↑ North", column: 27, row: 3, mark_row: 2, reversing_row: 6 }
+  :east  => Sign { title: "→ East ", column: 31, row: 13, mark_row: 16, reversing_row: 17 }
+  :south => Sign { title: "↓ South", column: 4, row: 16, mark_row: 15, reversing_row: 19 }
+  :west  => Sign { title: "← West ", column: 1, row: 6, mark_row: 5, reversing_row: 4 }
 }
 
 table lamp(shown: Signal) -> (Str, Style) {
@@ -101,6 +101,10 @@ fn draw_signal(edit frame: Frame, flow: Traffic, side: Side) {
   draw_mood(edit frame, flow, side)
   (word, style) = lamp(flow.signal(side))
   frame.put(sign.column + 8, sign.row, word, style)
+  if flow.is_backing_into(side) {
+    frame.put(sign.column, sign.reversing_row, " REVERSING ", bold(black, white))
+  }
+
   if flow.is_beckoned(side) { return }
 
   for lane in Lane.all {

@@ -811,6 +811,41 @@ test "in rush 7, a bus that only reverses to make way starts no wait on its appr
   expect has_bus_reversed
 }
 
+// Returns the approaches whose signs show REVERSING.
+fn reversing_of(text: Str, left: Size = 0, top: Size = 0) -> List<Side> {
+  shown = Side.all.filter(side => {
+    (column, row) = [(27, 6), (31, 17), (4, 19), (1, 4)][Int(side)]
+    sign_row(text, left + column, top + row).contains("REVERSING")
+  })
+
+  expect text.count("REVERSING") == shown.size
+  shown
+}
+
+test "in rush 7, a sign shows REVERSING beside all else, for a picked cart or a bus that makes way" {
+  is_halted = each(false, true)
+  var player = reckless_player(7)
+  player.wait_until(209)
+  expect reversing_of(player.screen()) == []
+  player.pick("east cart")
+  if is_halted { player.press(" ") }
+  for now in 209..=if is_halted { 228 } else { 264 } {
+    player.wait_until(now)
+    text = player.screen()
+    expect reversing_of(text) == match now {
+      209..=227 => [Side.east, Side.south].list()
+      228..=263 => [Side.east].list()
+      else => []
+    }
+
+    expect player.signs() == if is_halted { "HALT HALT HALT HALT" } else { "GO WAIT GO GO" }
+    expect marks_of(text) == [Side.south]
+    check_counts(text, 0, 0, player.state)
+    check_bars(text, 0, 0, player.state.game.traffic.street.vehicles)
+    check_road(tiles_of(player.frame(), 0, 0), player.state)
+  }
+}
+
 // Beckons every approach, on an empty road with no ambulances to come.
 fn beckoning_player(now: Size) -> Player {
   var player = player_with_calls([])
@@ -1168,6 +1203,20 @@ fn check_bars(text: Str, left: Size, top: Size, vehicles: [Vehicle]) {
   }
 }
 
+fn check_counts(text: Str, left: Size, top: Size, state: App) {
+  for side in Side.all {
+    (column, row) = [(27, 4), (31, 14), (4, 17), (1, 7)][Int(side)]
+    expect sign_row(text, left + column, top + row).trim()
+      == "{state.game.traffic.queue_size(side)} waiting"
+  }
+}
+
+fn check_reversing(text: Str, left: Size, top: Size, vehicles: [Vehicle]) {
+  backing = vehicles.filter(driven => driven.driver.is_backing)
+  expect Set.of(reversing_of(text, left, top))
+    == Set.of(backing.map(driven => driven.driver.trip.from))
+}
+
 // Each sign has the word and the color for its approach's signal.
 fn check_signs(frame: Frame, top: Size, state: App) {
   (text, lines) = (frame.text(), frame.runs())
@@ -1238,6 +1287,8 @@ test "through a rush of mashed keys, the cow, each vehicle and the gridlock are 
     check_scores(frame.text(), player.state.game)
     check_calls(frame.text(), left, top, player.state.game)
     check_bars(frame.text(), left, top, player.state.game.traffic.street.vehicles)
+    check_counts(frame.text(), left, top, player.state)
+    check_reversing(frame.text(), left, top, player.state.game.traffic.street.vehicles)
     if player.state.chain().size > longest_chain {
       check_digits(player.state)
       longest_chain = player.state.chain().size
