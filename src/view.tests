@@ -365,6 +365,27 @@ test "the instructions explain ambulances and WAIT, and leave the keys in sight"
   expect player.screen().contains(key_help)
 }
 
+test "in rush 2081, a siren sounds at tick 273, and the instructions warn that it can be so soon" {
+  var player = reckless_player(2081), reader = Player(keys: "")
+  trip = player.state.game.calls[0].trip
+  player.wait_until(250)
+  expect player.state.game.traffic.backlog.has(trip)
+  for now in 251..=273 {
+    player.wait_until(now)
+    expect player.state.game.traffic.street.vehicles.any(driven => {
+      driven.driver.trip == trip and driven.driver.temper.is_honking()
+    }) == (now == 273)
+  }
+
+  expect card_text(reader.screen()).contains("under one in the junction")
+}
+
+// Joins the lines of the card that's shown. One that's cut off at either side is left out.
+fn card_text(text: Str) -> Text {
+  lines = text.lines().filter_map(line => line.trim().strip_prefix("│")?.strip_suffix("│"))
+  lines.join(" ").words().list().join(" ")
+}
+
 test "a pause stops the clock and the signals" {
   var player = Player()
   player.wait(5)
