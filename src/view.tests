@@ -386,6 +386,26 @@ fn card_text(text: Str) -> Text {
   lines.join(" ").words().list().join(" ")
 }
 
+fn ticks_until_honk(kind: Kind, is_in_junction: Bool) -> Int {
+  var temper = horns.Temper(), ticks = 1
+  while temper.wait(kind, is_in_junction) == 0 { ticks += 1 }
+  ticks
+}
+
+test "what the instructions say of patience is what the drivers do" {
+  var reader = Player(keys: "")
+  text = card_text(reader.screen())
+  expect text.contains("Every driver loses patience eight times as fast in the junction")
+  for kind in Kind.all {
+    in_queue = ticks_until_honk(kind, is_in_junction: false)
+    expect ticks_until_honk(kind, is_in_junction: true) == in_queue.ceil_div(8)
+  }
+
+  expect text.contains("siren comes after five seconds in the queue, or under one in the junction")
+  expect tick * ticks_until_honk(:ambulance, is_in_junction: false) == 5s
+  expect tick * ticks_until_honk(:ambulance, is_in_junction: true) < 1s
+}
+
 test "a pause stops the clock and the signals" {
   var player = Player()
   player.wait(5)
