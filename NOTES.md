@@ -23,7 +23,7 @@
 - Traffic builds for two minutes and then eases. Every 20 seconds, one approach is picked to be twice as busy.
 - A vehicle is cleared when all of it has left the screen. Those still on the road at the end don't count.
 - A vehicle is worth as much as a second of the longest nap.
-- Ambulances sound their sirens after waiting 5 seconds. Scooters honk after 12, buses after 15 and carts after 18, and all go on every 2.5 seconds. Waiting inside the junction counts eight times over, and each cell of progress takes a little off. Buses have the loudest horns, and a siren is a horn that's twice as loud. Drivers off the screen aren't heard, and don't grow impatient.
+- In a queue, ambulances sound their sirens after waiting 5 seconds. Scooters honk after 12, buses after 15 and carts after 18, and all go on every 2.5 seconds. Waiting inside the junction counts eight times over, and each cell of progress takes a little off. Buses have the loudest horns, and a siren is a horn that's twice as loud. Drivers off the screen aren't heard, and don't grow impatient.
 - A driver has crossed once the vehicle's nose has left the junction on its way out, even if its tail hasn't. One that reverses to its own stop line hasn't crossed.
 - An approach's yellow bar follows its most impatient driver who hasn't crossed.
 - A honk that began before its driver crossed ends as usual, and the approach's sign says HONK HONK! until it does.

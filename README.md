@@ -33,7 +33,7 @@ A sign also shows REVERSING while any of its approach's vehicles is reversing, w
 ## Ambulances
 A rush brings six ambulances (`++++>>`, with `*` for dots), one every 25 seconds. Five seconds before each arrives, its approach's sign is marked and the panel starts counting down. Get its nose out of the junction within eight seconds of its arrival, and it earns 300. A late one costs nothing, and either is worth the usual 10 once it's cleared.
 
-An ambulance joins the inner lane ahead of those who are waiting for room, but jumps nobody who's on the road, so get that lane moving before it comes. It obeys halts and gets gridlocked like anyone else, and backing it out doesn't restart its clock. After waiting five seconds it sounds its siren, which is twice as loud as a bus.
+An ambulance joins the inner lane ahead of those who are waiting for room, but jumps nobody who's on the road, so get that lane moving before it comes. It obeys halts and gets gridlocked like anyone else, and backing it out doesn't restart its clock. Every driver loses patience eight times as fast in the junction, so an ambulance's siren comes after five seconds in the queue, or under one in the junction. It's twice as loud as a bus.
 
 ## What's proved
 These are numbered as the rules in NOTES.md are. A tick is a tenth of a second of play.

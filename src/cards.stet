@@ -12,18 +12,18 @@ pub fn instructions() -> Frame {
     "Beckon an approach with its arrow key, and halt it with the same",
     "key. Dots show where each driver means to go.",
     "",
-    "Drivers who wait too long honk. Enough noise wakes the cow, and",
-    "she moves somewhere worse.",
-    "",
     "Let too many in at once and they'll lock. The chain turns red:",
     "press a vehicle's number to back it out. Unless you've halted it,",
     "its approach says WAIT, and goes 2 seconds after the reversing ends.",
     "",
     "Six ambulances (++++>>) will come, each announced 5 seconds ahead.",
-    "Get one across within 8 seconds of its arrival to earn 300. Keep",
-    "it waiting for 5, and its siren is twice as loud as a bus.",
+    "Get one across within 8 seconds of its arrival to earn 300. You also",
+    "score for each vehicle cleared, and for the cow's longest nap.",
     "",
-    "You also score for each vehicle cleared, and for her longest nap.",
+    "Drivers who wait too long honk. Enough noise wakes her, and she moves",
+    "somewhere worse. Every driver loses patience eight times as fast in",
+    "the junction, so an ambulance's siren comes after five seconds in the",
+    "queue, or under one in the junction. It's twice as loud as a bus.",
   ]
   card("LET THE COW SLEEP", lines.map(line => "{line}"), "Enter start   Q quit")
 }
