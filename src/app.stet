@@ -3,6 +3,7 @@ part proofs/calling
 
 import ./game { Game }
 import ./grid { Side }
+import ./traffic { Traffic }
 import ./watch { Link, Watch }
 
 // This is half a second.
@@ -30,6 +31,7 @@ pub fn App.new(seed: Int) -> App { App { seed, game: Game(seed) } }
 // Starts another rush hour, and keeps only the best score.
 pub fn App.restart(edit self, seed: Int) {
   claim @best_score == old @best_score
+  claim @undone_at is none and @game.traffic.is_all_halted()
 
   self = App { ..App(seed), phase: :playing, best_score: @best_score }
 }
@@ -43,12 +45,18 @@ pub fn App.tick(edit self) {
   claim @has_looked(old self, if (old @game).is_over() { 0 } else { 1 })
   claim every chain: List<Size> { @has_lasted(chain, 0) == @game.traffic.is_gridlock(chain) }
 
-  // The wait can't leave the player stuck. With everyone halted and the cow asleep, either the
-  // junction gets emptier, or every closed chain comes a tick nearer to being called.
+  // The digits' delay starts just when a tick breaks the gridlock that was shown.
+  claim @undone_at
+    == if @keeps_links(old self, (old self).chain()) { old @undone_at } else { @game.ticks }
+
+  // Neither the wait nor the delay can leave the player stuck. With everyone halted and the cow
+  // asleep, either the junction gets emptier, or every closed chain comes a tick nearer to being
+  // called and no delay starts.
   claim if not (old @game).is_over()
       and (old @game.cow).is_asleep()
       and (old @game.traffic).is_all_halted() {
-    @game.traffic.is_emptier(old @game.traffic) or @chains_have_aged(old self)
+    @game.traffic.is_emptier(old @game.traffic)
+      or (@chains_have_aged(old self) and @undone_at == old @undone_at)
   }
 
   spec before = self
@@ -56,6 +64,7 @@ pub fn App.tick(edit self) {
   shown = @shown_links()
   @game.tick()
   @watch.look(@game.traffic.links(), @game.ticks - started)
+  proof @keeps_watched_links(before, before.chain(), shown)
   if shown.any(link => not @watch.ages.has(link)) { @undone_at = @game.ticks }
   @renumber_from(0)
   if @game.is_over() {
@@ -74,6 +83,12 @@ pub fn App.tick(edit self) {
 // and left with no grace.
 pub fn App.wave(edit self, side: Side) {
   claim @game.traffic.street == old @game.traffic.street and identical(@watch, old @watch)
+
+  // It halts only an approach that's going with no grace left, and it changes no other signal.
+  claim every other: Side {
+    (was, now) = ((old @game.traffic).signal(other), @game.traffic.signal(other))
+    if other != side { now == was } else if was is :go(0) { now is :halt } else { now is :go(0) }
+  }
 
   edit traffic = @game.traffic
   if traffic.signal(side) == :go(grace: 0) { traffic.halt(side) } else { traffic.beckon(side) }
@@ -100,6 +115,8 @@ pub fn App.chain(self) -> List<Size> {
 
 // Returns who waits on whom in the gridlock that's highlighted.
 fn App.shown_links(self) -> List<Link> {
+  claim @are_links_of(result, @chain())
+
   traffic = @game.traffic
   @chain().map(index => {
     next = traffic.blocker(traffic.street.vehicles[index]) else panic("a gridlock is closed")
@@ -124,15 +141,24 @@ fn App.takes_digits(self) -> Bool {
 // Does nothing unless digits are being taken, and a vehicle in the gridlock has this number.
 pub fn App.back_out(edit self, number: Int) {
   // Whichever vehicle the player picks, it helps.
-  claim if (old @game.traffic).is_all_halted() and 1 <= number <= (old self).chain().size {
+  claim if (old @game.traffic).is_all_halted()
+      and not (old self).is_delayed()
+      and 1 <= number <= (old self).chain().size {
     @game.traffic.is_emptier(old @game.traffic)
   }
 
-  // A chain that this breaks is forgotten at once, and one that isn't called can't be picked.
-  claim if 1 <= number <= (old self).chain().size {
-    @has_looked(old self, 0)
+  // A chain that this breaks is forgotten at once, and starts no delay. Nothing can be picked
+  // during a delay, or from a chain that isn't called.
+  claim if not (old self).is_delayed() and 1 <= number <= (old self).chain().size {
+    @has_looked(old self, 0) and @undone_at == old @undone_at
   } else {
     identical(self, old self)
+  }
+
+  // At any other time, it backs out just the vehicle that has this number.
+  claim before Traffic.back_out(index: picked) { (old self).chain().get(number - 1) == picked }
+  claim if not (old self).is_delayed() and 1 <= number <= (old self).chain().size {
+    Traffic.back_out.calls.size == 1
   }
 
   if not @takes_digits() { return }

@@ -24,6 +24,28 @@ spec fn App.chains_have_aged(self, before: App) -> Bool {
   }
 }
 
+spec fn App.are_links_of(self, links: [Link], chain: [Size]) -> Bool {
+  flow = @game.traffic
+  every link: Link {
+    links.has(link) == any a in chain {
+      any b in 0..flow.street.vehicles.size { flow.is_waiting_on(a, b) and link == flow.link(a, b) }
+    }
+  }
+}
+
+// Each vehicle that was in this chain still waits on the same next one.
+spec fn App.keeps_links(self, before: App, chain: [Size]) -> Bool {
+  was = before.game.traffic
+  every a in chain {
+    every b: Size {
+      if was.is_waiting_on(a, b) { @game.traffic.has_link(was.link(a, b)) }
+    }
+  }
+}
+
+// It's less than five ticks since the gridlock that was shown undid itself.
+spec fn App.is_delayed(self) -> Bool { @undone_at is some(tick) and @game.ticks - tick < 5 }
+
 // If nobody in the junction has stirred in a tick, each chain has the same links, a tick older.
 proof fn App.still_chains_age(self, before: App) {
   require @game.traffic.keeps_places(before.game.traffic), @has_looked(before, 1)
@@ -35,5 +57,25 @@ proof fn App.still_chains_age(self, before: App) {
     }
   } by {
     @game.traffic.keeps_gridlock(before.game.traffic, chain)
+  }
+}
+
+// A chain is unbroken just when the watch still has its links, as it does if nobody has stirred.
+proof fn App.keeps_watched_links(self, before: App, chain: [Size], links: [Link]) {
+  require before.are_links_of(links, chain)
+  require chain.is_empty() or before.game.traffic.is_gridlock(chain)
+  require every link: Link { @watch.ages.has(link) == @game.traffic.has_link(link) }
+  claim @keeps_links(before, chain) == every link in links { @watch.ages.has(link) }
+  claim if @game.traffic.keeps_places(before.game.traffic) { @keeps_links(before, chain) }
+
+  was = before.game.traffic
+  prove every a in chain {
+    every b: Size {
+      if was.is_waiting_on(a, b) { links.has(was.link(a, b)) }
+    }
+  }
+
+  if @game.traffic.keeps_places(was) and not chain.is_empty() {
+    @game.traffic.keeps_gridlock(was, chain)
   }
 }

@@ -61,9 +61,8 @@ pub proof fn Traffic.keeps_gridlock(self, before: Traffic, chain: [Size]) {
   claim @is_gridlock(chain)
   claim every a in chain {
     every b: Size {
-      if @is_waiting_on(a, b) {
-        before.is_waiting_on(a, b) and @link(a, b) == before.link(a, b)
-      }
+      @is_waiting_on(a, b) == before.is_waiting_on(a, b)
+        and if @is_waiting_on(a, b) { @link(a, b) == before.link(a, b) }
     }
   }
 
