@@ -38,12 +38,12 @@ An ambulance joins the inner lane ahead of those who are waiting for room, but j
 ## What's proved
 These are numbered as the rules in NOTES.md are. A tick is a tenth of a second of play.
 
-For all of them, what the screen shows, which key does what, and that a pause stops the ticks are only tested. Halts and waits (3, 10 and 11) are proved for the traffic's own steps, such as moving the vehicles or backing one out. That no other part of the game beckons an approach for you is only tested.
+For all of them, what the screen shows, which key does what, and that a pause stops the ticks are only tested. Halts and waits (3, 10, 11 and 14) are proved for the traffic's own steps, such as moving the vehicles or backing one out. That no other part of the game beckons an approach for you is only tested.
 
 1. No vehicle is ever on the cow, or on another vehicle, and no vehicle's route goes through her. Which six cells she covers is only tested.
-2. A chain is called a gridlock only if it's closed: each vehicle in it has left its queue, and needs a cell that the next is on. Each must also have waited on that same vehicle for five ticks, and whenever there's such a chain, one is called. A vehicle's count of those ticks starts at 0, goes up by one each tick, and is dropped when it stops waiting on that vehicle. No key adds to it. A digit does nothing unless the called chain has that number. That it backs out the vehicle with that number, that the numbers stay put, and that the counts add up to half a second for a whole chain are only tested.
+2. A chain is called a gridlock only if it's closed: each vehicle in it has left its queue, and needs a cell that the next is on. Each must also have waited on that same vehicle for five ticks, and whenever there's such a chain, one is called. A vehicle's count of those ticks starts at 0, goes up by one each tick, and is dropped when it stops waiting on that vehicle. No key adds to it. A digit does nothing unless the called chain has that number. That the numbers stay put, and that the counts add up to half a second for a whole chain, are only tested.
 3. Nobody crosses a halted stop line, and a halt lasts until that approach is beckoned. That a beckoned queue goes is only tested.
-4. With everyone halted and the cow asleep, backing a vehicle out of each gridlock empties the junction, whichever ones you pick. Each pick brings it nearer to empty, and so does each tick with no closed chain. No tick sets it back, and one that gains nothing brings each closed chain nearer to being called. How long that takes is only tested, and so is emptying it while she walks.
+4. With everyone halted and the cow asleep, backing a vehicle out of each gridlock empties the junction, whichever ones you pick. Each pick brings it nearer to empty, and so does each tick with no closed chain. No tick sets it back, and one that gains nothing brings each closed chain nearer to being called, and doesn't delay the digits. How long that takes is only tested, and so is emptying it while she walks.
 5. The cow hears just the horns that were sounded, and each is from a driver on the screen who's standing, and whose patience has run out. She wakes exactly when the noise reaches her limit, and sleeps again only on the spot that she picked. That an impatient driver does honk, how long drivers put up with waiting, how loud they are, and that her spot is a new and worse one are only tested.
 6. As many vehicles have arrived as are waiting, on the road or cleared. Her longest nap is her longest unbroken run of sleep, and the score is worked out from that, the number cleared and the ambulances that were on time. A finished rush replaces the best score only by beating it. That a vehicle is counted just as it leaves the screen is only tested.
 7. A driver whose nose is on the road out starts no honk. An approach's bar measures the most impatient of its drivers who haven't crossed. That a driver who has crossed stays so, and that a honk which has begun ends as usual, are only tested.
@@ -51,25 +51,28 @@ For all of them, what the screen shows, which key does what, and that a pause st
 9. A rush starts with six ambulances planned, 25 seconds apart, and that plan never changes. Each arrives at its planned tick, on its planned trip, and no ambulance comes at any other tick or on any other trip. The countdowns run to that arrival and to its deadline. That each arrives only once, and its priority in the queue, are only tested.
 10. Backing a vehicle out starts a fresh wait on its own approach, unless that's halted, and changes no other signal. The wait starts afresh at each tick that begins or ends with one of that approach's vehicles reversing. Unless the approach is beckoned or halted first, it turns to GO after exactly 20 ticks in a row with no such reversing. That a new rush has no wait is only tested.
 11. Nobody crosses the stop line of an approach that's waiting, even in the tick that ends its wait.
+12. REVERSING is only tested.
+13. The digits' delay starts just when a tick breaks the chain that's called. For five ticks from then, a digit changes nothing. At any other time, it picks just the vehicle with that number to be backed out. A pick starts no delay, and a retry or the next rush begins with none. That the picked vehicle then reverses, or is pushed off, is only tested.
+14. An approach that goes by itself has five ticks of grace, and each tick takes one off. Its key halts it just when it's going with no grace left, and otherwise leaves it going with none. A retry or the next rush begins with every approach halted.
 
 ## What's checked at run time
 The proofs are about calls that return. Indexes and arithmetic that the compiler can't prove safe are checked as the game runs, and so are a few assumptions, such as that a queued vehicle always has a route and that a route is joined up. Tests cover those two for every trip and every spot of the cow's.
 
 ## What's only tested
 These play whole rush hours with a careless officer, and check each tick against a separate, plain reading of the rules:
-- src/rules.tests checks each move, that vehicles keep to their dots, each vehicle that's cleared, the chain's numbers, and each ambulance's arrival, priority and bonus. It notes when each whole chain closed, and checks after every tick and key that one is highlighted just when one has lasted half a second. It also checks that the junction can be emptied within a minute, with the cow still or free to move.
+- src/rules.tests checks each move, that vehicles keep to their dots, each vehicle that's cleared, the chain's numbers, and each ambulance's arrival, priority and bonus. It notes when each whole chain closed, and checks after every tick and key that one is highlighted just when one has lasted half a second. It tries a digit at each tick that shows a gridlock. It also checks that the junction can be emptied within a minute, with the cow still or free to move.
 - src/noise.tests works out who has crossed, who should honk, what the cow should hear and when she should wake, and checks that she lies down somewhere else.
-- src/signal.tests works out when each approach should be halted, waiting or going, and checks after every tick and key.
-- src/view.tests reads each cell of the road back from the screen, with the yellow bars, the signs' words, colors and marks, and the panel's scores, countdown and list of the chain.
+- src/signal.tests works out when each approach should be halted, waiting or going, and checks after every tick and key, including keys that come just after a wait.
+- src/view.tests reads each cell of the road back from the screen, with the yellow bars, the signs' words, colors, counts, marks and REVERSING, and the panel's scores, countdown and list of the chain.
 
-Other tests cover the routes, swerving and reversing, how the traffic builds and which approach is busiest, her choice of a worse spot, that ambulances change no other arrival, the pushed-off notice, the keys, the pause and the result. They also check that careful play which heeds the ambulances beats waving everyone in, and that each spot she moves to brings a careful officer more gridlocks than her first. That each later move is worse than the last is only checked by her own count.
+Other tests cover the routes, swerving and reversing, how the traffic builds and which approach is busiest, her choice of a worse spot, that ambulances change no other arrival, the pushed-off notice, the keys, Esc with another key straight after it, what the instructions say of patience, the pause and the result. They also check that careful play which heeds the ambulances beats waving everyone in, and that each spot she moves to brings a careful officer more gridlocks than her first. That each later move is worse than the last is only checked by her own count.
 
 ## Where things are
 | In src/ | What it has |
 |-|-|
 | grid, vehicle, street | The map, and who is on each cell |
 | routes, chains | Finding a way across, and finding a closed chain |
-| signal | What an approach's sign says, and how its wait runs down |
+| signal | What an approach's sign says, and how its wait and its grace run down |
 | watch | How long each vehicle has waited on the next |
 | pushes | Who has just been pushed off the road |
 | traffic, backing, horns | How drivers move, reverse and honk |
