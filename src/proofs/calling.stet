@@ -69,12 +69,6 @@ proof fn App.keeps_watched_links(self, before: App, chain: [Size], links: [Link]
   claim if @game.traffic.keeps_places(before.game.traffic) { @keeps_links(before, chain) }
 
   was = before.game.traffic
-  prove every a in chain {
-    every b: Size {
-      if was.is_waiting_on(a, b) { links.has(was.link(a, b)) }
-    }
-  }
-
   if @game.traffic.keeps_places(was) and not chain.is_empty() {
     @game.traffic.keeps_gridlock(was, chain)
   }
