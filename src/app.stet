@@ -83,6 +83,7 @@ pub fn App.tick(edit self) {
 // and left with no grace.
 pub fn App.wave(edit self, side: Side) {
   claim @game.traffic.street == old @game.traffic.street and identical(@watch, old @watch)
+  claim @undone_at == old @undone_at
 
   // It halts only an approach that's going with no grace left, and it changes no other signal.
   claim every other: Side {
@@ -97,6 +98,7 @@ pub fn App.wave(edit self, side: Side) {
 pub fn App.halt_all(edit self) {
   claim @game.traffic.is_all_halted()
   claim @game.traffic.street == old @game.traffic.street and identical(@watch, old @watch)
+  claim @undone_at == old @undone_at
 
   for side in Side.all { @game.traffic.halt(side) }
 }
