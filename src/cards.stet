@@ -80,3 +80,10 @@ fn card(title: Str, lines: [Text], keys: Str) -> Frame {
 expect verdict(rush_ticks).contains("whole thing")
 expect verdict(rush_ticks - 1).contains("almost")
 expect verdict(30 * ticks_per_second).contains("complaint")
+
+test verdict {
+  599  => "She'll be filing a complaint."
+  600  => "She's had better mornings."
+  1199 => "She's had better mornings."
+  1200 => "She has almost forgiven you."
+}

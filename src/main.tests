@@ -47,6 +47,17 @@ test "a whole rush takes three minutes, and --seed picks it" {
   expect main() == 0 and Stdout.out.contains("RUSH HOUR 77 IS OVER")
 }
 
+test "the game doesn't start with a seed that's out of range, or isn't a number" {
+  (seed, complaint) = each(
+    ("4294967296", "--seed must be from 0 to 4294967295"),
+    ("-1", "--seed must be from 0 to 4294967295"),
+    ("cow", "--seed has to be an integer"),
+  )
+  Env.arguments = ["--seed", seed]
+  expect main() == 2 and Log.lines.any(line => line.contains(complaint))
+  expect Stdout.out.is_empty()
+}
+
 // Types each of these at its time in rush 8, and returns the screen as it is two seconds later.
 fn screen_after(typed: [(Duration, Str)]) -> Text {
   run_as_written()

@@ -1338,3 +1338,89 @@ test "through a rush of mashed keys, the cow, each vehicle and the gridlock are 
 
   expect longest_chain >= long_chain and player.state.game.cow.times_woken > 0
 }
+
+// Beckons all four approaches at tick 0, presses 1 at every 20th tick, and presses nothing else.
+fn Player.play_by_the_clock(edit self, until: Int = 1800) {
+  @press("wasd")
+  for now in 0..until {
+    if now % 20 == 0 { @press("1") }
+    @wait_until(now + 1)
+  }
+}
+
+fn Player.expect_card(edit self, lines: [Str]) {
+  text = @screen()
+  for line in lines { expect has_words(text, "│ {line} │") }
+}
+
+test "rush 42 scores 3850 by the clock, and the same again after a capital R" {
+  set_time_limit(120s)
+  var player = Player()
+  player.state.restart(42)
+  player.play_by_the_clock()
+  player.expect_card([
+    "RUSH HOUR 42 IS OVER",
+    "Vehicles cleared 268 2680",
+    "Longest nap 0:57 570",
+    "Ambulances on time 2 of 6 600",
+    "Score 3850",
+    "She was woken 8 times.",
+    "She'll be filing a complaint.",
+  ])
+
+  first_result = card_text(player.screen())
+  player.press("R")
+  player.play_by_the_clock()
+  expect card_text(player.screen()) == first_result
+}
+
+test "rush 7 scores 5110 by the clock, which is still the best after rush 8" {
+  set_time_limit(120s)
+  var player = Player()
+  player.state.restart(7)
+  player.play_by_the_clock()
+  player.expect_card([
+    "Vehicles cleared 289 2890",
+    "Longest nap 1:42 1020",
+    "Ambulances on time 4 of 6 1200",
+    "Score 5110",
+    "She was woken 6 times.",
+    "She's had better mornings.",
+  ])
+
+  player.press("\r")
+  player.play_by_the_clock()
+  player.expect_card(["RUSH HOUR 8 IS OVER", "Score 3880", "Best this sitting 5110"])
+}
+
+test "in rush 6, the panel lists four of a chain of six, and a digit picks one that isn't listed" {
+  var player = Player()
+  player.state.restart(6)
+  player.play_by_the_clock(until: 489)
+  for (keys, listed) in [
+    ("", ["1 south cart", "2 west bus", "3 north bus", "4 north bus"]),
+    ("\t", ["1 west bus", "2 north bus", "3 north bus", "4 east cart"]),
+  ] {
+    player.press(keys)
+    for words in listed { expect has_words(player.screen(), words) }
+    expect has_words(player.screen(), "and 2 more (Tab renumbers)")
+  }
+
+  sixth = player.state.chain()[5]
+  cart = player.state.game.traffic.street.vehicles[sixth].driver
+  expect cart.trip.kind is :cart and cart.trip.from is :south and not cart.is_backing
+  player.press("6")
+  picked = player.state.game.traffic.street.vehicles[sixth].driver
+  expect picked.id == cart.id and picked.is_backing
+}
+
+test "rush 4294967295 scores 240 with everyone halted, and rush 0 comes after it" {
+  set_time_limit(120s)
+  var player = Player()
+  player.state.restart(4_294_967_295)
+  player.wait_until(1800)
+  player.expect_card(["RUSH HOUR 4294967295 IS OVER", "Score 240", "She was woken 41 times."])
+
+  player.press("\r")
+  expect player.state.phase is :playing and player.state.seed == 0 and player.state.game.ticks == 0
+}
