@@ -77,7 +77,7 @@ Other tests cover the routes, swerving and reversing, how the traffic builds and
 | pushes | Who has just been pushed off the road |
 | traffic, backing, horns | How drivers move, reverse and honk |
 | course, proofs/ | Terms and lemmas for the proofs. None of it runs |
-| calls | When and where the ambulances come, and which are on time |
+| ambulances | When and where the ambulances come, and which are on time |
 | cow, game | Her naps and walks, and the rush hour's clock and score |
 | app, view, main | The interface's state, its keys, and the terminal |
 | board, panel, cards, palette | Drawing |

@@ -1,5 +1,5 @@
 // The state of the interface, and what the player can do to it.
-part proofs/calling
+part proofs/declaring
 
 import ./game { Game }
 import ./grid { Side }
@@ -51,7 +51,7 @@ pub fn App.tick(edit self) {
 
   // Neither the wait nor the delay can leave the player stuck. With everyone halted and the cow
   // asleep, either the junction gets emptier, or every closed chain comes a tick nearer to being
-  // called and no delay starts.
+  // declared and no delay starts.
   claim if not (old @game).is_over()
       and (old @game.cow).is_asleep()
       and (old @game.traffic).is_all_halted() {
@@ -150,7 +150,7 @@ pub fn App.back_out(edit self, number: Int) {
   }
 
   // A chain that this breaks is forgotten at once, and starts no delay. Nothing can be picked
-  // during a delay, or from a chain that isn't called.
+  // during a delay, or from a chain that isn't declared.
   claim if not (old self).is_delayed() and 1 <= number <= (old self).chain().size {
     @has_looked(old self, 0) and @undone_at == old @undone_at
   } else {

@@ -6,7 +6,7 @@ fn App.numbered_sides(self) -> List<Side> {
   @chain().map(index => @game.traffic.street.vehicles[index].driver.trip.from)
 }
 
-// Beckons two approaches until their buses meet, and then gives the app time to call it.
+// Beckons two approaches until their buses meet, and then gives the app time to declare it.
 fn App.lock(edit self, sides: [Side]) {
   for side in sides { @wave(side) }
   for _ in 0..100 { @game.traffic.tick() }
@@ -41,7 +41,7 @@ test "a gridlock keeps its numbers when a second one closes, which is shown once
   expect state.game.traffic.is_backing_into(first[0]) and state.numbered_sides() == second
 }
 
-// Says whether the bus from this side is in a closed chain, whether or not that has been called.
+// Says whether the bus from this side is in a closed chain, whether or not that has been declared.
 fn App.is_locked(self, side: Side) -> Bool {
   flow = @game.traffic
   index =
@@ -49,7 +49,7 @@ fn App.is_locked(self, side: Side) -> Bool {
   flow.gridlock(first: flow.street.vehicles[index].driver.id)?.first() == index
 }
 
-test "of two chains the earlier is called first, and the other's wait runs while it's shown" {
+test "of two chains the earlier is declared first, and the other's wait runs while it's shown" {
   (first, second) = each(
     ([Side.north, Side.west], [Side.south, Side.east]),
     ([Side.south, Side.east], [Side.north, Side.west]),

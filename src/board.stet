@@ -26,8 +26,8 @@ pub fn draw(game: Game, chain: [Size]) -> Frame {
   draw_routes(edit frame, vehicles)
   if game.cow.target is some(target) { draw_target(edit frame, target) }
   for side in Side.all { draw_signal(edit frame, game.traffic, side) }
-  for call in game.calls {
-    if call.is_awaited(game.ticks) { mark_sign(edit frame, call.trip.from) }
+  for ambulance in game.ambulances {
+    if ambulance.is_awaited(game.ticks) { mark_sign(edit frame, ambulance.trip.from) }
   }
 
   for driven in vehicles { draw_vehicle(edit frame, driven) }

@@ -41,7 +41,7 @@ fn verdict(longest_nap: Size) -> Str {
 
 pub fn result(state: App) -> Frame {
   rush = state.game
-  on_time = "{rush.ambulances_on_time()} of {rush.calls.size}"
+  on_time = "{rush.ambulances_on_time()} of {rush.ambulances.size}"
   lines = [
     tally("Vehicles cleared", "{rush.traffic.cleared}", rush.vehicle_points()),
     tally("Longest nap", panel.minutes(rush.cow.longest_nap / ticks_per_second), rush.nap_points()),

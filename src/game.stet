@@ -1,6 +1,6 @@
 // One rush hour: its clock, and the traffic that it brings.
 import random
-import ./calls { Call }
+import ./ambulances { Ambulance }
 import ./cow { Cow }
 import ./grid { Side }
 import ./traffic { Traffic }
@@ -17,27 +17,27 @@ pub type Game {
   pub readonly cow: Cow,
   pub readonly ticks: Size = 0,
   // The ambulances are planned at the start, from their own stream, and change no other arrival.
-  pub readonly calls: List<Call>,
+  pub readonly ambulances: List<Ambulance>,
   // Nothing that the player does draws from this, so a seed always brings the same traffic.
   arrivals: random.Rng,
   busiest: Side = :north,
 }
   // No ambulance is added, dropped or sent another way, and no bonus is taken back.
   claim every method {
-    @calls.size == old @calls.size and every i in 0..@calls.size {
-      (was, now) = ((old @calls)[i], @calls[i])
+    @ambulances.size == old @ambulances.size and every i in 0..@ambulances.size {
+      (was, now) = ((old @ambulances)[i], @ambulances[i])
       now.trip == was.trip and if was.has_earned_bonus() { now.has_earned_bonus() }
     }
   }
 
 pub fn Game.new(seed: Int) -> Game {
-  claim calls.is_fresh_schedule(result.calls) and result.ticks == 0
+  claim ambulances.is_fresh_schedule(result.ambulances) and result.ticks == 0
 
   var dice = random.stream(seed, 2)
   Game {
     traffic: Traffic(cow.first_spot),
     cow: Cow(random.stream(seed, 1)),
-    calls: calls.schedule(edit dice),
+    ambulances: ambulances.schedule(edit dice),
     arrivals: random.stream(seed, 0),
   }
 }
@@ -52,7 +52,9 @@ pub fn Game.vehicle_points(self) -> Int { points_per_vehicle * @traffic.cleared 
 
 pub fn Game.nap_points(self) -> Int { points_per_second * (@cow.longest_nap / ticks_per_second) }
 
-pub fn Game.ambulances_on_time(self) -> Int { @calls.count(call => call.is_on_time()) }
+pub fn Game.ambulances_on_time(self) -> Int {
+  @ambulances.count(ambulance => ambulance.is_on_time())
+}
 
 pub fn Game.ambulance_points(self) -> Int { ambulance_bonus * @ambulances_on_time() }
 
@@ -60,7 +62,7 @@ pub fn Game.score(self) -> Int {
   claim result
     == 10 * @traffic.cleared
       + 10 * (@cow.longest_nap / 10)
-      + 300 * @calls.count(call => call.has_earned_bonus())
+      + 300 * @ambulances.count(ambulance => ambulance.has_earned_bonus())
 
   @vehicle_points() + @nap_points() + @ambulance_points()
 }
@@ -99,28 +101,31 @@ pub fn Game.tick(edit self) {
   claim @ticks == old @ticks + if (old self).is_over() { 0 } else { 1 }
   claim before Traffic.arrive(trip: arriving) {
     if arriving.kind is :ambulance {
-      old @ticks + 1 == 250 * arriving.call and any call in old @calls { call.trip == arriving }
+      old @ticks + 1 == 250 * arriving.serial
+        and any ambulance in old @ambulances { ambulance.trip == arriving }
     }
   }
 
-  claim every call in @calls {
-    if not (old self).is_over() and @ticks == 250 * call.trip.call {
-      @traffic.backlog.has(call.trip)
+  claim every ambulance in @ambulances {
+    if not (old self).is_over() and @ticks == 250 * ambulance.trip.serial {
+      @traffic.backlog.has(ambulance.trip)
     }
   }
 
   // Each crossing is noted at the end of its tick, and only once.
   claim if (old self).is_over() {
-    @calls == old @calls
+    @ambulances == old @ambulances
   } else {
-    every i in 0..@calls.size { @calls[i].has_looked((old @calls)[i], @traffic, @ticks) }
+    every i in 0..@ambulances.size {
+      @ambulances[i].has_looked((old @ambulances)[i], @traffic, @ticks)
+    }
   }
 
   // No bonus goes to an ambulance that's still waiting, reversing or in the junction, or is late.
-  claim every i in 0..@calls.size {
-    call = @calls[i]
-    if call.has_earned_bonus() and not (old @calls)[i].has_earned_bonus() {
-      calls.is_across(call.trip, @traffic) and @ticks <= 250 * call.trip.call + 80
+  claim every i in 0..@ambulances.size {
+    ambulance = @ambulances[i]
+    if ambulance.has_earned_bonus() and not (old @ambulances)[i].has_earned_bonus() {
+      ambulances.is_across(ambulance.trip, @traffic) and @ticks <= 250 * ambulance.trip.serial + 80
     }
   }
 
@@ -134,9 +139,9 @@ pub fn Game.tick(edit self) {
   noise = @traffic.tick()
   @cow.tick(edit @traffic, noise)
   @ticks += 1
-  calls.note_crossings(edit @calls, @traffic, @ticks)
-  for call in @calls {
-    if call.arrival() == @ticks { @traffic.arrive(call.trip) }
+  ambulances.note_crossings(edit @ambulances, @traffic, @ticks)
+  for ambulance in @ambulances {
+    if ambulance.arrival() == @ticks { @traffic.arrive(ambulance.trip) }
   }
 }
 

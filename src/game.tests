@@ -5,7 +5,9 @@ fn Game.run(edit self, ticks: Int) {
 }
 
 // Replaces the rush's ambulances, for a case that's set up by hand.
-pub fn set_calls(edit game: Game, trips: [Trip]) { game.calls = trips.map(trip => Call { trip }) }
+pub fn set_ambulances(edit game: Game, trips: [Trip]) {
+  game.ambulances = trips.map(trip => Ambulance { trip })
+}
 
 // Makes the next tick bring no traffic but an ambulance. This seed's first two draws bring nobody.
 pub fn hush(edit game: Game) { game.arrivals = random.new(0) }
@@ -29,7 +31,7 @@ data Arrival { tick: Int, from: Side, busiest: Side }
 // since they don't follow the busiest approach.
 fn arrivals_in(seed: Int) -> List<Arrival> {
   var game = Game(seed), seen = List<Arrival>()
-  set_calls(edit game, [])
+  set_ambulances(edit game, [])
   while not game.is_over() {
     (tick, was_busiest) = (game.ticks, game.busiest)
     queues = Side.all.map(side => game.traffic.queue_size(side))
@@ -125,7 +127,7 @@ test "a rush brings an ambulance every 25 seconds, on top of the traffic that it
 
 test "each of a rush's ambulances can make any of the twelve trips" {
   index = each(0..6)
-  trips = List.filled_by(200, seed => Game(seed).calls[index].trip)
+  trips = List.filled_by(200, seed => Game(seed).ambulances[index].trip)
   expect Set.of(trips.map(trip => (trip.from, trip.to))).size == 12
 }
 
@@ -166,7 +168,7 @@ fn Game.run_quietly_until(edit self, ticks: Size) {
 // The first ambulance has just arrived, on an empty road.
 fn lone_ambulance(from: Side, to: Side) -> Game {
   var game = Game(0)
-  set_calls(edit game, [Trip { kind: :ambulance, from, to, call: 1 }])
+  set_ambulances(edit game, [Trip { kind: :ambulance, from, to, serial: 1 }])
   game.run_quietly_until(250)
   expect game.traffic.arrived == 1 and game.traffic.queue_size(from) == 1
   game
@@ -246,9 +248,10 @@ fn wave_with_care(edit flow: Traffic) {
 
 // Keeps an ambulance's approach going, from five seconds before it arrives until its deadline.
 fn wave_ambulance_on(edit game: Game) {
-  for call in game.calls {
-    if call.crossed_at is none and call.arrival() - 50 <= game.ticks < call.deadline() {
-      game.traffic.beckon(call.trip.from)
+  for ambulance in game.ambulances {
+    if ambulance.crossed_at is none
+        and ambulance.arrival() - 50 <= game.ticks < ambulance.deadline() {
+      game.traffic.beckon(ambulance.trip.from)
     }
   }
 }

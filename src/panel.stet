@@ -86,8 +86,8 @@ fn draw_scores(edit frame: Frame, game: Game) {
 
 // Follows the latest ambulance to be announced.
 fn draw_news(edit frame: Frame, game: Game) {
-  call = game.calls.last_where(planned => planned.is_announced(game.ticks)) else return
-  news = call.news(game.ticks) else return
+  ambulance = game.ambulances.last_where(planned => planned.is_announced(game.ticks)) else return
+  news = ambulance.news(game.ticks) else return
   (words, color) = match news {
     :arrives_in(ticks) => ("Arrives in {ticks.ceil_div(ticks_per_second)}", palette.pink)
     :deadline_in(ticks) => ("Cross within {ticks.ceil_div(ticks_per_second)}", palette.pink)
@@ -95,7 +95,7 @@ fn draw_news(edit frame: Frame, game: Game) {
     :late => ("Late", palette.yellow)
   }
 
-  line = " {call.trip.from.name} ambulance: {words}"
+  line = " {ambulance.trip.from.name} ambulance: {words}"
   frame.put(0, news_row, line.pad_end(columns - 1), bold(palette.black, color))
 }
 

@@ -93,7 +93,7 @@ fn Referee.check_ambulances(edit self, flow: Traffic, planned: [Trip]) -> Int {
   for driven in flow.street.vehicles {
     trip = driven.driver.trip
     if trip.kind is :ambulance and driven.cells.any(cell => cell.road() == trip.to) {
-      _ = @crossed_at.get_or_insert(trip.call, @now)
+      _ = @crossed_at.get_or_insert(trip.serial, @now)
     }
   }
 
@@ -154,7 +154,7 @@ fn check_newcomers(before: Traffic, after: Traffic) {
     if trip.kind is :scooter or find(before, newcomer.driver.id) is not none { continue }
     for waiting in before.backlog {
       if waiting.kind is :ambulance and waiting.from == trip.from {
-        expect trip.kind is :ambulance and trip.call <= waiting.call
+        expect trip.kind is :ambulance and trip.serial <= waiting.serial
       }
     }
 
@@ -251,7 +251,7 @@ test "the rules hold under a careless officer, who can always empty the junction
 
   var state = App(seed), whims = random.new(seed), nap = 0, longest_nap = 0, gridlocks = 0
   var referee = Referee {}
-  planned = state.game.calls.map(call => call.trip)
+  planned = state.game.ambulances.map(ambulance => ambulance.trip)
   for side in Side.all { state.wave(side) }
   while not state.game.is_over() {
     if whims.below(wave_ticks) == 0 {

@@ -13,7 +13,7 @@ import ./vehicle { Driver, Trip, Vehicle }
 import ./watch { Link }
 
 // After this many swerves in one crossing, a scooter keeps to its route. So scooters can't dance
-// around each other forever, in a jam that would never be called gridlock.
+// around each other forever, in a jam that would never be declared a gridlock.
 const max_swerves = 12
 
 pub type Traffic {
@@ -50,7 +50,7 @@ pub type Traffic {
   claim every method except [move_cow] {
     if (old self).is_all_halted() { not (old self).is_emptier(self) }
   }
-  // And until the junction is emptier, nobody in it stirs, so a gridlock lasts until it's called.
+  // And until the junction is emptier, nobody in it stirs, so a gridlock lasts until it's declared.
   claim every method except [move_cow] {
     if (old self).is_all_halted() and not @is_emptier(old self) { @keeps_places(old self) }
   }

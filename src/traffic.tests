@@ -253,7 +253,7 @@ test "the cow doesn't step on a vehicle" {
   expect not traffic.move_cow(Spot { x: 8, y: 10 }) and traffic == before
 }
 
-test "a scooter with room to dodge a bus does so, and no gridlock is called" {
+test "a scooter with room to dodge a bus does so, and no gridlock is declared" {
   from = each(Side.all)
   to = Side.all.filter(side => side != from)[each(0..3)]
   delay = each(0..12)
@@ -467,7 +467,9 @@ test "an ambulance that's blocked keeps to its route, even if another is free" {
   expect traffic.gridlock() == [0, 1]
 }
 
-fn from_north(kind: Kind, call: Size = 0) -> Trip { Trip { kind, from: :north, to: :east, call } }
+fn from_north(kind: Kind, serial: Size = 0) -> Trip {
+  Trip { kind, from: :north, to: :east, serial }
+}
 
 // Beckons the north, and returns those who were waiting for room, in the order that they get it.
 fn Traffic.joining_order(edit self) -> List<Trip> {
@@ -504,15 +506,15 @@ test "ambulances join a full lane in their own order, ahead of those who were wa
 }
 
 test "an ambulance that's pushed off waits behind earlier ambulances, and ahead of everyone else" {
-  calls = List.filled_by(3, i => from_north(:ambulance, i + 1))
+  ambulances = List.filled_by(3, i => from_north(:ambulance, i + 1))
   var traffic = Traffic(middle)
   traffic.beckon(:north)
-  traffic.arrive(calls[1])
+  traffic.arrive(ambulances[1])
   while traffic.queue_size(:north) > 0 { traffic.tick() }
 
-  for trip in [from_north(:cart), calls[0], calls[2]] { traffic.arrive(trip) }
+  for trip in [from_north(:cart), ambulances[0], ambulances[2]] { traffic.arrive(trip) }
   for _ in 0..2 { traffic.back_out(0) }
-  expect traffic.joining_order() == calls + [from_north(:cart)]
+  expect traffic.joining_order() == ambulances + [from_north(:cart)]
 }
 
 test "an ambulance doesn't take a gap ahead of a cart that was rolled back off the screen" {

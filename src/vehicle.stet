@@ -10,13 +10,13 @@ pub table Kind | length: Size | pace: Size | lane: Lane {
   ambulance    | 3            | 2          | :inner
 }
 
-// `call` is an ambulance's number in its rush, from 1, and is 0 for other vehicles. Unlike a
+// `serial` is an ambulance's number in its rush, from 1, and is 0 for other vehicles. Unlike a
 // driver's id, it outlasts being pushed off the road.
-pub data Trip { kind: Kind, from: Side, to: Side, call: Size = 0 } where from != to
+pub data Trip { kind: Kind, from: Side, to: Side, serial: Size = 0 } where from != to
 
 // Says whether this trip gets onto the road before another that was already waiting for room.
 pub fn Trip.has_priority_over(self, other: Trip) -> Bool {
-  @kind is :ambulance and (other.kind is not :ambulance or @call < other.call)
+  @kind is :ambulance and (other.kind is not :ambulance or @serial < other.serial)
 }
 
 // All that can change about a vehicle without any risk of a collision.

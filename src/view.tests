@@ -162,7 +162,7 @@ fn Player.sees_gridlock(edit self) -> Bool {
 
 fn Player.has_closed_chain(self) -> Bool { @state.game.traffic.gridlock() is not none }
 
-test "in rush 1, three chains undo themselves unseen, and the first gridlock is called at tick 520" {
+test "in rush 1, three chains undo themselves unseen, and a gridlock is declared at tick 520" {
   var player = reckless_player(1), changes = List<Int>()
   for tick in 1..=520 {
     was_closed = player.has_closed_chain()
@@ -188,7 +188,7 @@ test "in rush 4, a highlight goes as soon as its chain has undone itself" {
   }
 }
 
-test "in rush 8, the digits and Tab do nothing until the gridlock is called" {
+test "in rush 8, the digits and Tab do nothing until the gridlock is declared" {
   var player = reckless_player(8)
   player.wait_until(74)
   before = player.state.game.traffic
@@ -204,7 +204,7 @@ test "in rush 8, the digits and Tab do nothing until the gridlock is called" {
   expect player.screen().contains("South WAIT") and player.screen().count("  GO") == 3
 }
 
-test "paused time doesn't count toward calling a gridlock" {
+test "paused time doesn't count toward declaring a gridlock" {
   var player = reckless_player(8)
   player.wait_until(72)
   player.press("p")
@@ -367,7 +367,7 @@ test "the instructions explain ambulances and WAIT, and leave the keys in sight"
 
 test "in rush 2081, a siren sounds at tick 273, and the instructions warn that it can be so soon" {
   var player = reckless_player(2081), reader = Player(keys: "")
-  trip = player.state.game.calls[0].trip
+  trip = player.state.game.ambulances[0].trip
   player.wait_until(250)
   expect player.state.game.traffic.backlog.has(trip)
   for now in 251..=273 {
@@ -516,7 +516,7 @@ fn marks_of(text: Str, left: Size = 0, top: Size = 0) -> List<Side> {
 test "an ambulance is announced at tick 200 and arrives at 250, with or without a pause" {
   var player = Player()
   player.state.restart(each(0..4))
-  trip = player.state.game.calls[0].trip
+  trip = player.state.game.ambulances[0].trip
   player.wait_until(199)
   expect news_of(player.screen()) == "" and marks_of(player.screen()) == []
 
@@ -545,7 +545,7 @@ test "an ambulance is announced at tick 200 and arrives at 250, with or without 
 
 test "the panel says On time for three seconds, and goes on counting that ambulance" {
   var player = reckless_player(1)
-  from = player.state.game.calls[0].trip.from
+  from = player.state.game.ambulances[0].trip.from
   player.wait_quietly_until(251)
   while not player.first_vehicle().has_crossed() {
     expect marks_of(player.screen()) == [from] and player.screen().contains("0 on time")
@@ -559,17 +559,19 @@ test "the panel says On time for three seconds, and goes on counting that ambula
   }
 }
 
-fn ambulance(call: Size, from: Side, to: Side) -> Trip { Trip { kind: :ambulance, from, to, call } }
+fn ambulance_trip(serial: Size, from: Side, to: Side) -> Trip {
+  Trip { kind: :ambulance, from, to, serial }
+}
 
 // Starts a rush that brings just these ambulances.
-fn player_with_calls(trips: [Trip]) -> Player {
+fn player_with_ambulances(trips: [Trip]) -> Player {
   var player = Player()
-  game.set_calls(edit player.state.game, trips)
+  game.set_ambulances(edit player.state.game, trips)
   player
 }
 
 test "a lone ambulance sounds its siren after 50 ticks at a halt, and the seventh wakes the cow" {
-  var player = player_with_calls([ambulance(1, :north, :south)])
+  var player = player_with_ambulances([ambulance_trip(1, :north, :south)])
   player.wait_quietly_until(251)
   while not player.first_vehicle().is_at_stop_line() or player.first_vehicle().driver.rest > 0 {
     player.wait_quietly_until(player.state.game.ticks + 1)
@@ -590,8 +592,8 @@ test "a lone ambulance sounds its siren after 50 ticks at a halt, and the sevent
 }
 
 test "a sign is marked until all its ambulances have crossed, and the panel follows the latest" {
-  second = ambulance(2, each(Side.north, Side.east), :south)
-  var player = player_with_calls([ambulance(1, :north, :east), second])
+  second = ambulance_trip(2, each(Side.north, Side.east), :south)
+  var player = player_with_ambulances([ambulance_trip(1, :north, :east), second])
   for kind in [Kind.bus, Kind.bus, Kind.cart, Kind.cart, Kind.bus] {
     player.state.game.traffic.arrive(Trip { kind, from: :north, to: :east })
   }
@@ -604,7 +606,7 @@ test "a sign is marked until all its ambulances have crossed, and the panel foll
   expect news_of(player.screen()) == "{second.from.name}: Cross within 8"
 
   player.press("wd")
-  var awaited = player.state.game.calls.map(call => call.trip)
+  var awaited = player.state.game.ambulances.map(ambulance => ambulance.trip)
   for now in 501..=800 {
     player.wait_quietly_until(now)
     for driven in player.state.game.traffic.street.vehicles {
@@ -618,7 +620,7 @@ test "a sign is marked until all its ambulances have crossed, and the panel foll
 }
 
 test "the panel shows a gridlocked ambulance's seconds, and backing it out earns nothing" {
-  var player = player_with_calls([ambulance(1, :north, :west)])
+  var player = player_with_ambulances([ambulance_trip(1, :north, :west)])
   expect player.state.game.traffic.move_cow(Spot { x: 10, y: 10 })
   player.wait_quietly_until(230)
   player.state.game.traffic.arrive(Trip { kind: :bus, from: :west, to: :east })
@@ -645,7 +647,7 @@ test "the panel shows a gridlocked ambulance's seconds, and backing it out earns
 // An ambulance and a bus have reversed into each other. Behind the ambulance, its lane is full, and
 // a cart is waiting for room.
 fn reversing_gridlock() -> Player {
-  var player = player_with_calls([ambulance(1, :north, :east)])
+  var player = player_with_ambulances([ambulance_trip(1, :north, :east)])
   player.wait_quietly_until(200)
   player.state.game.traffic.arrive(Trip { kind: :bus, from: :south, to: :north })
   player.wait_quietly_until(250)
@@ -689,7 +691,7 @@ test "an ambulance that's pushed off keeps its mark, its deadline and its priori
 
 test "a retry brings the same ambulances, with none on time and no notice left over" {
   var player = reckless_player(each(8, 42))
-  fresh = player.state.game.calls
+  fresh = player.state.game.ambulances
   player.wait_quietly_until(1780)
   player.state.game.traffic.arrive(Trip { kind: :scooter, from: :north, to: :south })
   player.wait_quietly_until(1799)
@@ -699,7 +701,7 @@ test "a retry brings the same ambulances, with none on time and no notice left o
 
   player.press("r")
   text = player.screen()
-  expect player.state.game.calls == fresh and has_words(text, "Ambulances 0 on time")
+  expect player.state.game.ambulances == fresh and has_words(text, "Ambulances 0 on time")
   expect news_of(text) == "" and marks_of(text) == [] and not text.contains("pushed off")
 }
 
@@ -889,7 +891,7 @@ test "in rush 7, a sign shows REVERSING beside all else, for a picked cart or a 
 
 // Beckons every approach, on an empty road with no ambulances to come.
 fn beckoning_player(now: Size) -> Player {
-  var player = player_with_calls([])
+  var player = player_with_ambulances([])
   game.skip_to(edit player.state.game, now)
   player.press("wasd")
   player
@@ -1038,7 +1040,7 @@ test "in rush 196, a pick doesn't delay the next one" {
   expect player.is_reversing(:south) and player.signs() == "GO GO WAIT WAIT"
 }
 
-test "the digits' five ticks run from when a gridlock undid itself, if the next is called later" {
+test "the digits' five ticks run from when a gridlock undid itself, if the next is declared later" {
   var player = beckoning_player(380)
   bus = Trip { kind: :bus, from: :north, to: :south }
   cells = [(11, 14), (11, 13), (11, 12), (11, 11)]
@@ -1207,16 +1209,16 @@ fn check_scores(text: Str, rush: game.Game) {
   expect has_words(text, "Longest nap {clock(rush.cow.longest_nap)}")
 }
 
-fn check_calls(text: Str, left: Size, top: Size, rush: game.Game) {
+fn check_ambulances(text: Str, left: Size, top: Size, rush: game.Game) {
   var news = "", awaited = Set<Side>(), on_time = 0
-  for index, call in rush.calls {
+  for index, ambulance in rush.ambulances {
     (arrival, now) = (250 * (index + 1), rush.ticks)
     if now < arrival - 50 { break }
-    if call.crossed_at is some(crossed) {
+    if ambulance.crossed_at is some(crossed) {
       if crossed <= arrival + 80 { on_time += 1 }
       news = if crossed <= arrival + 80 and now - crossed < 30 { "On time +300" } else { "" }
     } else {
-      awaited.add(call.trip.from)
+      awaited.add(ambulance.trip.from)
       news = match now - arrival {
         -50..=-1 => "Arrives in {(arrival - now + 9) / 10}"
         0..=79 => "Cross within {8 - (now - arrival) / 10}"
@@ -1224,7 +1226,7 @@ fn check_calls(text: Str, left: Size, top: Size, rush: game.Game) {
       }
     }
 
-    if news != "" { news = "{call.trip.from.name}: {news}" }
+    if news != "" { news = "{ambulance.trip.from.name}: {news}" }
   }
 
   expect news_of(text) == news and Set.of(marks_of(text, left, top)) == awaited
@@ -1326,7 +1328,7 @@ test "through a rush of mashed keys, the cow, each vehicle and the gridlock are 
     check_signs(frame, top, player.state)
     check_panel(frame.text(), player.state)
     check_scores(frame.text(), player.state.game)
-    check_calls(frame.text(), left, top, player.state.game)
+    check_ambulances(frame.text(), left, top, player.state.game)
     check_bars(frame.text(), left, top, player.state.game.traffic.street.vehicles)
     check_counts(frame.text(), left, top, player.state)
     check_reversing(frame.text(), left, top, player.state.game.traffic.street.vehicles)

@@ -1,8 +1,8 @@
-// Times each link of a chain, so that a gridlock is only called once it has lasted. A chain has
+// Times each link of a chain, so that a gridlock is only declared once it has lasted. A chain has
 // stayed closed for as long as its youngest link has held, so each chain has its own wait.
 
 // This is half a second.
-const ticks_to_call = 5
+const ticks_to_declare = 5
 
 // One vehicle waiting on another. These are ids, since positions shift as vehicles leave.
 pub data Link { waiter: Int, blocker: Int }
@@ -36,13 +36,13 @@ pub spec fn Watch.has_held(self, link: Link, ticks: Int) -> Bool {
   @ages.get(link) is some(age) and age >= ticks
 }
 
-// Returns the links that have held for long enough to be part of a gridlock that's called.
+// Returns the links that have held for long enough to be part of a gridlock that's declared.
 pub fn Watch.lasting(self) -> Set<Link> {
   claim every link: Link { result.has(link) == @has_held(link, 5) }
 
   var lasting = Set<Link>()
   for link, age in @ages {
-    if age >= ticks_to_call { lasting.add(link) }
+    if age >= ticks_to_declare { lasting.add(link) }
   }
 
   lasting

@@ -2,7 +2,7 @@
 // two counts: the changes of plan that are left, and then the ticks that the present plans need.
 // Nothing but the cow's moving adds to it, and it can't shrink forever. Backing a vehicle out
 // shrinks it, and so does any tick without a gridlock. A tick that doesn't shrink it leaves each
-// closed chain as it was, so five of those bring a call.
+// closed chain as it was, so after five of those a gridlock is declared.
 part of traffic
 
 // A vehicle may swerve until it has used up its swerves, start backing out, and finish.

@@ -1,4 +1,4 @@
-// What it means for a chain to have lasted, and why one that stays closed is called.
+// What it means for a chain to have lasted, and why one that stays closed is declared.
 part of app
 
 // The watch has just the links that hold now. Those that it had before are older by these ticks.

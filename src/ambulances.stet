@@ -5,55 +5,55 @@ import ./grid { Side }
 import ./traffic { Traffic }
 import ./vehicle { Trip }
 
-const calls_per_rush = 6
-const between_calls = 250
+const ambulances_per_rush = 6
+const between_arrivals = 250
 const warning_ticks = 50
 const time_allowed = 80
 const praise_ticks = 30
 
 // This is kept apart from the vehicle, so that nothing on the road can restart its clock or have it
 // cross twice.
-pub data Call { trip: Trip, crossed_at: Size? = none }
+pub data Ambulance { trip: Trip, crossed_at: Size? = none }
 
-pub fn schedule(edit dice: random.Rng) -> List<Call> {
+pub fn schedule(edit dice: random.Rng) -> List<Ambulance> {
   claim is_fresh_schedule(result)
 
-  var planned = List<Call>()
-  for index in 0..calls_per_rush {
+  var planned = List<Ambulance>()
+  for index in 0..ambulances_per_rush {
     from = dice.choice(Side.all) else panic("there are four sides")
     to = dice.choice(Side.all.filter(side => side != from)) else panic("three sides are left")
-    planned.push(Call { trip: Trip { kind: :ambulance, from, to, call: index + 1 } })
+    planned.push(Ambulance { trip: Trip { kind: :ambulance, from, to, serial: index + 1 } })
   }
 
   planned
 }
 
 // There are six ambulances, numbered in order, and none has crossed.
-pub spec fn is_fresh_schedule(planned: [Call]) -> Bool {
+pub spec fn is_fresh_schedule(planned: [Ambulance]) -> Bool {
   planned.size == 6 and every i in 0..6 {
-    Call { trip, crossed_at } = planned[i]
-    trip.kind is :ambulance and trip.call == i + 1 and crossed_at is none
+    Ambulance { trip, crossed_at } = planned[i]
+    trip.kind is :ambulance and trip.serial == i + 1 and crossed_at is none
   }
 }
 
-pub fn Call.arrival(self) -> Int { between_calls * @trip.call }
+pub fn Ambulance.arrival(self) -> Int { between_arrivals * @trip.serial }
 
-pub fn Call.deadline(self) -> Int { @arrival() + time_allowed }
+pub fn Ambulance.deadline(self) -> Int { @arrival() + time_allowed }
 
-pub fn Call.is_on_time(self) -> Bool { @crossed_at is some(tick) and tick <= @deadline() }
+pub fn Ambulance.is_on_time(self) -> Bool { @crossed_at is some(tick) and tick <= @deadline() }
 
-pub fn Call.is_announced(self, now: Size) -> Bool { now >= @arrival() - warning_ticks }
+pub fn Ambulance.is_announced(self, now: Size) -> Bool { now >= @arrival() - warning_ticks }
 
 // Says whether it has been announced, and has yet to cross.
-pub fn Call.is_awaited(self, now: Size) -> Bool { @is_announced(now) and @crossed_at is none }
+pub fn Ambulance.is_awaited(self, now: Size) -> Bool { @is_announced(now) and @crossed_at is none }
 
 // The numbers are the ticks that are left.
 pub type News = arrives_in(Int) | deadline_in(Int) | on_time | late
 
 // Returns none once there's no more to say of an ambulance that was announced.
-pub fn Call.news(self, now: Size) -> News? {
-  claim if result is some(:arrives_in(ticks)) { now + ticks == 250 * @trip.call }
-  claim if result is some(:deadline_in(ticks)) { now + ticks == 250 * @trip.call + 80 }
+pub fn Ambulance.news(self, now: Size) -> News? {
+  claim if result is some(:arrives_in(ticks)) { now + ticks == 250 * @trip.serial }
+  claim if result is some(:deadline_in(ticks)) { now + ticks == 250 * @trip.serial + 80 }
 
   if @crossed_at is some(tick) {
     return if @is_on_time() and now < tick + praise_ticks { :on_time } else { none }
@@ -64,13 +64,13 @@ pub fn Call.news(self, now: Size) -> News? {
 }
 
 // Notes the time for each ambulance that has just crossed.
-pub fn note_crossings(edit planned: [Call], flow: Traffic, now: Size) {
+pub fn note_crossings(edit planned: [Ambulance], flow: Traffic, now: Size) {
   claim every i in 0..planned.size { planned[i].has_looked((old planned)[i], flow, now) }
 
-  for edit call in planned { call.look(flow, now) }
+  for edit ambulance in planned { ambulance.look(flow, now) }
 }
 
-fn Call.look(edit self, flow: Traffic, now: Size) {
+fn Ambulance.look(edit self, flow: Traffic, now: Size) {
   claim @has_looked(old self, flow, now)
 
   if @crossed_at is not none { return }
@@ -80,7 +80,7 @@ fn Call.look(edit self, flow: Traffic, now: Size) {
 }
 
 // It's the same trip, and the time is that of the first look which found it across.
-pub spec fn Call.has_looked(self, before: Call, flow: Traffic, now: Int) -> Bool {
+pub spec fn Ambulance.has_looked(self, before: Ambulance, flow: Traffic, now: Int) -> Bool {
   @trip == before.trip
     and if before.crossed_at is none and is_across(@trip, flow) {
       @crossed_at is some(tick) and tick == now
@@ -93,6 +93,6 @@ pub spec fn is_across(trip: Trip, flow: Traffic) -> Bool {
   any driven in flow.street.vehicles { driven.driver.trip == trip and course.has_crossed(driven) }
 }
 
-pub spec fn Call.has_earned_bonus(self) -> Bool {
-  @crossed_at is some(tick) and tick - 250 * @trip.call <= 80
+pub spec fn Ambulance.has_earned_bonus(self) -> Bool {
+  @crossed_at is some(tick) and tick - 250 * @trip.serial <= 80
 }
