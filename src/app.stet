@@ -49,9 +49,9 @@ pub fn App.tick(edit self) {
   claim @undone_at
     == if @keeps_links(old self, (old self).chain()) { old @undone_at } else { @game.ticks }
 
-  // Neither the wait nor the delay can leave the player stuck. With everyone halted and the cow
-  // asleep, either the junction gets emptier, or every closed chain comes a tick nearer to being
-  // declared and no delay starts.
+  // Neither timing a chain nor the delay can leave the player stuck. With everyone halted and the
+  // cow asleep, either the junction gets emptier, or every closed chain comes a tick nearer to
+  // being declared and no delay starts.
   claim if not (old @game).is_over()
       and (old @game.cow).is_asleep()
       and (old @game.traffic).is_all_halted() {
@@ -115,7 +115,7 @@ pub fn App.chain(self) -> List<Size> {
   @game.traffic.gridlock(@first_in_chain, among: @watch.lasting()) else []
 }
 
-// Returns who waits on whom in the gridlock that's highlighted.
+// Returns who is blocked by whom in the gridlock that's highlighted.
 fn App.shown_links(self) -> List<Link> {
   claim @are_links_of(result, @chain())
 

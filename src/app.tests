@@ -49,7 +49,7 @@ fn App.is_locked(self, side: Side) -> Bool {
   flow.gridlock(first: flow.street.vehicles[index].driver.id)?.first() == index
 }
 
-test "of two chains the earlier is declared first, and the other's wait runs while it's shown" {
+test "of two chains the earlier is declared first, and the other is timed while it's shown" {
   (first, second) = each(
     ([Side.north, Side.west], [Side.south, Side.east]),
     ([Side.south, Side.east], [Side.north, Side.west]),

@@ -49,7 +49,7 @@ fn Traffic.push_off(edit self, index: Size) {
   proved require not course.is_in_queue(@street.vehicles[index])
 
   pushed = @street.remove(index)
-  wait_for_room(edit @backlog, pushed.driver.trip)
+  join_backlog(edit @backlog, pushed.driver.trip)
   @pushed_off.note(pushed.driver.trip)
 }
 
@@ -67,12 +67,13 @@ fn Traffic.stuck_in_way_back(self) -> Size? {
 
   if not @street.vehicles.any(driven => driven.driver.is_backing) { return none }
 
-  waits = @waits()
+  blockers = @blockers()
   for index, driven in @street.vehicles {
     if not driven.driver.is_backing { continue }
-    other = waits[index] else continue
-    if not @street.vehicles[other].driver.is_backing and chains.through(waits, index) is not none {
-      proof course.waits_on_queue(driven, @street.vehicles[other], @street.cow)
+    other = blockers[index] else continue
+    if not @street.vehicles[other].driver.is_backing
+        and chains.through(blockers, index) is not none {
+      proof course.blocked_by_queue(driven, @street.vehicles[other], @street.cow)
       return other
     }
   }

@@ -98,7 +98,7 @@ fn draw_signal(edit frame: Frame, flow: Traffic, side: Side) {
   sign = sign_for(side)
   frame.put(sign.column, sign.row, sign.title, bold(white, pavement))
   frame.put(sign.column, sign.row + 1, "{flow.queue_size(side)} waiting", plain(white, pavement))
-  draw_mood(edit frame, flow, side)
+  draw_impatience(edit frame, flow, side)
   (word, style) = lamp(flow.signal(side))
   frame.put(sign.column + 8, sign.row, word, style)
   if flow.is_backing_into(side) {
@@ -117,16 +117,16 @@ fn mark_sign(edit frame: Frame, side: Side) {
   frame.put(sign.column, sign.mark_row, "++ AMBULANCE", paintwork(:ambulance))
 }
 
-const mood_width = 12
+const bar_width = 12
 
-fn draw_mood(edit frame: Frame, flow: Traffic, side: Side) {
+fn draw_impatience(edit frame: Frame, flow: Traffic, side: Side) {
   Sign { column, row, .. } = sign_for(side)
   vehicles = flow.street.vehicles
   if vehicles.any(driven => driven.driver.trip.from == side and driven.driver.temper.is_honking()) {
     return frame.put(column, row + 2, " HONK HONK! ", bold(black, palette.yellow))
   }
 
-  bar = palette.gauge(bar_length(flow, side), mood_width)
+  bar = palette.gauge(bar_length(flow, side), bar_width)
   frame.put(column, row + 2, bar, plain(palette.yellow, pavement))
 }
 
@@ -139,7 +139,7 @@ fn bar_length(flow: Traffic, side: Side) -> Int {
   for driven in flow.street.vehicles {
     Driver { trip, temper, .. } = driven.driver
     if trip.from != side or driven.has_crossed() { continue }
-    longest = max(longest, temper.waited * mood_width / horns.patience(trip.kind))
+    longest = max(longest, temper.impatience * bar_width / horns.patience(trip.kind))
   }
 
   longest
@@ -148,7 +148,7 @@ fn bar_length(flow: Traffic, side: Side) -> Int {
 // How much of this side's bar one driver would fill. It's none of it for a driver who has crossed.
 spec fn share_of_bar(driven: Vehicle, side: Side) -> Int {
   if driven.driver.trip.from != side or course.has_crossed(driven) { return 0 }
-  driven.driver.temper.waited * 12 / horns.patience(driven.driver.trip.kind)
+  driven.driver.temper.impatience * 12 / horns.patience(driven.driver.trip.kind)
 }
 
 pub table color_of(kind: Kind) -> Color {
@@ -229,7 +229,7 @@ table arrow(heading: Side) -> Str {
   :west  => "←"
 }
 
-// Its leading end has its number, and an arrow to the vehicle that it waits on.
+// Its leading end has its number, and an arrow to the vehicle that blocks it.
 fn draw_gridlocked(edit frame: Frame, driven: Vehicle, number: Int) {
   mark = if driven.driver.trip.kind is :ambulance { body(:ambulance) } else { "XX" }
   for cell in driven.cells { paint(edit frame, cell, mark, plain(black, palette.red)) }

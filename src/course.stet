@@ -153,7 +153,7 @@ pub proof fn rolls_back(was: Vehicle, cell: Cell, now: Vehicle, cow: Spot) {
 
 // A queued vehicle is only ever in the way of one that's behind it, or one that's backing into its
 // lane.
-pub proof fn waits_on_queue(driven: Vehicle, other: Vehicle, cow: Spot) {
+pub proof fn blocked_by_queue(driven: Vehicle, other: Vehicle, cow: Spot) {
   require is_on_course(driven, cow), is_well_placed(other)
   require driven.driver.route.size > 0, other.cells.has(driven.driver.route[0])
   claim if other.is_queued() {

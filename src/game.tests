@@ -240,7 +240,7 @@ fn wave_with_care(edit flow: Traffic) {
   neediest = halted.max_by(side => {
     vehicles
       .filter(driven => driven.driver.trip.from == side)
-      .sum(driven => driven.driver.temper.waited + 1)
+      .sum(driven => driven.driver.temper.impatience + 1)
   })
 
   if halted.size > 1 and neediest is some(side) { flow.beckon(side) }

@@ -24,7 +24,8 @@ pub table loudness(kind: Kind) -> Size {
   :ambulance => 100
 }
 
-pub type Temper { pub readonly waited: Size = 0, until_next_honk: Size = 0 }
+// A driver honks once `impatience` has reached their patience.
+pub type Temper { pub readonly impatience: Size = 0, until_next_honk: Size = 0 }
 
 pub fn Temper.new() -> Temper { Temper {} }
 
@@ -32,17 +33,17 @@ pub fn Temper.new() -> Temper { Temper {} }
 // across.
 pub fn Temper.roll(edit self, has_gained_cell: Bool) {
   if @until_next_honk > 0 { @until_next_honk -= 1 }
-  if has_gained_cell { @waited = max(@waited - relief, 0) }
+  if has_gained_cell { @impatience = max(@impatience - relief, 0) }
 }
 
 // Passes a tick at a standstill, and returns the noise that the driver makes.
-pub fn Temper.wait(edit self, kind: Kind, is_in_junction: Bool) -> Size {
-  claim if result > 0 { @waited >= patience(kind) }
-  claim if @waited >= patience(kind) { result > 0 or @until_next_honk < old @until_next_honk }
+pub fn Temper.stand(edit self, kind: Kind, is_in_junction: Bool) -> Size {
+  claim if result > 0 { @impatience >= patience(kind) }
+  claim if @impatience >= patience(kind) { result > 0 or @until_next_honk < old @until_next_honk }
 
-  @waited += if is_in_junction { junction_strain } else { 1 }
+  @impatience += if is_in_junction { junction_strain } else { 1 }
   if @until_next_honk > 0 { @until_next_honk -= 1 }
-  if @waited < patience(kind) or @until_next_honk > 0 { return 0 }
+  if @impatience < patience(kind) or @until_next_honk > 0 { return 0 }
 
   @until_next_honk = between_honks
   loudness(kind)
@@ -54,7 +55,7 @@ test "a driver first honks when patience runs out, and then at intervals" {
   kind = each(Kind.all)
   var temper = Temper(), honks = List<Int>()
   for tick in 1..=patience(kind) + between_honks {
-    if temper.wait(kind, is_in_junction: false) > 0 { honks.push(tick) }
+    if temper.stand(kind, is_in_junction: false) > 0 { honks.push(tick) }
   }
 
   expect honks == [patience(kind), patience(kind) + between_honks] and temper.is_honking()
@@ -62,8 +63,8 @@ test "a driver first honks when patience runs out, and then at intervals" {
 
 test "creeping forward by a cell only buys a little time" {
   var temper = Temper()
-  for _ in 0..patience(:bus) - 1 { expect temper.wait(:bus, is_in_junction: false) == 0 }
+  for _ in 0..patience(:bus) - 1 { expect temper.stand(:bus, is_in_junction: false) == 0 }
   temper.roll(has_gained_cell: true)
-  for _ in 0..relief { expect temper.wait(:bus, is_in_junction: false) == 0 }
-  expect temper.wait(:bus, is_in_junction: false) > 0
+  for _ in 0..relief { expect temper.stand(:bus, is_in_junction: false) == 0 }
+  expect temper.stand(:bus, is_in_junction: false) > 0
 }

@@ -23,7 +23,7 @@ table loudness(kind: Kind) -> Int {
   :ambulance => 100
 }
 
-data Nerves { waited: Int = 0, honked_at: Int? = none, has_crossed: Bool = false }
+data Nerves { impatience: Int = 0, honked_at: Int? = none, has_crossed: Bool = false }
 
 data Model {
   // These are by the vehicle's id.
@@ -79,13 +79,13 @@ fn Model.listen(edit self, before: Traffic, after: Traffic, time: Int) -> Int {
     if is_driving_out(was, after) { nerves.has_crossed = true }
     front = stood_at(was, before, after) else {
       has_gained_cell = was.driver.rest == 0 and not was.driver.is_backing
-      if has_gained_cell { nerves.waited = max(nerves.waited - 8, 0) }
+      if has_gained_cell { nerves.impatience = max(nerves.impatience - 8, 0) }
       continue
     }
 
     if nerves.has_crossed or not (0 <= front.x < 22 and 0 <= front.y < 22) { continue }
-    nerves.waited += if is_in_junction(front) { 8 } else { 1 }
-    if nerves.waited < patience(kind) { continue }
+    nerves.impatience += if is_in_junction(front) { 8 } else { 1 }
+    if nerves.impatience < patience(kind) { continue }
     if nerves.honked_at is some(last) and time - last < 25 { continue }
     nerves.honked_at = time
     noise += loudness(kind)
@@ -98,7 +98,7 @@ fn Model.listen(edit self, before: Traffic, after: Traffic, time: Int) -> Int {
 fn Model.check_drivers(self, game: Game) {
   for driven in game.traffic.street.vehicles {
     nerves = @drivers.get(driven.driver.id) else Nerves {}
-    expect driven.driver.temper.waited == nerves.waited
+    expect driven.driver.temper.impatience == nerves.impatience
     expect driven.has_crossed() == nerves.has_crossed
     expect driven.driver.temper.is_honking()
       == (nerves.honked_at is some(last) and game.ticks - last < 6)

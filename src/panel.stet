@@ -10,7 +10,10 @@ pub const columns = 34
 
 const gauge_width = 20
 const news_row = 14
-const notice_row = 15
+const legend_row = 15
+
+// A gridlock's list takes the legend's place.
+const gridlock_row = legend_row
 const max_listed = 4
 
 // `chain` is the gridlock, as positions in the street's vehicles. It's empty if there's none.
@@ -108,7 +111,7 @@ table habit(kind: Kind) -> Str {
 
 fn draw_legend(edit frame: Frame) {
   for index, kind in Kind.all {
-    row = notice_row + 2 * index
+    row = legend_row + 2 * index
     picture = board.body(kind).repeat(kind.length - 1) + board.nose(kind, :east)
     frame.put(8 - picture.size, row, picture, board.paintwork(kind))
     frame.put(10, row, habit(kind), plain(gray))
@@ -116,11 +119,11 @@ fn draw_legend(edit frame: Frame) {
 }
 
 fn draw_gridlock(edit frame: Frame, vehicles: [Vehicle], chain: [Size]) {
-  frame.put(0, notice_row, " GRIDLOCK! ".pad_end(columns - 1), bold(white, palette.red))
-  frame.put(0, notice_row + 1, "Press a number to back one out.", bold(white))
+  frame.put(0, gridlock_row, " GRIDLOCK! ".pad_end(columns - 1), bold(white, palette.red))
+  frame.put(0, gridlock_row + 1, "Press a number to back one out.", bold(white))
   for place, index in chain.first_items(max_listed) {
     trip = vehicles[index].driver.trip
-    row = notice_row + 2 + place
+    row = gridlock_row + 2 + place
     next = (place + 1) % chain.size + 1
     frame.put(0, row, " {place + 1} ", bold(white, palette.red))
     frame.put(4, row, "{trip.from.name} {trip.kind.name} waits on {next}", plain(white))
@@ -128,6 +131,6 @@ fn draw_gridlock(edit frame: Frame, vehicles: [Vehicle], chain: [Size]) {
 
   if chain.size > max_listed {
     more = "and {chain.size - max_listed} more (Tab renumbers)"
-    frame.put(4, notice_row + 2 + max_listed, more, plain(gray))
+    frame.put(4, gridlock_row + 2 + max_listed, more, plain(gray))
   }
 }

@@ -37,17 +37,17 @@ fn check_ground(flow: Traffic) -> Map<Cell, Int> {
 // Returns every closed chain, as ids from the lowest, in the order that they wait on each other.
 fn closed_chains(flow: Traffic) -> List<List<Int>> {
   owners = check_ground(flow)
-  var waits = Map<Int, Int>()
+  var blockers = Map<Int, Int>()
   for driven in flow.street.vehicles {
     // Someone who's still in a queue can make way by rolling back.
     if driven.is_queued() { continue }
-    if owners.get(driven.driver.route[0]) is some(other) { waits[driven.driver.id] = other }
+    if owners.get(driven.driver.route[0]) is some(other) { blockers[driven.driver.id] = other }
   }
 
   var closed = List<List<Int>>()
-  for first, _ in waits {
+  for first, _ in blockers {
     var chain: List<Int> = [first]
-    while waits.get(chain[chain.size - 1]) is some(next) {
+    while blockers.get(chain[chain.size - 1]) is some(next) {
       if next == first and chain.min() == first { closed.push(chain) }
       if chain.has(next) { break }
       chain.push(next)

@@ -29,7 +29,7 @@ pub type Traffic {
 }
   // No vehicle vanishes, or is counted twice.
   claim @arrived == @backlog.size + @street.vehicles.size + @cleared
-  // Every vehicle is on course, so none has to wait on the cow.
+  // Every vehicle is on course, so none is blocked by the cow.
   claim every driven in @street.vehicles { course.is_on_course(driven, @street.cow) }
   // Each vehicle has its own id, and the oldest comes first.
   claim every i in 0..@street.vehicles.size {
@@ -92,17 +92,17 @@ pub fn Traffic.halt(edit self, side: Side) {
 }
 
 pub fn Traffic.arrive(edit self, trip: Trip) {
-  wait_for_room(edit @backlog, trip)
+  join_backlog(edit @backlog, trip)
   @arrived += 1
 }
 
-fn wait_for_room(edit backlog: List<Trip>, trip: Trip) {
+fn join_backlog(edit backlog: List<Trip>, trip: Trip) {
   place = backlog.find_where(other => trip.has_priority_over(other)) else backlog.size
   backlog.insert(place, trip)
 }
 
 // Moves the cow, and sends everyone around her. Returns false, and changes nothing, if she'd tread
-// on a vehicle or leave one with no way through. So no vehicle ever has to wait on her.
+// on a vehicle or leave one with no way through. So she never blocks anyone.
 pub fn Traffic.move_cow(edit self, to: Spot) -> Bool {
   from = @street.cow
   if not @street.move_cow(to) { return false }
@@ -257,7 +257,7 @@ fn Traffic.drive(edit self, index: Size) -> Size {
     cells == (old @street).vehicles[index].cells
       and 0 <= cells[0].x < grid.map_size
       and 0 <= cells[0].y < grid.map_size
-      and driver.temper.waited >= horns.patience(driver.trip.kind)
+      and driver.temper.impatience >= horns.patience(driver.trip.kind)
       and result == horns.loudness(driver.trip.kind)
   }
 
@@ -268,7 +268,7 @@ fn Traffic.drive(edit self, index: Size) -> Size {
   }
 
   // No horn that's sounded is left out.
-  claim result == horns.Temper.wait.calls.sum(call => call.result else 0)
+  claim result == horns.Temper.stand.calls.sum(call => call.result else 0)
 
   if @street.vehicles[index].driver.rest > 0 {
     @street.edit_driver(index, (edit driver) => driver.note_rest())
@@ -287,7 +287,7 @@ fn Traffic.drive(edit self, index: Size) -> Size {
 
   var noise: Size = 0
   @street.edit_driver(index, (edit driver) => {
-    noise = driver.temper.wait(driver.trip.kind, front.is_in_junction())
+    noise = driver.temper.stand(driver.trip.kind, front.is_in_junction())
   })
 
   noise
@@ -376,23 +376,23 @@ pub fn Traffic.blocker(self, driven: Vehicle) -> Size? {
   @street.occupant(try driven.driver.route.first())
 }
 
-fn Traffic.waits(self) -> List<Size?> {
-  claim @are_waits(result)
+fn Traffic.blockers(self) -> List<Size?> {
+  claim @are_blockers(result)
 
   @street.vehicles.map(driven => @blocker(driven))
 }
 
-spec fn Traffic.are_waits(self, waits: [Size?]) -> Bool {
-  waits.size == @street.vehicles.size and every a in 0..waits.size {
-    every b in 0..waits.size {
-      (waits[a] == b) == (@needs_cell_of(a, b) and not @is_held(@street.vehicles[a]))
+spec fn Traffic.are_blockers(self, blockers: [Size?]) -> Bool {
+  blockers.size == @street.vehicles.size and every a in 0..blockers.size {
+    every b in 0..blockers.size {
+      (blockers[a] == b) == (@needs_cell_of(a, b) and not @is_held(@street.vehicles[a]))
     }
   }
 }
 
 // The vehicle at position `a` has left its queue, and the one at `b` is on the cell that it needs.
 // Someone who's still in a queue can make way by rolling back, and so is never in a gridlock.
-pub spec fn Traffic.is_waiting_on(self, a: Size, b: Size) -> Bool {
+pub spec fn Traffic.is_blocked_by(self, a: Size, b: Size) -> Bool {
   @needs_cell_of(a, b) and not course.is_in_queue(@street.vehicles[a])
 }
 
@@ -406,29 +406,29 @@ spec fn Traffic.needs_cell_of(self, a: Size, b: Size) -> Bool {
 
 pub spec fn Traffic.is_gridlock(self, chain: [Size]) -> Bool {
   chain.size > 0
-    and (every i in 1..chain.size { @is_waiting_on(chain[i - 1], chain[i]) })
-    and @is_waiting_on(chain[chain.size - 1], chain[0])
+    and (every i in 1..chain.size { @is_blocked_by(chain[i - 1], chain[i]) })
+    and @is_blocked_by(chain[chain.size - 1], chain[0])
     and every i in 0..chain.size {
       every j in 0..i { chain[i] != chain[j] }
     }
 }
 
-// Names the wait of the vehicle at position `a` on the one at `b`.
+// Names the link from the vehicle at position `a` to its blocker at `b`.
 pub fn Traffic.link(self, a: Size, b: Size) -> Link {
   require a < @street.vehicles.size, b < @street.vehicles.size
-  claim result.waiter == @street.vehicles[a].driver.id
+  claim result.blocked == @street.vehicles[a].driver.id
   claim result.blocker == @street.vehicles[b].driver.id
 
-  Link { waiter: @street.vehicles[a].driver.id, blocker: @street.vehicles[b].driver.id }
+  Link { blocked: @street.vehicles[a].driver.id, blocker: @street.vehicles[b].driver.id }
 }
 
 pub spec fn Traffic.has_link(self, link: Link) -> Bool {
   any a in 0..@street.vehicles.size {
-    any b in 0..@street.vehicles.size { @is_waiting_on(a, b) and link == @link(a, b) }
+    any b in 0..@street.vehicles.size { @is_blocked_by(a, b) and link == @link(a, b) }
   }
 }
 
-// Lists who waits on whom, for those who have left their queues. No signal changes that.
+// Lists who is blocked by whom, for those who have left their queues. No signal changes that.
 pub fn Traffic.links(self) -> List<Link> {
   claim every link: Link { result.has(link) == @has_link(link) }
 
@@ -437,7 +437,7 @@ pub fn Traffic.links(self) -> List<Link> {
     invariant every link in links { @has_link(link) }
     invariant every a in 0..index {
       every b in 0..@street.vehicles.size {
-        if @is_waiting_on(a, b) { links.has(@link(a, b)) }
+        if @is_blocked_by(a, b) { links.has(@link(a, b)) }
       }
     }
 
@@ -449,16 +449,16 @@ pub fn Traffic.links(self) -> List<Link> {
   links
 }
 
-// Each member's link to the one that it waits on is one of these.
+// Each member's link to its blocker is one of these.
 spec fn Traffic.is_made_of(self, chain: [Size], links: Set<Link>) -> Bool {
   every a in chain {
     every b: Size {
-      if @is_waiting_on(a, b) { links.has(@link(a, b)) }
+      if @is_blocked_by(a, b) { links.has(@link(a, b)) }
     }
   }
 }
 
-// Returns the positions of a closed chain of vehicles, each of which waits on the next. If the
+// Returns the positions of a closed chain of vehicles, each blocked by the next. If the
 // vehicle whose id is `first` is in one, the chain begins with it. With `among`, a chain counts
 // only if it's made of those links.
 pub fn Traffic.gridlock(self, first: Int? = none, among: Set<Link>? = none) -> List<Size>? {
@@ -470,33 +470,40 @@ pub fn Traffic.gridlock(self, first: Int? = none, among: Set<Link>? = none) -> L
     }
   }
 
-  waits = @waits()
-  proof @closed_is_gridlock(waits)
+  blockers = @blockers()
+  proof @closed_is_gridlock(blockers)
   preferred = @street.vehicles.find_where(driven => driven.driver.id == first)
-  links = among else return chains.find(waits, preferred)
-  kept = @waits_among(waits, links)
+  links = among else return chains.find(blockers, preferred)
+  kept = @blockers_among(blockers, links)
   prove every chain: List<Size> {
     chains.is_closed(kept, chain) == (@is_gridlock(chain) and @is_made_of(chain, links))
   } by {
-    @closed_among(waits, links, kept, chain)
+    @closed_among(blockers, links, kept, chain)
   }
 
   chains.find(kept, preferred)
 }
 
-// Leaves out each wait that isn't one of these links.
-fn Traffic.waits_among(self, waits: [Size?], links: Set<Link>) -> List<Size?> {
-  require waits.size == @street.vehicles.size
-  claim @are_waits_among(result, waits, links)
+// Leaves out each blocker whose link isn't one of these.
+fn Traffic.blockers_among(self, blockers: [Size?], links: Set<Link>) -> List<Size?> {
+  require blockers.size == @street.vehicles.size
+  claim @are_blockers_among(result, blockers, links)
 
-  List.filled_by(waits.size, index => {
-    other = try waits[index]
+  List.filled_by(blockers.size, index => {
+    other = try blockers[index]
     if links.has(@link(index, other)) { other } else { none }
   })
 }
 
-spec fn Traffic.are_waits_among(self, kept: [Size?], waits: [Size?], links: Set<Link>) -> Bool {
-  kept.size == waits.size == @street.vehicles.size and every a in 0..kept.size {
-    every b in 0..kept.size { (kept[a] == b) == (waits[a] == b and links.has(@link(a, b))) }
+spec fn Traffic.are_blockers_among(
+  self,
+  kept: [Size?],
+  blockers: [Size?],
+  links: Set<Link>,
+) -> Bool {
+  kept.size == blockers.size == @street.vehicles.size and every a in 0..kept.size {
+    every b in 0..kept.size {
+      (kept[a] == b) == (blockers[a] == b and links.has(@link(a, b)))
+    }
   }
 }

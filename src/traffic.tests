@@ -428,7 +428,7 @@ fn bus_honking_at_cart(nose: Int) -> Traffic {
 
   traffic.street.edit_driver(0, (edit driver) => driver.rest = 100)
   traffic.street.edit_driver(1, (edit driver) => {
-    while driver.temper.wait(:bus, is_in_junction: true) == 0 {}
+    while driver.temper.stand(:bus, is_in_junction: true) == 0 {}
   })
 
   traffic

@@ -12,6 +12,9 @@ import ./vehicle { Trip }
 
 const columns = 80
 const rows = 24
+const notice_row = rows - 2
+const key_help_row = rows - 1
+
 const tick = 1s / game.ticks_per_second
 
 const key_help = "Arrows/WASD beckon or halt   Space halt all   1-9 back out   P pause"
@@ -118,8 +121,8 @@ fn screen(state: App) -> Frame {
   frame.put_frame(0, 0, board.draw(state.game, chain))
   frame.put_frame(columns - panel.columns, 0, panel.draw(state.game, chain))
   notice = pushed_off_notice(state.game.traffic.pushed_off.trips())
-  frame.put(0, rows - 2, notice, bold(palette.yellow))
-  frame.put(0, rows - 1, key_help, plain(palette.gray))
+  frame.put(0, notice_row, notice, bold(palette.yellow))
+  frame.put(0, key_help_row, key_help, plain(palette.gray))
   match state.phase {
     :playing => {}
     :instructions => put_card(edit frame, cards.instructions())

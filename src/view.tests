@@ -28,7 +28,7 @@ fn Player.press(edit self, keys: Str) {
   _ = @screen()
 }
 
-fn Player.wait(edit self, ticks: Int) {
+fn Player.run(edit self, ticks: Int) {
   for _ in 0..ticks {
     @session.advance(tick)
     _ = @screen()
@@ -64,7 +64,7 @@ test "Space halts every approach" {
 
 test "time brings traffic up to the cow" {
   var player = Player()
-  player.wait(100)
+  player.run(100)
   expect player.state.game.ticks == 100
   expect player.screen().contains("(--)") and player.screen().count("0 waiting") < 4
 }
@@ -123,11 +123,11 @@ test "for three seconds of play, the screen says that a vehicle was pushed off" 
 
   player.state.game.traffic.back_out(1)
   player.press("p")
-  player.wait(50)
+  player.run(50)
   player.press("p")
   for tick in 0..=30 {
     expect player.screen().contains(notice) == (tick < 30)
-    player.wait(1)
+    player.run(1)
   }
 }
 
@@ -147,8 +147,8 @@ fn reckless_player(rush: Int) -> Player {
   player
 }
 
-fn Player.wait_until(edit self, ticks: Int) {
-  @wait(ticks - @state.game.ticks)
+fn Player.run_until(edit self, ticks: Int) {
+  @run(ticks - @state.game.ticks)
   expect @state.game.ticks == ticks
 }
 
@@ -166,7 +166,7 @@ test "in rush 1, three chains undo themselves unseen, and a gridlock is declared
   var player = reckless_player(1), changes = List<Int>()
   for tick in 1..=520 {
     was_closed = player.has_closed_chain()
-    player.wait_until(tick)
+    player.run_until(tick)
     if player.has_closed_chain() != was_closed { changes.push(tick) }
     expect player.sees_gridlock() == (tick == 520)
   }
@@ -179,7 +179,7 @@ test "in rush 1, three chains undo themselves unseen, and a gridlock is declared
 test "in rush 4, a highlight goes as soon as its chain has undone itself" {
   var player = reckless_player(4)
   for tick in 169..=178 {
-    player.wait_until(tick)
+    player.run_until(tick)
     expect player.has_closed_chain() == (170 <= tick <= 177)
     expect player.sees_gridlock() == (175 <= tick <= 177)
     for words in ["east scooter waits on", "west cart waits on"] {
@@ -190,13 +190,13 @@ test "in rush 4, a highlight goes as soon as its chain has undone itself" {
 
 test "in rush 8, the digits and Tab do nothing until the gridlock is declared" {
   var player = reckless_player(8)
-  player.wait_until(74)
+  player.run_until(74)
   before = player.state.game.traffic
   player.press(each("1", "2", "\t"))
   expect player.has_closed_chain() and not player.sees_gridlock()
   expect player.state.game.traffic == before and player.screen().count("  GO") == 4
 
-  player.wait_until(75)
+  player.run_until(75)
   expect player.screen().contains("1  south cart waits on 2")
   expect player.screen().contains("2  north bus waits on 1")
   player.press("1")
@@ -206,22 +206,22 @@ test "in rush 8, the digits and Tab do nothing until the gridlock is declared" {
 
 test "paused time doesn't count toward declaring a gridlock" {
   var player = reckless_player(8)
-  player.wait_until(72)
+  player.run_until(72)
   player.press("p")
-  player.wait(100)
+  player.run(100)
   player.press("\r")
   for tick in 72..=75 {
-    player.wait_until(tick)
+    player.run_until(tick)
     expect player.sees_gridlock() == (tick == 75)
   }
 }
 
 test "an approach that's kept waiting is seen to honk" {
   var player = Player(), has_honked = false
-  player.wait(100)
+  player.run(100)
   expect not player.screen().contains("HONK") and player.screen().contains("■")
   for _ in 0..200 {
-    player.wait(1)
+    player.run(1)
     has_honked = has_honked or player.screen().contains("HONK")
   }
 
@@ -275,7 +275,7 @@ test "in rush 37, a bus that's driving away behind a cart fills no bar and doesn
       expect bar_of(player.screen(), :east) == bar(0)
     }
 
-    player.wait(1)
+    player.run(1)
   }
 
   expect player.state.game.ticks == 221 and player.state.game.cow.din == 0
@@ -291,7 +291,7 @@ test "a bar follows a cart through the junction, and is empty once its nose is o
 
   player.press("w")
   while player.first_vehicle().cells[0].road() != :south {
-    length = player.first_vehicle().driver.temper.waited * 12 / 180
+    length = player.first_vehicle().driver.temper.impatience * 12 / 180
     expect length > 0 and bar_of(player.screen(), :north) == bar(length)
     player.state.game.traffic.tick()
   }
@@ -308,7 +308,7 @@ test "a bar follows a cart through the junction, and is empty once its nose is o
 
 test "a bus that has reversed onto its own road still fills its bar, and honks when it stands" {
   var player = gridlocked_player()
-  expect player.first_vehicle().driver.temper.waited >= 150
+  expect player.first_vehicle().driver.temper.impatience >= 150
   player.press("1")
   while player.first_vehicle().cells[0].road() != :north { player.state.game.traffic.tick() }
   while player.first_vehicle().driver.is_backing {
@@ -332,7 +332,7 @@ test "an ambulance and its dots have a look of their own, which the legend expla
 
 test "the panel follows the clock, the nap and the score" {
   var player = Player()
-  player.wait(25)
+  player.run(25)
   for line in ["Time left    2:58", "Longest nap  0:02", "Score        20", "Fast asleep"] {
     expect player.screen().contains(line)
   }
@@ -343,7 +343,7 @@ test "the cow is seen to stir before she gets up" {
   for words in ["Her ears twitch", "One eye is open", "She's up"] {
     while not player.screen().contains(words) {
       expect player.state.game.cow.times_woken == 0
-      player.wait(1)
+      player.run(1)
     }
   }
 
@@ -352,7 +352,7 @@ test "the cow is seen to stir before she gets up" {
 
 test "the rush doesn't start until the instructions are dismissed" {
   var player = Player(keys: each("", "\x1b"))
-  player.wait(10)
+  player.run(10)
   expect player.screen().contains("Enter start") and player.state.game.ticks == 0
 }
 
@@ -368,10 +368,10 @@ test "the instructions explain ambulances and WAIT, and leave the keys in sight"
 test "in rush 2081, a siren sounds at tick 273, and the instructions warn that it can be so soon" {
   var player = reckless_player(2081), reader = Player(keys: "")
   trip = player.state.game.ambulances[0].trip
-  player.wait_until(250)
+  player.run_until(250)
   expect player.state.game.traffic.backlog.has(trip)
   for now in 251..=273 {
-    player.wait_until(now)
+    player.run_until(now)
     expect player.state.game.traffic.street.vehicles.any(driven => {
       driven.driver.trip == trip and driven.driver.temper.is_honking()
     }) == (now == 273)
@@ -388,7 +388,7 @@ fn card_text(text: Str) -> Text {
 
 fn ticks_until_honk(kind: Kind, is_in_junction: Bool) -> Int {
   var temper = horns.Temper(), ticks = 1
-  while temper.wait(kind, is_in_junction) == 0 { ticks += 1 }
+  while temper.stand(kind, is_in_junction) == 0 { ticks += 1 }
   ticks
 }
 
@@ -408,15 +408,15 @@ test "what the instructions say of patience is what the drivers do" {
 
 test "a pause stops the clock and the signals" {
   var player = Player()
-  player.wait(5)
+  player.run(5)
   player.press(each("p", "q", "\x1b"))
   player.press("w")
-  player.wait(10)
+  player.run(10)
   expect player.screen().contains("PAUSED") and not player.session.has_quit()
   expect player.state.game.ticks == 5 and player.state.game.traffic.signals == [:halt; 4]
 
   player.press(each("p", "\r", "\x1b"))
-  player.wait(5)
+  player.run(5)
   expect player.state.game.ticks == 10
 }
 
@@ -424,7 +424,7 @@ test "the game pauses in a terminal that's too small for it" {
   var player = Player()
   player.session.resize(each((79, 24), (80, 23)))
   _ = player.screen()  // A real terminal is redrawn as soon as it changes size.
-  player.wait(10)
+  player.run(10)
   expect player.screen().contains("at least 80 by 24") and player.state.game.ticks == 0
 
   player.session.resize((120, 40))
@@ -436,7 +436,7 @@ test "Enter doesn't dismiss instructions that the terminal is too small to show"
   player.session.resize((60, 10))
   _ = player.screen()
   player.press("\r")
-  player.wait(5)
+  player.run(5)
   player.session.resize((80, 24))
   expect player.screen().contains("Enter start")
 }
@@ -459,7 +459,7 @@ test "the result stays up until another rush is asked for, and the best score is
   var player = Player()
   player.press("w")
   for _ in 0..game.rush_ticks - 1 { player.state.tick() }
-  player.wait(1)
+  player.run(1)
   player.press("wasd 1p")
   score = player.state.game.score()
   expect player.screen().contains("RUSH HOUR 1 IS OVER") and player.screen().contains("{score}  │")
@@ -480,12 +480,12 @@ test "the result stays up until another rush is asked for, and the best score is
 
   var fresh = game.Game(seed)
   for _ in 0..50 { fresh.tick() }
-  player.wait(50)
+  player.run(50)
   expect player.state.game.traffic == fresh.traffic
 }
 
-// Waits with no new traffic but ambulances.
-fn Player.wait_quietly_until(edit self, ticks: Int) {
+// Plays on with no new traffic but ambulances.
+fn Player.run_quietly_until(edit self, ticks: Int) {
   while @state.game.ticks < ticks {
     game.hush(edit @state.game)
     @state.tick()
@@ -517,27 +517,27 @@ test "an ambulance is announced at tick 200 and arrives at 250, with or without 
   var player = Player()
   player.state.restart(each(0..4))
   trip = player.state.game.ambulances[0].trip
-  player.wait_until(199)
+  player.run_until(199)
   expect news_of(player.screen()) == "" and marks_of(player.screen()) == []
 
-  player.wait_until(200)
+  player.run_until(200)
   expect news_of(player.screen()) == "{trip.from.name}: Arrives in 5"
   expect marks_of(player.screen()) == [trip.from]
   expect player.screen().count("HALT") == 4 and player.screen().count(" waiting") == 4
 
-  player.wait_until(220)
+  player.run_until(220)
   if each(false, true) {
     player.press("\x1b")
-    player.wait(100)
+    player.run(100)
     player.press("\x1b")
   }
 
   expect player.state.game.ticks == 220
-  player.wait_until(249)
+  player.run_until(249)
   expect news_of(player.screen()) == "{trip.from.name}: Arrives in 1"
   waiting = player.state.game.traffic.queue_size(trip.from)
 
-  player.wait_quietly_until(250)
+  player.run_quietly_until(250)
   expect news_of(player.screen()) == "{trip.from.name}: Cross within 8"
   expect player.state.game.traffic.queue_size(trip.from) == waiting + 1
   expect player.state.game.traffic.backlog.has(trip)
@@ -546,16 +546,16 @@ test "an ambulance is announced at tick 200 and arrives at 250, with or without 
 test "the panel says On time for three seconds, and goes on counting that ambulance" {
   var player = reckless_player(1)
   from = player.state.game.ambulances[0].trip.from
-  player.wait_quietly_until(251)
+  player.run_quietly_until(251)
   while not player.first_vehicle().has_crossed() {
     expect marks_of(player.screen()) == [from] and player.screen().contains("0 on time")
-    player.wait_quietly_until(player.state.game.ticks + 1)
+    player.run_quietly_until(player.state.game.ticks + 1)
   }
 
   for tick in 0..=30 {
     expect news_of(player.screen()) == if tick < 30 { "{from.name}: On time +300" } else { "" }
     expect marks_of(player.screen()) == [] and player.screen().contains("1 on time")
-    player.wait_quietly_until(player.state.game.ticks + 1)
+    player.run_quietly_until(player.state.game.ticks + 1)
   }
 }
 
@@ -572,9 +572,9 @@ fn player_with_ambulances(trips: [Trip]) -> Player {
 
 test "a lone ambulance sounds its siren after 50 ticks at a halt, and the seventh wakes the cow" {
   var player = player_with_ambulances([ambulance_trip(1, :north, :south)])
-  player.wait_quietly_until(251)
+  player.run_quietly_until(251)
   while not player.first_vehicle().is_at_stop_line() or player.first_vehicle().driver.rest > 0 {
-    player.wait_quietly_until(player.state.game.ticks + 1)
+    player.run_quietly_until(player.state.game.ticks + 1)
     expect player.state.game.cow.din == 0
   }
 
@@ -582,7 +582,7 @@ test "a lone ambulance sounds its siren after 50 ticks at a halt, and the sevent
   var sirens = List<(Int, Int)>()
   for stood in 1..=200 {
     din = player.state.game.cow.din
-    player.wait_quietly_until(stopped + stood)
+    player.run_quietly_until(stopped + stood)
     if player.state.game.cow.din > din { sirens.push((stood, player.state.game.cow.din)) }
     expect player.state.game.cow.is_asleep() == (stood < 200)
   }
@@ -598,17 +598,17 @@ test "a sign is marked until all its ambulances have crossed, and the panel foll
     player.state.game.traffic.arrive(Trip { kind, from: :north, to: :east })
   }
 
-  player.wait_quietly_until(449)
+  player.run_quietly_until(449)
   expect news_of(player.screen()) == "north: Late"
-  player.wait_quietly_until(450)
+  player.run_quietly_until(450)
   expect news_of(player.screen()) == "{second.from.name}: Arrives in 5"
-  player.wait_quietly_until(500)
+  player.run_quietly_until(500)
   expect news_of(player.screen()) == "{second.from.name}: Cross within 8"
 
   player.press("wd")
   var awaited = player.state.game.ambulances.map(ambulance => ambulance.trip)
   for now in 501..=800 {
-    player.wait_quietly_until(now)
+    player.run_quietly_until(now)
     for driven in player.state.game.traffic.street.vehicles {
       if driven.has_crossed() { awaited.retain(trip => trip != driven.driver.trip) }
     }
@@ -622,11 +622,11 @@ test "a sign is marked until all its ambulances have crossed, and the panel foll
 test "the panel shows a gridlocked ambulance's seconds, and backing it out earns nothing" {
   var player = player_with_ambulances([ambulance_trip(1, :north, :west)])
   expect player.state.game.traffic.move_cow(Spot { x: 10, y: 10 })
-  player.wait_quietly_until(230)
+  player.run_quietly_until(230)
   player.state.game.traffic.arrive(Trip { kind: :bus, from: :west, to: :east })
-  player.wait_quietly_until(270)
+  player.run_quietly_until(270)
   player.press("wa")
-  player.wait_quietly_until(290)
+  player.run_quietly_until(290)
   expect player.sees_gridlock() and player.screen().contains("2  north ambulance waits on 1")
   expect news_of(player.screen()) == "north: Cross within 4"
   check_road(tiles_of(player.frame(), 0, 0), player.state)
@@ -634,12 +634,12 @@ test "the panel shows a gridlocked ambulance's seconds, and backing it out earns
   player.press("2")
   expect player.screen().contains("North WAIT")
   player.press(" ")
-  player.wait_quietly_until(330)
+  player.run_quietly_until(330)
   expect player.state.game.traffic.queue_size(:north) == 1
   expect news_of(player.screen()) == "north: Late" and marks_of(player.screen()) == [Side.north]
 
   player.press("w")
-  player.wait_quietly_until(400)
+  player.run_quietly_until(400)
   expect player.state.game.traffic.cleared == 2 and player.state.game.ambulance_points() == 0
   expect news_of(player.screen()) == "" and marks_of(player.screen()) == []
 }
@@ -648,20 +648,20 @@ test "the panel shows a gridlocked ambulance's seconds, and backing it out earns
 // a cart is waiting for room.
 fn reversing_gridlock() -> Player {
   var player = player_with_ambulances([ambulance_trip(1, :north, :east)])
-  player.wait_quietly_until(200)
+  player.run_quietly_until(200)
   player.state.game.traffic.arrive(Trip { kind: :bus, from: :south, to: :north })
-  player.wait_quietly_until(250)
+  player.run_quietly_until(250)
   for _ in 0..5 {
     player.state.game.traffic.arrive(Trip { kind: :cart, from: :north, to: :east })
   }
 
   for (key, until) in [("s", 270), ("w", 271), ("w", 286)] {
     player.press(key)
-    player.wait_quietly_until(until)
+    player.run_quietly_until(until)
   }
 
   for index in [1, 0] { player.state.game.traffic.back_out(index) }
-  player.wait_quietly_until(300)
+  player.run_quietly_until(300)
   expect player.screen().contains("2  north ambulance waits on 1")
   player
 }
@@ -671,7 +671,7 @@ test "an ambulance that's pushed off keeps its mark, its deadline and its priori
   var player = reversing_gridlock()
   player.press("2")
   for now in 300..=330 {
-    player.wait_quietly_until(now)
+    player.run_quietly_until(now)
     text = player.screen()
     expect text.contains(notice) == (now < 330) and marks_of(text) == [Side.north]
     expect news_of(text)
@@ -685,18 +685,18 @@ test "an ambulance that's pushed off keeps its mark, its deadline and its priori
   expect traffic.backlog[0].kind is :cart
 
   // The bus is cleared too, since the south has gone again by itself.
-  player.wait_quietly_until(600)
+  player.run_quietly_until(600)
   expect player.state.game.traffic.cleared == 7 and player.state.game.ambulance_points() == 0
 }
 
 test "a retry brings the same ambulances, with none on time and no notice left over" {
   var player = reckless_player(each(8, 42))
   fresh = player.state.game.ambulances
-  player.wait_quietly_until(1780)
+  player.run_quietly_until(1780)
   player.state.game.traffic.arrive(Trip { kind: :scooter, from: :north, to: :south })
-  player.wait_quietly_until(1799)
+  player.run_quietly_until(1799)
   for _ in 0..2 { player.state.game.traffic.back_out(0) }
-  player.wait(1)
+  player.run(1)
   expect player.screen().contains("6 of 6") and player.screen().contains("pushed off")
 
   player.press("r")
@@ -717,9 +717,9 @@ test "the result counts the ambulances that were on time, in the score and in th
   while traffic.cleared < 266 { traffic.tick() }
 
   // Four ambulances get through, and the clock skips the other two.
-  player.wait_quietly_until(1249)
+  player.run_quietly_until(1249)
   game.skip_to(edit player.state.game, 1799)
-  player.wait_quietly_until(1800)
+  player.run_quietly_until(1800)
   player.session.resize(each((80, 24), (120, 40)))
   for words in [
     "Vehicles cleared 270 2700",
@@ -752,7 +752,7 @@ fn Player.is_reversing(self, side: Side) -> Bool { @state.game.traffic.is_backin
 // Picks the south cart in rush 8's first gridlock, at tick 87.
 fn waiting_player() -> Player {
   var player = reckless_player(8)
-  player.wait_until(87)
+  player.run_until(87)
   expect player.screen().contains("1  south cart waits on 2")
   player.press("1")
   player
@@ -762,10 +762,10 @@ test "in rush 8, the south goes again 20 ticks after its cart has reversed, paus
   is_paused = each(false, true)
   var player = waiting_player()
   for now in 87..=132 {
-    player.wait_until(now)
+    player.run_until(now)
     if is_paused and now == 120 {
       player.press("p")
-      player.wait(100)
+      player.run(100)
       player.press("p")
     }
 
@@ -789,10 +789,10 @@ test "an approach's key or Space ends a wait, and nothing happens when it would 
   // The cart is still reversing at tick 100.
   pressed = each(100, 120)
   var player = waiting_player()
-  player.wait_until(pressed)
+  player.run_until(pressed)
   for key in keys.split(',') { player.press(key) }
   for now in pressed..=160 {
-    player.wait_until(now)
+    player.run_until(now)
     expect player.signs() == signs
   }
 }
@@ -810,7 +810,7 @@ test "in rush 8, a key that's up to five ticks late for a wait leaves the south 
 
   var player = waiting_player()
   for now in 130..=140 {
-    player.wait_until(now)
+    player.run_until(now)
     if now == first { player.press(key) }
     if now == second { player.press(key) }
     is_halted = halted_at is some(halted) and now >= halted
@@ -822,7 +822,7 @@ test "in rush 8, a key that's up to five ticks late for a wait leaves the south 
 test "Space halts an approach that has just gone by itself, and leaves it no grace" {
   var player = waiting_player()
   for (now, key, south) in [(132, " ", "HALT"), (133, "s", "GO"), (134, "s", "HALT")] {
-    player.wait_until(now)
+    player.run_until(now)
     player.press(key)
     expect player.signs() == "HALT HALT {south} HALT"
   }
@@ -830,22 +830,22 @@ test "Space halts an approach that has just gone by itself, and leaves it no gra
 
 test "neither a pause nor another approach's key uses up an approach's grace" {
   var player = waiting_player()
-  player.wait_until(133)
+  player.run_until(133)
   player.press("wps")
-  player.wait(100)
+  player.run(100)
   player.press("p")
-  player.wait_until(136)
+  player.run_until(136)
   player.press("s")
   expect player.signs() == "HALT GO GO GO"
 }
 
 test "in rush 7, a bus that only reverses to make way starts no wait on its approach" {
   var player = reckless_player(7), has_bus_reversed = false
-  player.wait_until(209)
+  player.run_until(209)
   expect player.screen().contains("1  east cart waits on 2") and player.state.chain().size == 3
   player.press("1")
   for now in 209..=284 {
-    player.wait_until(now)
+    player.run_until(now)
     expect player.signs() == if now < 284 { "GO WAIT GO GO" } else { "GO GO GO GO" }
     expect player.is_reversing(:east) == (now < 264)
     has_bus_reversed = has_bus_reversed or player.is_reversing(:south)
@@ -868,12 +868,12 @@ fn reversing_of(text: Str, left: Size = 0, top: Size = 0) -> List<Side> {
 test "in rush 7, a sign shows REVERSING beside all else, for a picked cart or a bus that makes way" {
   is_halted = each(false, true)
   var player = reckless_player(7)
-  player.wait_until(209)
+  player.run_until(209)
   expect reversing_of(player.screen()) == []
   player.pick("east cart")
   if is_halted { player.press(" ") }
   for now in 209..=if is_halted { 228 } else { 264 } {
-    player.wait_until(now)
+    player.run_until(now)
     text = player.screen()
     expect reversing_of(text) == match now {
       209..=227 => [Side.east, Side.south].list()
@@ -911,12 +911,12 @@ test "two approaches wait at once, and each goes 20 ticks after its own vehicle 
   cart = Trip { kind: :cart, from: :west, to: :east }
   trap(edit road, cart, [(7, 11), (7, 10)], ahead: (7, 12), rest: 0)
 
-  player.wait_quietly_until(387)
+  player.run_quietly_until(387)
   player.pick("north bus")
-  player.wait_quietly_until(391)
+  player.run_quietly_until(391)
   player.pick("west cart")
   for now in 391..=450 {
-    player.wait_quietly_until(now)
+    player.run_quietly_until(now)
     expect player.is_reversing(:west) == (now < 400) and player.is_reversing(:north) == (now < 430)
     expect player.signs() == match now {
       391..=419 => "WAIT GO GO WAIT"
@@ -934,10 +934,10 @@ test "a second pick from the same approach starts its wait afresh" {
   bus = Trip { kind: :bus, from: :south, to: :north }
   trap(edit road, bus, [(14, 10), (14, 11), (13, 11), (12, 11)], ahead: (14, 9), rest: 31)
 
-  player.wait_quietly_until(391)
+  player.run_quietly_until(391)
   player.pick("south cart")
   for now in 391..=480 {
-    player.wait_quietly_until(now)
+    player.run_quietly_until(now)
     if now == 410 { player.pick("south bus") }
     expect player.is_reversing(:south) == (now < 400 or 410 <= now < 460)
     expect player.signs() == if now < 480 { "GO GO WAIT GO" } else { "GO GO GO GO" }
@@ -950,11 +950,11 @@ test "if the picked vehicle is pushed off, the wait runs from the pick" {
   // Its own nose is across its way back.
   cart = Trip { kind: :cart, from: :east, to: :south }
   trap(edit player.state.game.traffic, cart, [(14, 11), (13, 11)], ahead: (14, 12), rest: 0)
-  player.wait_quietly_until(500)
+  player.run_quietly_until(500)
   player.pick("east cart")
   expect player.screen().contains("The east cart was pushed off")
   for now in 500..=520 {
-    player.wait_quietly_until(now)
+    player.run_quietly_until(now)
     expect player.signs() == if now < 520 { "GO WAIT GO GO" } else { "GO GO GO GO" }
   }
 }
@@ -963,23 +963,23 @@ test "no wait is left over for a retry or the next rush" {
   var player = beckoning_player(1785)
   cart = Trip { kind: :cart, from: :north, to: :south }
   trap(edit player.state.game.traffic, cart, [(11, 8), (11, 7)], ahead: (11, 9), rest: 0)
-  player.wait_quietly_until(1795)
+  player.run_quietly_until(1795)
   player.pick("north cart")
-  player.wait_quietly_until(1800)
+  player.run_quietly_until(1800)
   expect player.screen().contains("IS OVER") and player.screen().contains("North WAIT")
 
   player.press(each("r", "\r"))
   for now in 0..=100 {
-    player.wait_until(now)
+    player.run_until(now)
     expect player.signs() == "HALT HALT HALT HALT"
   }
 }
 
 test "no grace is left over for a retry or the next rush" {
   var player = waiting_player()
-  player.wait_until(131)
+  player.run_until(131)
   game.skip_to(edit player.state.game, 1799)
-  player.wait(1)
+  player.run(1)
   expect player.screen().contains("IS OVER") and player.state.game.traffic.is_beckoned(:south)
 
   player.press(each("r", "\r"))
@@ -992,15 +992,15 @@ test "no grace is left over for a retry or the next rush" {
 test "in rush 196, the digits do nothing for five ticks of play after another chain takes over" {
   var player = reckless_player(196)
   for now in 274..=328 {
-    player.wait_until(now)
+    player.run_until(now)
     expect player.screen().contains("1  west cart waits on 2") and player.state.chain().size == 3
   }
 
   for now in 329..=333 {
-    player.wait_until(now)
+    player.run_until(now)
     if now == 330 {
       player.press("p")
-      player.wait(100)
+      player.run(100)
       player.press("p")
     }
 
@@ -1010,7 +1010,7 @@ test "in rush 196, the digits do nothing for five ticks of play after another ch
     expect player.signs() == "GO GO GO GO" and not Side.all.any(side => player.is_reversing(side))
   }
 
-  player.wait_until(334)
+  player.run_until(334)
   bus = player.state.chain()[0]
   player.pick("west bus")
   expect player.state.game.traffic.street.vehicles[bus].driver.is_backing
@@ -1019,22 +1019,22 @@ test "in rush 196, the digits do nothing for five ticks of play after another ch
 
 test "in rush 196, Tab moves the numbers as soon as another chain takes over" {
   var player = reckless_player(196)
-  player.wait_until(329)
+  player.run_until(329)
   player.press("\t")
   expect player.screen().contains("1  south bus waits on 2")
 
-  player.wait_until(334)
+  player.run_until(334)
   player.pick("south bus")
   expect player.signs() == "GO GO WAIT GO"
 }
 
 test "in rush 196, a pick doesn't delay the next one" {
   var player = reckless_player(196)
-  player.wait_until(284)
+  player.run_until(284)
   player.pick("west cart")
   expect player.is_reversing(:west) and player.screen().contains("1  west bus waits on 2")
 
-  player.wait_until(each(284, 285))
+  player.run_until(each(284, 285))
   expect player.screen().contains("2  south bus waits on 1")
   player.press("2")
   expect player.is_reversing(:south) and player.signs() == "GO GO WAIT WAIT"
@@ -1045,11 +1045,11 @@ test "the digits' five ticks run from when a gridlock undid itself, if the next 
   bus = Trip { kind: :bus, from: :north, to: :south }
   cells = [(11, 14), (11, 13), (11, 12), (11, 11)]
   trap(edit player.state.game.traffic, bus, cells, ahead: (12, 14), rest: 0)
-  player.wait_quietly_until(396)
+  player.run_quietly_until(396)
   cart = Trip { kind: :cart, from: :west, to: :east }
   trap(edit player.state.game.traffic, cart, [(7, 11), (7, 10)], ahead: (7, 12), rest: 0)
   for now in 397..=404 {
-    player.wait_quietly_until(now)
+    player.run_quietly_until(now)
     expect player.sees_gridlock() == (now < 400 or now >= 402)
     if now == 399 { restore_swerves(edit player.state.game.traffic, 1) }
   }
@@ -1058,7 +1058,7 @@ test "the digits' five ticks run from when a gridlock undid itself, if the next 
   player.pick("west cart")
   expect player.state.game.traffic == before
 
-  player.wait_quietly_until(405)
+  player.run_quietly_until(405)
   expect not player.is_reversing(:west)
   player.pick("west cart")
   expect player.is_reversing(:west) and player.signs() == "GO GO GO WAIT"
@@ -1068,15 +1068,15 @@ test "the digits' delay isn't left over for a retry or the next rush" {
   var player = beckoning_player(1785)
   cart = Trip { kind: :cart, from: :north, to: :south }
   trap(edit player.state.game.traffic, cart, [(11, 8), (11, 7)], ahead: (11, 9), rest: 0)
-  player.wait_quietly_until(1799)
+  player.run_quietly_until(1799)
   restore_swerves(edit player.state.game.traffic, 1)
-  player.wait_quietly_until(1800)
+  player.run_quietly_until(1800)
   expect player.state.undone_at == 1800
 
   (rush, key) = each((8, "r"), (7, "\r"))
   player.state.seed = rush
   player.press(key + "wasd")
-  player.wait_until(75)
+  player.run_until(75)
   player.pick("south cart")
   expect player.is_reversing(:south)
 }
@@ -1233,13 +1233,13 @@ fn check_ambulances(text: Str, left: Size, top: Size, rush: game.Game) {
   expect has_words(text, "Ambulances {on_time} on time")
 }
 
-// A bar is as long as the wait of its most impatient driver, leaving out those on their road out.
+// A bar is as long as its drivers' greatest impatience, leaving out those on their road out.
 fn check_bars(text: Str, left: Size, top: Size, vehicles: [Vehicle]) {
   for side in Side.all {
     own = vehicles.filter(driven => driven.driver.trip.from == side)
     lengths = own
       .filter(driven => driven.cells.all(cell => cell.road() is none or cell.road() == side))
-      .map(driven => driven.driver.temper.waited * 12 / horns.patience(driven.driver.trip.kind))
+      .map(driven => driven.driver.temper.impatience * 12 / horns.patience(driven.driver.trip.kind))
     is_honking = own.any(driven => driven.driver.temper.is_honking())
     expect bar_of(text, side, left, top)
       == if is_honking { honk } else { bar(min(lengths.max() else 0, 12)) }
@@ -1346,7 +1346,7 @@ fn Player.play_by_the_clock(edit self, until: Int = 1800) {
   @press("wasd")
   for now in 0..until {
     if now % 20 == 0 { @press("1") }
-    @wait_until(now + 1)
+    @run_until(now + 1)
   }
 }
 
@@ -1420,7 +1420,7 @@ test "rush 4294967295 scores 240 with everyone halted, and rush 0 comes after it
   set_time_limit(120s)
   var player = Player()
   player.state.restart(4_294_967_295)
-  player.wait_until(1800)
+  player.run_until(1800)
   player.expect_card(["RUSH HOUR 4294967295 IS OVER", "Score 240", "She was woken 41 times."])
 
   player.press("\r")

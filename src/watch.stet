@@ -1,11 +1,11 @@
 // Times each link of a chain, so that a gridlock is only declared once it has lasted. A chain has
-// stayed closed for as long as its youngest link has held, so each chain has its own wait.
+// stayed closed for as long as its youngest link has held, so each chain is timed separately.
 
 // This is half a second.
 const ticks_to_declare = 5
 
-// One vehicle waiting on another. These are ids, since positions shift as vehicles leave.
-pub data Link { waiter: Int, blocker: Int }
+// One vehicle blocked by another. These are ids, since positions shift as vehicles leave.
+pub data Link { blocked: Int, blocker: Int }
 
 // Has each link that held at the last look, and the ticks since it began.
 pub type Watch { pub readonly ages: Map<Link, Size> = Map() }
@@ -49,7 +49,7 @@ pub fn Watch.lasting(self) -> Set<Link> {
 }
 
 test "a link lasts after five ticks, and starts afresh if it's broken even between two ticks" {
-  (steady, broken) = (Link { waiter: 1, blocker: 2 }, Link { waiter: 2, blocker: 1 })
+  (steady, broken) = (Link { blocked: 1, blocker: 2 }, Link { blocked: 2, blocker: 1 })
   var watch = Watch()
   for _ in 0..5 { watch.look([steady, broken], ticks: 1) }
   watch.look([steady], ticks: 0)

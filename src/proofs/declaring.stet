@@ -11,7 +11,7 @@ spec fn App.has_looked(self, before: App, ticks: Int) -> Bool {
 spec fn App.has_lasted(self, chain: [Size], ticks: Int) -> Bool {
   @game.traffic.is_gridlock(chain) and every a in chain {
     every b: Size {
-      if @game.traffic.is_waiting_on(a, b) { @watch.has_held(@game.traffic.link(a, b), ticks) }
+      if @game.traffic.is_blocked_by(a, b) { @watch.has_held(@game.traffic.link(a, b), ticks) }
     }
   }
 }
@@ -28,17 +28,17 @@ spec fn App.are_links_of(self, links: [Link], chain: [Size]) -> Bool {
   flow = @game.traffic
   every link: Link {
     links.has(link) == any a in chain {
-      any b in 0..flow.street.vehicles.size { flow.is_waiting_on(a, b) and link == flow.link(a, b) }
+      any b in 0..flow.street.vehicles.size { flow.is_blocked_by(a, b) and link == flow.link(a, b) }
     }
   }
 }
 
-// Each vehicle that was in this chain still waits on the same next one.
+// Each vehicle that was in this chain is still blocked by the same next one.
 spec fn App.keeps_links(self, before: App, chain: [Size]) -> Bool {
   was = before.game.traffic
   every a in chain {
     every b: Size {
-      if was.is_waiting_on(a, b) { @game.traffic.has_link(was.link(a, b)) }
+      if was.is_blocked_by(a, b) { @game.traffic.has_link(was.link(a, b)) }
     }
   }
 }

@@ -61,14 +61,14 @@ pub proof fn Traffic.keeps_gridlock(self, before: Traffic, chain: [Size]) {
   claim @is_gridlock(chain)
   claim every a in chain {
     every b: Size {
-      @is_waiting_on(a, b) == before.is_waiting_on(a, b)
-        and if @is_waiting_on(a, b) { @link(a, b) == before.link(a, b) }
+      @is_blocked_by(a, b) == before.is_blocked_by(a, b)
+        and if @is_blocked_by(a, b) { @link(a, b) == before.link(a, b) }
     }
   }
 
   prove every i in 0..chain.size {
     next = chain[if i == chain.size - 1 { 0 } else { i + 1 }]
-    before.is_waiting_on(chain[i], next)
+    before.is_blocked_by(chain[i], next)
   }
 
   prove every i in 0..chain.size {
@@ -78,8 +78,8 @@ pub proof fn Traffic.keeps_gridlock(self, before: Traffic, chain: [Size]) {
 
   prove every i in 0..chain.size {
     next = chain[if i == chain.size - 1 { 0 } else { i + 1 }]
-    @is_waiting_on(chain[i], next) and every b: Size {
-      if @is_waiting_on(chain[i], b) { b == next }
+    @is_blocked_by(chain[i], next) and every b: Size {
+      if @is_blocked_by(chain[i], b) { b == next }
     }
   }
 }
@@ -100,20 +100,20 @@ spec fn Traffic.loses_no_way(self, before: Traffic) -> Bool {
   }
 }
 
-// If everyone were waiting on someone, following them would have to come round in a closed chain.
+// If everyone were blocked by someone, following them would have to come round in a closed chain.
 proof fn Traffic.someone_can_go(self) {
   require @should_flow()
   claim any index in 0..@street.vehicles.size { @can_go(index) }
 
   if @street.vehicles.find_where(driven => not course.is_in_queue(driven)) is some(first) {
-    @follow_waits([first])
+    @follow_blockers([first])
   }
 }
 
-proof fn Traffic.follow_waits(self, chain: [Size]) {
+proof fn Traffic.follow_blockers(self, chain: [Size]) {
   require every other: List<Size> { not @is_gridlock(other) }
   require chain.size > 0, every i in 0..chain.size { chain[i] < @street.vehicles.size }
-  require every i in 1..chain.size { @is_waiting_on(chain[i - 1], chain[i]) }
+  require every i in 1..chain.size { @is_blocked_by(chain[i - 1], chain[i]) }
   require every i in 0..chain.size {
     every j in 0..i { chain[i] != chain[j] }
   }
@@ -135,7 +135,7 @@ proof fn Traffic.follow_waits(self, chain: [Size]) {
     prove @is_gridlock(chain[start..])
   } else {
     pigeonhole_in_range(chain + [next], member => member, 0, @street.vehicles.size)
-    @follow_waits(chain + [next])
+    @follow_blockers(chain + [next])
   }
 }
 

@@ -1,39 +1,39 @@
 // Lemmas about the traffic as a whole.
 part of traffic
 
-// The closed chains in `waits` are just the gridlocks, so `is_held` neither hides one nor lets a
+// The closed chains in `blockers` are just the gridlocks, so `is_held` neither hides one nor lets a
 // queue into one.
-proof fn Traffic.closed_is_gridlock(self, waits: [Size?]) {
-  require @are_waits(waits)
-  claim every chain: List<Size> { chains.is_closed(waits, chain) == @is_gridlock(chain) }
+proof fn Traffic.closed_is_gridlock(self, blockers: [Size?]) {
+  require @are_blockers(blockers)
+  claim every chain: List<Size> { chains.is_closed(blockers, chain) == @is_gridlock(chain) }
 
   prove every driven in @street.vehicles { driven.is_queued() == course.is_in_queue(driven) }
 
   prove every chain: List<Size> {
-    if chains.is_closed(waits, chain) { @is_gridlock(chain) }
+    if chains.is_closed(blockers, chain) { @is_gridlock(chain) }
   } by {
-    @none_is_queued(waits, chain)
+    @none_is_queued(blockers, chain)
   }
 }
 
 // Leaving out some links loses just the gridlocks that have one of them.
 proof fn Traffic.closed_among(
   self,
-  waits: [Size?],
+  blockers: [Size?],
   links: Set<Link>,
   kept: [Size?],
   chain: [Size],
 ) {
-  require @are_waits(waits), @are_waits_among(kept, waits, links)
-  require chains.is_closed(waits, chain) == @is_gridlock(chain)
+  require @are_blockers(blockers), @are_blockers_among(kept, blockers, links)
+  require chains.is_closed(blockers, chain) == @is_gridlock(chain)
   claim chains.is_closed(kept, chain) == (@is_gridlock(chain) and @is_made_of(chain, links))
 
-  if chains.is_closed(kept, chain) { prove chains.is_closed(waits, chain) }
+  if chains.is_closed(kept, chain) { prove chains.is_closed(blockers, chain) }
 }
 
-// Of the queued vehicles in a chain, the one that's furthest back would have nobody to wait on it.
-proof fn Traffic.none_is_queued(self, waits: [Size?], chain: [Size]) {
-  require @are_waits(waits), chains.is_closed(waits, chain)
+// Of the queued vehicles in a chain, the one that's furthest back would be blocking nobody.
+proof fn Traffic.none_is_queued(self, blockers: [Size?], chain: [Size]) {
+  require @are_blockers(blockers), chains.is_closed(blockers, chain)
   claim every i in 0..chain.size { not @street.vehicles[chain[i]].is_queued() }
 
   vehicles = @street.vehicles
@@ -48,10 +48,10 @@ proof fn Traffic.none_is_queued(self, waits: [Size?], chain: [Size]) {
   })
 
   last = position_of_max(depths)
-  waiting = if last == 0 { chain.size - 1 } else { last - 1 }
-  course.waits_on_queue(vehicles[chain[waiting]], vehicles[chain[last]], @street.cow)
+  previous = if last == 0 { chain.size - 1 } else { last - 1 }
+  course.blocked_by_queue(vehicles[chain[previous]], vehicles[chain[last]], @street.cow)
 
-  prove waits[chain[last]] == chain[if last == chain.size - 1 { 0 } else { last + 1 }]
+  prove blockers[chain[last]] == chain[if last == chain.size - 1 { 0 } else { last + 1 }]
   prove not @is_held(vehicles[chain[last]])
 }
 
