@@ -76,6 +76,7 @@ Other tests cover the routes, swerving and reversing, how the traffic builds and
 | watch | How long each vehicle has waited on the next |
 | pushes | Who has just been pushed off the road |
 | traffic, backing, horns | How drivers move, reverse and honk |
+| blockers | Who is blocked by whom, and the closed chains that they make |
 | course, proofs/ | Terms and lemmas for the proofs. None of it runs |
 | ambulances | When and where the ambulances come, and which are on time |
 | cow, game | Her naps and walks, and the rush hour's clock and score |

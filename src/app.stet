@@ -3,8 +3,8 @@ part proofs/declaring
 
 import ./game { Game }
 import ./grid { Side }
-import ./traffic { Traffic }
-import ./watch { Link, Watch }
+import ./traffic { Link, Traffic }
+import ./watch { Watch }
 
 // This is half a second.
 const digit_delay_ticks = 5

@@ -1,11 +1,9 @@
 // Times each link of a chain, so that a gridlock is only declared once it has lasted. A chain has
 // stayed closed for as long as its youngest link has held, so each chain is timed separately.
+import ./traffic { Link }
 
 // This is half a second.
 const ticks_to_declare = 5
-
-// One vehicle blocked by another. These are ids, since positions shift as vehicles leave.
-pub data Link { blocked: Int, blocker: Int }
 
 // Has each link that held at the last look, and the ticks since it began.
 pub type Watch { pub readonly ages: Map<Link, Size> = Map() }

@@ -1,4 +1,4 @@
-// Lemmas about the traffic as a whole.
+// Why a search through the list of blockers finds just the closed chains that are on the road.
 part of traffic
 
 // The closed chains in `blockers` are just the gridlocks, so `is_held` neither hides one nor lets a
