@@ -43,7 +43,9 @@ pub fn App.tick(edit self) {
 
   // The watch follows the rush's own clock, and misses no chain.
   claim @has_looked(old self, if (old @game).is_over() { 0 } else { 1 })
-  claim every chain: List<Size> { @has_lasted(chain, 0) == @game.traffic.is_gridlock(chain) }
+  claim every chain: List<Size> {
+    @has_lasted(chain, 0) == @game.traffic.is_closed_chain(chain)
+  }
 
   // The digits' delay starts just when a tick breaks the gridlock that was shown.
   claim @undone_at
@@ -106,13 +108,13 @@ pub fn App.halt_all(edit self) {
 // Returns the gridlock to highlight, in the order of its numbers. It's empty if no chain has stayed
 // closed for half a second.
 pub fn App.chain(self) -> List<Size> {
-  claim result.is_empty() or @game.traffic.is_gridlock(result)
+  claim result.is_empty() or @game.traffic.is_closed_chain(result)
   claim result.is_empty() or @has_lasted(result, 5)
   claim if result.is_empty() {
     every chain: List<Size> { not @has_lasted(chain, 5) }
   }
 
-  @game.traffic.gridlock(@first_in_chain, among: @watch.lasting()) else []
+  @game.traffic.closed_chain(@watch.lasting(), @first_in_chain) else []
 }
 
 // Returns who is blocked by whom in the gridlock that's highlighted.

@@ -1,4 +1,5 @@
 import ./street { Spot }
+import ./traffic { any_closed_chain }
 import ./vehicle { Trip }
 
 // Returns the approach that each vehicle in the highlighted chain came from, by its number.
@@ -46,7 +47,7 @@ fn App.is_locked(self, side: Side) -> Bool {
   flow = @game.traffic
   index =
     flow.street.vehicles.find_where(driven => driven.driver.trip.from == side) else return false
-  flow.gridlock(first: flow.street.vehicles[index].driver.id)?.first() == index
+  any_closed_chain(flow, first_id: flow.street.vehicles[index].driver.id)?.first() == index
 }
 
 test "of two chains the earlier is declared first, and the other is timed while it's shown" {

@@ -38,7 +38,8 @@ spec fn Traffic.needs_cell_of(self, a: Size, b: Size) -> Bool {
     and vehicles[b].cells.has(vehicles[a].driver.route[0])
 }
 
-pub spec fn Traffic.is_gridlock(self, chain: [Size]) -> Bool {
+// Each is blocked by the next, and the last by the first. It's a gridlock only once it has lasted.
+pub spec fn Traffic.is_closed_chain(self, chain: [Size]) -> Bool {
   chain.size > 0
     and (every i in 1..chain.size { @is_blocked_by(chain[i - 1], chain[i]) })
     and @is_blocked_by(chain[chain.size - 1], chain[0])
@@ -92,29 +93,27 @@ spec fn Traffic.is_made_of(self, chain: [Size], links: Set<Link>) -> Bool {
   }
 }
 
-// Returns the positions of a closed chain of vehicles, each blocked by the next. If the
-// vehicle whose id is `first` is in one, the chain begins with it. With `among`, a chain counts
-// only if it's made of those links.
-pub fn Traffic.gridlock(self, first: Int? = none, among: Set<Link>? = none) -> List<Size>? {
-  claim if result is some(chain) { @is_gridlock(chain) }
-  claim if result is some(chain) and among is some(links) { @is_made_of(chain, links) }
+// Returns the positions of a closed chain of vehicles that's made of these links, if there is one.
+// If the vehicle with `first_id` is in such a chain, it's that chain, beginning with that vehicle.
+pub fn Traffic.closed_chain(self, links: Set<Link>, first_id: Int?) -> List<Size>? {
+  claim if result is some(chain) { @is_closed_chain(chain) }
+  claim if result is some(chain) { @is_made_of(chain, links) }
   claim if result is none {
     every chain: List<Size> {
-      if @is_gridlock(chain) { among is some(links) and not @is_made_of(chain, links) }
+      if @is_closed_chain(chain) { not @is_made_of(chain, links) }
     }
   }
 
   blockers = @blockers()
-  proof @closed_is_gridlock(blockers)
-  preferred = @street.vehicles.find_where(driven => driven.driver.id == first)
-  links = among else return chains.find(blockers, preferred)
+  proof @closed_in_list_and_on_road(blockers)
   kept = @blockers_among(blockers, links)
   prove every chain: List<Size> {
-    chains.is_closed(kept, chain) == (@is_gridlock(chain) and @is_made_of(chain, links))
+    chains.is_closed(kept, chain) == (@is_closed_chain(chain) and @is_made_of(chain, links))
   } by {
     @closed_among(blockers, links, kept, chain)
   }
 
+  preferred = @street.vehicles.find_where(driven => driven.driver.id == first_id)
   chains.find(kept, preferred)
 }
 

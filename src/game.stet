@@ -85,14 +85,14 @@ pub fn Game.tick(edit self) {
   claim Cow.tick.calls.size == if (old self).is_over() { 0 } else { 1 }
   claim Traffic.tick.calls.size == Cow.tick.calls.size
 
-  // With everyone halted and the cow asleep, the junction is emptying unless there's a gridlock.
+  // With everyone halted and the cow asleep, the junction is emptying unless a chain is closed.
   claim if not (old self).is_over() and (old @cow).is_asleep() and (old @traffic).is_all_halted() {
     @traffic.is_all_halted()
       and not (old @traffic).is_emptier(@traffic)
       and if (old @traffic).should_flow() { @traffic.is_emptier(old @traffic) }
   }
 
-  // If it's no emptier, any gridlock is still there.
+  // If it's no emptier, any closed chain is still there.
   claim if (old @cow).is_asleep() and (old @traffic).is_all_halted() {
     @traffic.is_emptier(old @traffic) or @traffic.keeps_places(old @traffic)
   }

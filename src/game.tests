@@ -1,4 +1,5 @@
 import ./street { Spot }
+import ./traffic { any_closed_chain }
 
 fn Game.run(edit self, ticks: Int) {
   for _ in 0..ticks { @tick() }
@@ -231,7 +232,7 @@ test "backing out and being pushed off neither restart an ambulance's clock nor 
 fn wave_with_care(edit flow: Traffic) {
   vehicles = flow.street.vehicles
   crowd = vehicles.count(driven => driven.cells[0].is_in_junction() and driven.cells.size > 1)
-  if crowd >= 3 or flow.gridlock() is not none {
+  if crowd >= 3 or any_closed_chain(flow) is not none {
     for side in Side.all { flow.halt(side) }
     return
   }
@@ -270,7 +271,7 @@ fn played(seed: Int, is_careful: Bool, heeds_ambulances: Bool = false) -> Game {
     }
 
     game.tick()
-    chain = game.traffic.gridlock()
+    chain = any_closed_chain(game.traffic)
     locked_ticks = if chain is none { 0 } else { locked_ticks + 1 }
     if locked_ticks > 12 and chain is some(members) { game.traffic.back_out(members[0]) }
   }
@@ -302,7 +303,7 @@ fn gridlocks_around(spot: Spot) -> Int {
       if tick % 5 == 0 { flow.arrive(source.next_trip()) }
       if tick % 8 == 0 { wave_with_care(edit flow) }
       flow.tick()
-      chain = flow.gridlock()
+      chain = any_closed_chain(flow)
       locked_ticks = if chain is none { 0 } else { locked_ticks + 1 }
       if locked_ticks > 12 and chain is some(members) {
         flow.back_out(members[0])

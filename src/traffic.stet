@@ -49,7 +49,7 @@ pub type Traffic {
   claim every method except [move_cow] {
     if (old self).is_all_halted() { not (old self).is_emptier(self) }
   }
-  // And until the junction is emptier, nobody in it stirs, so a gridlock lasts until it's declared.
+  // And until the junction is emptier, nobody in it stirs, so a closed chain lasts and is declared.
   claim every method except [move_cow] {
     if (old self).is_all_halted() and not @is_emptier(old self) { @keeps_places(old self) }
   }
@@ -151,7 +151,7 @@ pub fn Traffic.tick(edit self) -> ignorable Size {
     }
   }
 
-  // There's no jam but a gridlock.
+  // There's no jam but a closed chain.
   claim if (old self).is_all_halted() and (old self).should_flow() { @is_emptier(old self) }
 
   // Someone can go, and will when their turn comes, unless another vehicle has gone first.
@@ -186,7 +186,7 @@ pub fn Traffic.tick(edit self) -> ignorable Size {
     if @street.vehicles[index].driver.route.is_empty() { @finish_route(index) }
   }
 
-  // This comes after all the moves, so that a scooter can swerve before it's seen in a gridlock.
+  // This comes after all the moves, so that a scooter can swerve before its chain is timed.
   for index in 0..@street.vehicles.size { @weave(index) }
   @clear_way_back()
 

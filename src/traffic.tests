@@ -7,6 +7,11 @@ fn Traffic.run(edit self, ticks: Int) {
   for _ in 0..ticks { @tick() }
 }
 
+// Finds a closed chain however new it is, where the game looks only for one that has lasted.
+pub fn any_closed_chain(traffic: Traffic, first_id: Int? = none) -> List<Size>? {
+  traffic.closed_chain(Set.of(traffic.links()), first_id)
+}
+
 test "a vehicle waits at its stop line until it's beckoned, and is counted once it has left" {
   kind = each(Kind.all)
   from = each(Side.all)
@@ -80,9 +85,9 @@ test "two buses that meet nose to nose are gridlocked, and those behind them are
   var traffic = head_on()
   traffic.arrive(Trip { kind: :bus, from: :north, to: :west })
   traffic.run(200)
-  expect traffic.gridlock() == [0, 1] and traffic.gridlock(first: 1) == [1, 0]
+  expect any_closed_chain(traffic) == [0, 1] and any_closed_chain(traffic, first_id: 1) == [1, 0]
   expect traffic.blocker(traffic.street.vehicles[2]) == 0
-  expect traffic.gridlock(first: 2) == [0, 1]
+  expect any_closed_chain(traffic, first_id: 2) == [0, 1]
 }
 
 test "a long queue at a halt isn't gridlock" {
@@ -92,7 +97,7 @@ test "a long queue at a halt isn't gridlock" {
   }
 
   traffic.run(200)
-  expect traffic.gridlock() is none
+  expect any_closed_chain(traffic) is none
 }
 
 test "a scooter weaves past a gridlock that it isn't part of" {
@@ -100,7 +105,7 @@ test "a scooter weaves past a gridlock that it isn't part of" {
   traffic.run(200)
   traffic.arrive(Trip { kind: :scooter, from: :north, to: :west })
   traffic.run(200)
-  expect traffic.cleared == 1 and traffic.gridlock() == [0, 1]
+  expect traffic.cleared == 1 and any_closed_chain(traffic) == [0, 1]
 }
 
 test "backing either bus out lets the other through, and then the first goes again by itself" {
@@ -109,7 +114,7 @@ test "backing either bus out lets the other through, and then the first goes aga
   traffic.run(200)
   trip = traffic.street.vehicles[chosen].driver.trip
   traffic.back_out(chosen)
-  expect traffic.gridlock() is none and traffic.signals.count(shown => shown is :go(_)) == 1
+  expect any_closed_chain(traffic) is none and traffic.signals.count(shown => shown is :go(_)) == 1
 
   while traffic.is_backing_into(trip.from) { traffic.tick() }
   for _ in 0..20 {
@@ -148,7 +153,7 @@ test "those behind a bus back out with it, and the queue rolls back and keeps it
   traffic.back_out(0)
   traffic.halt(:north)
   for _ in 0..200 {
-    expect traffic.gridlock() is none
+    expect any_closed_chain(traffic) is none
     traffic.tick()
   }
 
@@ -253,7 +258,7 @@ test "the cow doesn't step on a vehicle" {
   expect not traffic.move_cow(Spot { x: 8, y: 10 }) and traffic == before
 }
 
-test "a scooter with room to dodge a bus does so, and no gridlock is declared" {
+test "a scooter with room to dodge a bus does so, and no chain closes" {
   from = each(Side.all)
   to = Side.all.filter(side => side != from)[each(0..3)]
   delay = each(0..12)
@@ -264,7 +269,7 @@ test "a scooter with room to dodge a bus does so, and no gridlock is declared" {
   traffic.arrive(Trip { kind: :scooter, from, to })
   for _ in 0..200 {
     traffic.tick()
-    expect traffic.gridlock() is none
+    expect any_closed_chain(traffic) is none
   }
 
   expect traffic.cleared == 2
@@ -330,7 +335,7 @@ test "a scooter swerves 12 times in a crossing, and no more until it has queued 
   var nimble = scooters_nose_to_nose(swerves: 11), spent = scooters_nose_to_nose(swerves: 12)
   nimble.tick()
   spent.tick()
-  expect nimble.gridlock() is none and spent.gridlock() == [0, 1]
+  expect any_closed_chain(nimble) is none and any_closed_chain(spent) == [0, 1]
 
   spent.back_out(0)
   spent.run(100)
@@ -464,7 +469,7 @@ test "an ambulance that's blocked keeps to its route, even if another is free" {
   expect traffic.street.is_free(other[0])
 
   traffic.run(50)
-  expect traffic.gridlock() == [0, 1]
+  expect any_closed_chain(traffic) == [0, 1]
 }
 
 fn from_north(kind: Kind, serial: Size = 0) -> Trip {

@@ -4,7 +4,7 @@ import extra/tui { Color }
 import ./grid { Cell }
 import ./horns
 import ./street { Spot }
-import ./traffic { restore_swerves, trap }
+import ./traffic { any_closed_chain, restore_swerves, trap }
 import ./vehicle { Kind, Trip, Vehicle }
 
 type Player { state: App, session: ui.Session }
@@ -160,7 +160,7 @@ fn Player.sees_gridlock(edit self) -> Bool {
   is_red
 }
 
-fn Player.has_closed_chain(self) -> Bool { @state.game.traffic.gridlock() is not none }
+fn Player.has_closed_chain(self) -> Bool { any_closed_chain(@state.game.traffic) is not none }
 
 test "in rush 1, three chains undo themselves unseen, and a gridlock is declared at tick 520" {
   var player = reckless_player(1), changes = List<Int>()

@@ -1,22 +1,22 @@
 // Why a search through the list of blockers finds just the closed chains that are on the road.
 part of traffic
 
-// The closed chains in `blockers` are just the gridlocks, so `is_held` neither hides one nor lets a
-// queue into one.
-proof fn Traffic.closed_is_gridlock(self, blockers: [Size?]) {
+// The closed chains in `blockers` are just those on the road, so `is_held` neither hides one nor
+// lets a queue into one.
+proof fn Traffic.closed_in_list_and_on_road(self, blockers: [Size?]) {
   require @are_blockers(blockers)
-  claim every chain: List<Size> { chains.is_closed(blockers, chain) == @is_gridlock(chain) }
+  claim every chain: List<Size> { chains.is_closed(blockers, chain) == @is_closed_chain(chain) }
 
   prove every driven in @street.vehicles { driven.is_queued() == course.is_in_queue(driven) }
 
   prove every chain: List<Size> {
-    if chains.is_closed(blockers, chain) { @is_gridlock(chain) }
+    if chains.is_closed(blockers, chain) { @is_closed_chain(chain) }
   } by {
     @none_is_queued(blockers, chain)
   }
 }
 
-// Leaving out some links loses just the gridlocks that have one of them.
+// Leaving out some links loses just the chains that have one of them.
 proof fn Traffic.closed_among(
   self,
   blockers: [Size?],
@@ -25,8 +25,8 @@ proof fn Traffic.closed_among(
   chain: [Size],
 ) {
   require @are_blockers(blockers), @are_blockers_among(kept, blockers, links)
-  require chains.is_closed(blockers, chain) == @is_gridlock(chain)
-  claim chains.is_closed(kept, chain) == (@is_gridlock(chain) and @is_made_of(chain, links))
+  require chains.is_closed(blockers, chain) == @is_closed_chain(chain)
+  claim chains.is_closed(kept, chain) == (@is_closed_chain(chain) and @is_made_of(chain, links))
 
   if chains.is_closed(kept, chain) { prove chains.is_closed(blockers, chain) }
 }

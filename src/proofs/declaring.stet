@@ -9,7 +9,7 @@ spec fn App.has_looked(self, before: App, ticks: Int) -> Bool {
 
 // This chain is closed, and each of its links has held for at least this many ticks.
 spec fn App.has_lasted(self, chain: [Size], ticks: Int) -> Bool {
-  @game.traffic.is_gridlock(chain) and every a in chain {
+  @game.traffic.is_closed_chain(chain) and every a in chain {
     every b: Size {
       if @game.traffic.is_blocked_by(a, b) { @watch.has_held(@game.traffic.link(a, b), ticks) }
     }
@@ -56,20 +56,20 @@ proof fn App.still_chains_age(self, before: App) {
       if before.has_lasted(chain, ticks) { @has_lasted(chain, ticks + 1) }
     }
   } by {
-    @game.traffic.keeps_gridlock(before.game.traffic, chain)
+    @game.traffic.keeps_closed_chain(before.game.traffic, chain)
   }
 }
 
 // A chain is unbroken just when the watch still has its links, as it does if nobody has stirred.
 proof fn App.keeps_watched_links(self, before: App, chain: [Size], links: [Link]) {
   require before.are_links_of(links, chain)
-  require chain.is_empty() or before.game.traffic.is_gridlock(chain)
+  require chain.is_empty() or before.game.traffic.is_closed_chain(chain)
   require every link: Link { @watch.ages.has(link) == @game.traffic.has_link(link) }
   claim @keeps_links(before, chain) == every link in links { @watch.ages.has(link) }
   claim if @game.traffic.keeps_places(before.game.traffic) { @keeps_links(before, chain) }
 
   was = before.game.traffic
   if @game.traffic.keeps_places(was) and not chain.is_empty() {
-    @game.traffic.keeps_gridlock(was, chain)
+    @game.traffic.keeps_closed_chain(was, chain)
   }
 }

@@ -1,7 +1,7 @@
 // Why the junction can always be emptied. Once everyone is halted, what's left to do is measured by
 // two counts: the changes of plan that are left, and then the ticks that the present plans need.
 // Nothing but the cow's moving adds to it, and it can't shrink forever. Backing a vehicle out
-// shrinks it, and so does any tick without a gridlock. A tick that doesn't shrink it leaves each
+// shrinks it, and so does any tick with no closed chain. A tick that doesn't shrink it leaves each
 // closed chain as it was, so after five of those a gridlock is declared.
 part of traffic
 
@@ -33,10 +33,10 @@ pub spec fn Traffic.is_all_halted(self) -> Bool {
   every side: Side { @signal(side) is :halt }
 }
 
-// Someone is still out of their queue, and there's no gridlock for the officer to break.
+// Someone is still out of their queue, and there's no closed chain for the officer to break.
 pub spec fn Traffic.should_flow(self) -> Bool {
   (any driven in @street.vehicles { not course.is_in_queue(driven) })
-    and every chain: List<Size> { not @is_gridlock(chain) }
+    and every chain: List<Size> { not @is_closed_chain(chain) }
 }
 
 // Everyone who had left their queue is where they were, and needs the same cell.
@@ -55,10 +55,10 @@ spec fn is_as_before(now: Vehicle, was: Vehicle) -> Bool {
     and now.driver.route == was.driver.route
 }
 
-// If nobody has stirred, a gridlock is still there, with the same links.
-pub proof fn Traffic.keeps_gridlock(self, before: Traffic, chain: [Size]) {
-  require @keeps_places(before), before.is_gridlock(chain)
-  claim @is_gridlock(chain)
+// If nobody has stirred, a closed chain is still there, with the same links.
+pub proof fn Traffic.keeps_closed_chain(self, before: Traffic, chain: [Size]) {
+  require @keeps_places(before), before.is_closed_chain(chain)
+  claim @is_closed_chain(chain)
   claim every a in chain {
     every b: Size {
       @is_blocked_by(a, b) == before.is_blocked_by(a, b)
@@ -111,7 +111,7 @@ proof fn Traffic.someone_can_go(self) {
 }
 
 proof fn Traffic.follow_blockers(self, chain: [Size]) {
-  require every other: List<Size> { not @is_gridlock(other) }
+  require every other: List<Size> { not @is_closed_chain(other) }
   require chain.size > 0, every i in 0..chain.size { chain[i] < @street.vehicles.size }
   require every i in 1..chain.size { @is_blocked_by(chain[i - 1], chain[i]) }
   require every i in 0..chain.size {
@@ -132,7 +132,7 @@ proof fn Traffic.follow_blockers(self, chain: [Size]) {
   }
 
   if chain.find(next) is some(start) {
-    prove @is_gridlock(chain[start..])
+    prove @is_closed_chain(chain[start..])
   } else {
     pigeonhole_in_range(chain + [next], member => member, 0, @street.vehicles.size)
     @follow_blockers(chain + [next])
