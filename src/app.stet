@@ -81,8 +81,7 @@ pub fn App.tick(edit self) {
   }
 }
 
-// Halts an approach that's going, unless it has only just gone by itself. Any other is beckoned,
-// and left with no grace.
+// Halts or beckons an approach, as its key does.
 pub fn App.wave(edit self, side: Side) {
   claim @game.traffic.street == old @game.traffic.street and identical(@watch, old @watch)
   claim @undone_at == old @undone_at
@@ -94,7 +93,7 @@ pub fn App.wave(edit self, side: Side) {
   }
 
   edit traffic = @game.traffic
-  if traffic.signal(side) == :go(grace: 0) { traffic.halt(side) } else { traffic.beckon(side) }
+  if traffic.signal(side).halts_at_key() { traffic.halt(side) } else { traffic.beckon(side) }
 }
 
 pub fn App.halt_all(edit self) {

@@ -1,7 +1,7 @@
 // Remembers who has just been pushed off the road, for as long as the screen has to say so.
 import ./vehicle { Trip }
 
-// This is three seconds.
+// The screen names a vehicle for this long after it was pushed off.
 const notice_ticks = 30
 
 data Push { trip: Trip, age: Size = 0 }

@@ -1,9 +1,9 @@
-// What an approach's sign says, and how a wait after a backing out runs down.
+// What an approach's sign says, and how a key, a pick and the passing of time change it.
 
-// This is two seconds.
+// An approach waits this long after its reversing ends, so that the others can use the room.
 const ticks_to_wait = 20
 
-// This is half a second.
+// A key that was meant to end a wait may come this much too late, and still not halt the approach.
 const grace_ticks = 5
 
 pub type TicksLeft = Int where 1 <= it <= ticks_to_wait
@@ -12,6 +12,9 @@ pub type GraceLeft = Int where 0 <= it <= grace_ticks
 // Only the officer ends a halt, but a wait ends by itself. Then it has some ticks of grace, in
 // which the approach's key is taken to have been meant for the wait.
 pub type Signal = halt | wait(TicksLeft) | go(grace: GraceLeft)
+
+// Says whether the approach's key halts it. Otherwise the key beckons it, which ends any grace.
+pub fn Signal.halts_at_key(self) -> Bool { self == :go(grace: 0) }
 
 // Returns the signal once one of the approach's vehicles has been picked in a gridlock. A halt
 // stays, since nobody may cross a line that the officer has halted.

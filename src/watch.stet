@@ -2,7 +2,7 @@
 // stayed closed for as long as its youngest link has held, so each chain is timed separately.
 import ./traffic { Link }
 
-// This is half a second.
+// A chain has to stay closed for this long, so that one which soon undoes itself is never shown.
 const ticks_to_declare = 5
 
 // Has each link that held at the last look, and the ticks since it began.
