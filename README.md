@@ -74,6 +74,7 @@ Other tests cover the routes, swerving and reversing, how the traffic builds and
 | routes, chains | Finding a way across, and finding a closed chain |
 | signal | What an approach's sign says, and how its wait and its grace run down |
 | watch | How long each vehicle has waited on the next |
+| gridlock | The gridlock that's shown, its numbers, and when a digit may pick from it |
 | pushes | Who has just been pushed off the road |
 | traffic, backing, horns | How drivers move, reverse and honk |
 | blockers | Who is blocked by whom, and the closed chains that they make |

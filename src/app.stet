@@ -3,11 +3,8 @@ part proofs/declaring
 
 import ./game { Game }
 import ./grid { Side }
+import ./gridlock { Gridlock }
 import ./traffic { Link, Traffic }
-import ./watch { Watch }
-
-// This is half a second.
-const digit_delay_ticks = 5
 
 pub type Phase = instructions | playing | paused | over
 
@@ -15,14 +12,7 @@ pub data App {
   phase: Phase = :instructions,
   seed: Int,
   game: Game,
-  // This has to look after each tick and each backing out, since both can break a chain. It's kept
-  // out of the game, so that it can't change how anyone drives.
-  watch: Watch = Watch(),
-  // The id of the vehicle that's number 1 in the gridlock. Keeping it stops the numbers from
-  // changing under the player's fingers when a second chain closes.
-  first_in_chain: Int? = none,
-  // The latest tick of this rush in which the gridlock that was shown undid itself.
-  undone_at: Size? = none,
+  gridlock: Gridlock = Gridlock(),
   best_score: Int = 0,
 }
 
@@ -31,7 +21,7 @@ pub fn App.new(seed: Int) -> App { App { seed, game: Game(seed) } }
 // Starts another rush hour, and keeps only the best score.
 pub fn App.restart(edit self, seed: Int) {
   claim @best_score == old @best_score
-  claim @undone_at is none and @game.traffic.is_all_halted()
+  claim @gridlock.undone_at is none and @game.traffic.is_all_halted()
 
   self = App { ..App(seed), phase: :playing, best_score: @best_score }
 }
@@ -48,8 +38,12 @@ pub fn App.tick(edit self) {
   }
 
   // The digits' delay starts just when a tick breaks the gridlock that was shown.
-  claim @undone_at
-    == if @keeps_links(old self, (old self).chain()) { old @undone_at } else { @game.ticks }
+  claim @gridlock.undone_at
+    == if @keeps_links(old self, (old self).chain()) {
+      old @gridlock.undone_at
+    } else {
+      @game.ticks
+    }
 
   // Neither timing a chain nor the delay can leave the player stuck. With everyone halted and the
   // cow asleep, either the junction gets emptier, or every closed chain comes a tick nearer to
@@ -58,17 +52,15 @@ pub fn App.tick(edit self) {
       and (old @game.cow).is_asleep()
       and (old @game.traffic).is_all_halted() {
     @game.traffic.is_emptier(old @game.traffic)
-      or (@chains_have_aged(old self) and @undone_at == old @undone_at)
+      or (@chains_have_aged(old self) and @gridlock.undone_at == old @gridlock.undone_at)
   }
 
   spec before = self
   started = @game.ticks
-  shown = @shown_links()
+  shown = @gridlock.links(@game.traffic)
   @game.tick()
-  @watch.look(@game.traffic.links(), @game.ticks - started)
+  @gridlock.note_tick(@game.traffic, shown, started, now: @game.ticks)
   proof @keeps_watched_links(before, before.chain(), shown)
-  if shown.any(link => not @watch.ages.has(link)) { @undone_at = @game.ticks }
-  @renumber_from(0)
   if @game.is_over() {
     @phase = :over
     @best_score = max(@best_score, @game.score())
@@ -83,8 +75,7 @@ pub fn App.tick(edit self) {
 
 // Halts or beckons an approach, as its key does.
 pub fn App.wave(edit self, side: Side) {
-  claim @game.traffic.street == old @game.traffic.street and identical(@watch, old @watch)
-  claim @undone_at == old @undone_at
+  claim @game.traffic.street == old @game.traffic.street and identical(@gridlock, old @gridlock)
 
   // It halts only an approach that's going with no grace left, and it changes no other signal.
   claim every other: Side {
@@ -98,8 +89,7 @@ pub fn App.wave(edit self, side: Side) {
 
 pub fn App.halt_all(edit self) {
   claim @game.traffic.is_all_halted()
-  claim @game.traffic.street == old @game.traffic.street and identical(@watch, old @watch)
-  claim @undone_at == old @undone_at
+  claim @game.traffic.street == old @game.traffic.street and identical(@gridlock, old @gridlock)
 
   for side in Side.all { @game.traffic.halt(side) }
 }
@@ -113,32 +103,16 @@ pub fn App.chain(self) -> List<Size> {
     every chain: List<Size> { not @has_lasted(chain, 5) }
   }
 
-  @game.traffic.closed_chain(@watch.lasting(), @first_in_chain) else []
+  @gridlock.chain(@game.traffic)
 }
 
-// Returns who is blocked by whom in the gridlock that's highlighted.
-fn App.shown_links(self) -> List<Link> {
-  claim @are_links_of(result, @chain())
+// Moves the gridlock's numbers along its chain, as Tab does.
+pub fn App.shift_numbers(edit self) {
+  claim identical(self, App { ..old self, gridlock: @gridlock })
+  claim identical(@gridlock.watch, old @gridlock.watch)
+  claim @gridlock.undone_at == old @gridlock.undone_at
 
-  traffic = @game.traffic
-  @chain().map(index => {
-    next = traffic.blocker(traffic.street.vehicles[index]) else panic("a gridlock is closed")
-    traffic.link(index, next)
-  })
-}
-
-// Gives the number 1 to the vehicle at this place in the chain, counting from 0.
-pub fn App.renumber_from(edit self, place: Size) {
-  claim identical(self, App { ..old self, first_in_chain: @first_in_chain })
-
-  @first_in_chain = @chain().get(place).map(index => @game.traffic.street.vehicles[index].driver.id)
-}
-
-// A digit that comes just after a gridlock has undone itself was meant for that one, and not for
-// whichever has taken its numbers.
-fn App.takes_digits(self) -> Bool {
-  undone_at = @undone_at else return true
-  @game.ticks >= undone_at + digit_delay_ticks
+  @gridlock.shift_numbers(@game.traffic)
 }
 
 // Does nothing unless digits are being taken, and a vehicle in the gridlock has this number.
@@ -153,7 +127,7 @@ pub fn App.back_out(edit self, number: Int) {
   // A chain that this breaks is forgotten at once, and starts no delay. Nothing can be picked
   // during a delay, or from a chain that isn't declared.
   claim if not (old self).is_delayed() and 1 <= number <= (old self).chain().size {
-    @has_looked(old self, 0) and @undone_at == old @undone_at
+    @has_looked(old self, 0) and @gridlock.undone_at == old @gridlock.undone_at
   } else {
     identical(self, old self)
   }
@@ -164,9 +138,8 @@ pub fn App.back_out(edit self, number: Int) {
     Traffic.back_out.calls.size == 1
   }
 
-  if not @takes_digits() { return }
+  if not @gridlock.takes_digits(@game.ticks) { return }
   index = @chain().get(number - 1) else return
   @game.traffic.back_out(index)
-  @watch.look(@game.traffic.links(), ticks: 0)
-  @renumber_from(0)
+  @gridlock.note_pick(@game.traffic)
 }

@@ -75,7 +75,7 @@ test "of two chains the earlier is declared first, and the other is timed while 
 test "numbers that Tab has moved stay where they were moved to" {
   var state = four_buses()
   state.lock([Side.north, Side.west])
-  state.renumber_from(1)
+  state.shift_numbers()
   state.lock([Side.south, Side.east])
   expect state.numbered_sides() == [Side.west, Side.north]
 }

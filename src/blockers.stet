@@ -84,6 +84,15 @@ pub fn Traffic.links(self) -> List<Link> {
   links
 }
 
+// These are just the links from the chain's members to their blockers.
+pub spec fn Traffic.are_links_of(self, links: [Link], chain: [Size]) -> Bool {
+  every link: Link {
+    links.has(link) == any a in chain {
+      any b in 0..@street.vehicles.size { @is_blocked_by(a, b) and link == @link(a, b) }
+    }
+  }
+}
+
 // Each member's link to its blocker is one of these.
 spec fn Traffic.is_made_of(self, chain: [Size], links: Set<Link>) -> Bool {
   every a in chain {

@@ -228,13 +228,13 @@ fn check_can_empty(start: App, take referee: Referee, edit whims: random.Rng, ca
       referee.check_gridlock(state)
     }
 
-    shown = numbered_ids(state)
+    (shown, links) = (numbered_ids(state), state.gridlock.links(state.game.traffic))
     noise = state.game.traffic.tick()
     if can_cow_move { cow.tick(edit state.game.traffic, noise) }
-    state.watch.look(state.game.traffic.links(), ticks: 1)
+    state.gridlock.note_tick(state.game.traffic, links, started: referee.now, now: referee.now + 1)
     referee.now += 1
     game.skip_to(edit state.game, referee.now)
-    if has_come_apart(shown, state.game.traffic) { state.undone_at = referee.now }
+    expect (state.gridlock.undone_at == referee.now) == has_come_apart(shown, state.game.traffic)
     referee.check_gridlock(state)
   }
 
@@ -318,7 +318,7 @@ test "a digit backs out its vehicle, except for five ticks after the shown gridl
         check_digit(state, number, is_dropped)
         if is_dropped { dropped += 1 }
         if whims.below(reaction_ticks) > 0 { break }
-        if whims.below(4) == 0 { state.renumber_from(1) } else { state.back_out(number) }
+        if whims.below(4) == 0 { state.shift_numbers() } else { state.back_out(number) }
       }
     }
   }

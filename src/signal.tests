@@ -90,7 +90,7 @@ fn play_checked(seed: Int, wave_ticks: Int, is_late: Bool = false) -> List<Appro
       check_signals(edit approaches, state)
     }
 
-    is_dropped = state.undone_at is some(tick) and state.game.ticks - tick < 5
+    is_dropped = state.gridlock.undone_at is some(tick) and state.game.ticks - tick < 5
     while not state.chain().is_empty() and whims.below(4) == 0 {
       place = whims.below(state.chain().size)
       from = state.game.traffic.street.vehicles[state.chain()[place]].driver.trip.from

@@ -79,7 +79,7 @@ fn play(edit state: App) {
     if ui.is_pressed(:char(Char(u8('0' + number)))) { state.back_out(number) }
   }
 
-  if ui.is_pressed(:tab) { state.renumber_from(1) }
+  if ui.is_pressed(:tab) { state.shift_numbers() }
   if ui.is_pressed(:char(' ')) { state.halt_all() }
 
   // Q is next to W and A, so it only pauses. A second one quits.

@@ -82,9 +82,10 @@ fn gridlocked_player() -> Player {
     traffic.beckon(trip.from)
   }
 
-  for _ in 0..100 {
+  for now in 0..100 {
+    shown = player.state.gridlock.links(traffic)
     traffic.tick()
-    player.state.watch.look(traffic.links(), ticks: 1)
+    player.state.gridlock.note_tick(traffic, shown, started: now, now: now + 1)
   }
 
   player
@@ -449,7 +450,7 @@ test "in a terminal that's too small, Q quits and no other key does anything" {
     var player = Player { state: start, session: ui.Session((79, 24)) }
     _ = player.screen()
     player.press(key)
-    expect player.state.phase == phase and player.state.first_in_chain == start.first_in_chain
+    expect player.state.phase == phase and player.state.gridlock == start.gridlock
     expect player.state.game.traffic == start.game.traffic
     expect player.session.has_quit() == (key is "q" | "Q")
   }
@@ -1071,7 +1072,7 @@ test "the digits' delay isn't left over for a retry or the next rush" {
   player.run_quietly_until(1799)
   restore_swerves(edit player.state.game.traffic, 1)
   player.run_quietly_until(1800)
-  expect player.state.undone_at == 1800
+  expect player.state.gridlock.undone_at == 1800
 
   (rush, key) = each((8, "r"), (7, "\r"))
   player.state.seed = rush
@@ -1283,7 +1284,7 @@ fn check_digits(state: App) {
     var player = Player()
     player.state = state
     player.press("{place + 1}")
-    if state.undone_at is some(undone) and state.game.ticks - undone < 5 {
+    if state.gridlock.undone_at is some(undone) and state.game.ticks - undone < 5 {
       expect player.state.game.traffic == state.game.traffic
       continue
     }
