@@ -1,6 +1,24 @@
-import ./street { Spot }
-import ./traffic { any_closed_chain }
+import ./traffic { any_closed_chain, head_on, vehicle_with_id }
 import ./vehicle { Trip }
+
+// Returns the id of each vehicle in the highlighted chain, by its number.
+pub fn numbered_ids(state: App) -> List<Int> {
+  state.chain().map(index => state.game.traffic.street.vehicles[index].driver.id)
+}
+
+// Checks what the digit with this number did. Unless it should have been dropped, its vehicle has
+// begun to back out, or has been pushed off the road.
+pub fn check_pick(before: App, after: App, number: Int, is_dropped: Bool) {
+  if is_dropped {
+    expect after.game.traffic == before.game.traffic and numbered_ids(after) == numbered_ids(before)
+    return
+  }
+
+  id = numbered_ids(before)[number - 1]
+  picked = vehicle_with_id(after.game.traffic, id) else return
+  expect picked.driver.is_backing
+  expect vehicle_with_id(before.game.traffic, id)?.driver.is_backing == false
+}
 
 // Returns the approach that each vehicle in the highlighted chain came from, by its number.
 fn App.numbered_sides(self) -> List<Side> {
@@ -14,14 +32,14 @@ fn App.lock(edit self, sides: [Side]) {
   for _ in 0..=5 { @tick() }
 }
 
-// A bus waits on each side. North's would meet west's, and south's would meet east's.
+// A bus is halted on each side. North's would meet west's, and south's would meet east's.
 fn four_buses() -> App {
   var state = App(1)
-  edit traffic = state.game.traffic
-  expect traffic.move_cow(Spot { x: 10, y: 10 })
-  for (from, to) in [(Side.north, Side.west), (:west, :east), (:south, :east), (:east, :west)] {
-    traffic.arrive(Trip { kind: :bus, from, to })
-    traffic.tick()
+  state.game.traffic = head_on()
+  state.halt_all()
+  for (from, to) in [(Side.south, Side.east), (:east, :west)] {
+    state.game.traffic.tick()  // This lets in those before it, so that they're numbered first.
+    state.game.traffic.arrive(Trip { kind: :bus, from, to })
   }
 
   state

@@ -5,7 +5,7 @@ import ./app { App }
 import ./game { Game }
 import ./grid { Cell, Side }
 import ./street { Spot }
-import ./traffic { Traffic }
+import ./traffic { Traffic, vehicle_with_id }
 import ./vehicle { Kind, Vehicle }
 
 // Times are in tenths of a second.
@@ -34,14 +34,10 @@ data Model {
   times_woken: Int = 0,
 }
 
-fn find(flow: Traffic, id: Int) -> Vehicle? {
-  flow.street.vehicles.first_where(driven => driven.driver.id == id)
-}
-
 // Returns where a vehicle's front was when its turn came, or none if it was on the move.
 fn stood_at(was: Vehicle, before: Traffic, after: Traffic) -> Cell? {
   if was.driver.rest > 0 { return none }
-  now = find(after, was.driver.id) else {
+  now = vehicle_with_id(after, was.driver.id) else {
     return if before.street.is_free(was.driver.route[0]) { none } else { was.cells[0] }
   }
 
@@ -64,7 +60,7 @@ fn is_in_junction(cell: Cell) -> Bool { 7 <= cell.x < 15 and 7 <= cell.y < 15 }
 
 // Says whether a vehicle's nose left the junction in this tick, other than by reversing.
 fn is_driving_out(was: Vehicle, after: Traffic) -> Bool {
-  now = find(after, was.driver.id) else return false
+  now = vehicle_with_id(after, was.driver.id) else return false
   not (was.driver.is_backing or now.driver.is_backing)
     and is_in_junction(was.cells[0])
     and not is_in_junction(now.cells[0])

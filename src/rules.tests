@@ -1,10 +1,10 @@
 // Plays whole rush hours, and checks the rules in NOTES.md after every move. The checks are written
 // from the rules' words, and only read the game's state.
 import random
-import ./app { App }
+import ./app { App, check_pick, numbered_ids }
 import ./game
 import ./grid { Cell, Side }
-import ./traffic { Traffic }
+import ./traffic { Traffic, vehicle_with_id }
 import ./vehicle { Trip, Vehicle }
 
 fn cow_cells(flow: Traffic) -> List<Cell> {
@@ -113,10 +113,6 @@ fn Referee.check_ambulances(edit self, flow: Traffic, planned: [Trip]) -> Int {
   bonus
 }
 
-fn find(flow: Traffic, id: Int) -> Vehicle? {
-  flow.street.vehicles.first_where(driven => driven.driver.id == id)
-}
-
 fn cells_after_move(driven: Vehicle) -> List<Cell> {
   [driven.driver.route[0]] + driven.cells[..driven.cells.size - 1]
 }
@@ -124,7 +120,7 @@ fn cells_after_move(driven: Vehicle) -> List<Cell> {
 fn check_moves(before: Traffic, after: Traffic) {
   var left_screen = 0
   for was in before.street.vehicles {
-    now = find(after, was.driver.id) else {
+    now = vehicle_with_id(after, was.driver.id) else {
       if was.cells.all(cell => not cell.is_in_junction()) {
         expect was.cells[0].road() == was.driver.trip.to
         expect cells_after_move(was).all(cell => not cell.is_on_screen())
@@ -151,7 +147,7 @@ fn check_moves(before: Traffic, after: Traffic) {
 fn check_newcomers(before: Traffic, after: Traffic) {
   for newcomer in after.street.vehicles {
     trip = newcomer.driver.trip
-    if trip.kind is :scooter or find(before, newcomer.driver.id) is not none { continue }
+    if trip.kind is :scooter or vehicle_with_id(before, newcomer.driver.id) is not none { continue }
     for waiting in before.backlog {
       if waiting.kind is :ambulance and waiting.from == trip.from {
         expect trip.kind is :ambulance and trip.serial <= waiting.serial
@@ -174,7 +170,7 @@ fn check_newcomers(before: Traffic, after: Traffic) {
 fn check_dots(before: Traffic, after: Traffic) {
   if after.street.cow != before.street.cow { return }
   for was in before.street.vehicles {
-    now = find(after, was.driver.id) else continue
+    now = vehicle_with_id(after, was.driver.id) else continue
     if not (has_dots(was) and has_dots(now)) { continue }
     if now.driver.swerves > was.driver.swerves { continue }
     if now.driver.is_backing != was.driver.is_backing { continue }
@@ -189,15 +185,11 @@ fn check_dots(before: Traffic, after: Traffic) {
 
 fn has_dots(driven: Vehicle) -> Bool { driven.is_at_stop_line() or not driven.is_queued() }
 
-fn numbered_ids(state: App) -> List<Int> {
-  state.chain().map(index => state.game.traffic.street.vehicles[index].driver.id)
-}
-
 // If the chain that was shown is still closed, it's still shown, with the same numbers.
 fn check_numbers(shown: [Int], state: App) {
   for place, id in shown {
-    waiting = find(state.game.traffic, id) else return
-    next = find(state.game.traffic, shown[(place + 1) % shown.size]) else return
+    waiting = vehicle_with_id(state.game.traffic, id) else return
+    next = vehicle_with_id(state.game.traffic, shown[(place + 1) % shown.size]) else return
     if waiting.is_queued() or not next.cells.has(waiting.driver.route[0]) { return }
   }
 
@@ -284,21 +276,6 @@ test "the rules hold under a careless officer, who can always empty the junction
   expect gridlocks > 0
 }
 
-// Presses a digit in a copy of the game. Unless it's dropped, the vehicle with that number backs
-// out, or is pushed off the road.
-fn check_digit(before: App, number: Int, is_dropped: Bool) {
-  var after = copy before
-  after.back_out(number)
-  if is_dropped {
-    expect after.game.traffic == before.game.traffic and numbered_ids(after) == numbered_ids(before)
-    return
-  }
-
-  id = numbered_ids(before)[number - 1]
-  picked = find(after.game.traffic, id) else return
-  expect picked.driver.is_backing and find(before.game.traffic, id)?.driver.is_backing == false
-}
-
 test "a digit backs out its vehicle, except for five ticks after the shown gridlock undoes itself" {
   set_time_limit(120s)
   reaction_ticks = each(3, 30)
@@ -315,7 +292,9 @@ test "a digit backs out its vehicle, except for five ticks after the shown gridl
       is_dropped = undone_at is some(tick) and now - tick < 5
       while not state.chain().is_empty() {
         number = 1 + whims.below(state.chain().size)
-        check_digit(state, number, is_dropped)
+        var tried = copy state
+        tried.back_out(number)
+        check_pick(state, tried, number, is_dropped)
         if is_dropped { dropped += 1 }
         if whims.below(reaction_ticks) > 0 { break }
         if whims.below(4) == 0 { state.shift_numbers() } else { state.back_out(number) }

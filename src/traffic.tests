@@ -7,9 +7,53 @@ fn Traffic.run(edit self, ticks: Int) {
   for _ in 0..ticks { @tick() }
 }
 
+pub fn vehicle_with_id(traffic: Traffic, id: Int) -> Vehicle? {
+  traffic.street.vehicles.first_where(driven => driven.driver.id == id)
+}
+
 // Finds a closed chain however new it is, where the game looks only for one that has lasted.
 pub fn any_closed_chain(traffic: Traffic, first_id: Int? = none) -> List<Size>? {
   traffic.closed_chain(Set.of(traffic.links()), first_id)
+}
+
+// Two buses swing around the same corner of the cow, in opposite directions.
+pub fn head_on() -> Traffic {
+  var traffic = Traffic(middle)
+  traffic.arrive(Trip { kind: :bus, from: :north, to: :west })
+  traffic.arrive(Trip { kind: :bus, from: :west, to: :east })
+  traffic.beckon(:north)
+  traffic.beckon(:west)
+  traffic
+}
+
+// Puts a vehicle straight into the junction. Its cells and its route are given as (x, y).
+fn Traffic.place(
+  edit self,
+  trip: Trip,
+  cells: [(Int, Int)],
+  route: [(Int, Int)],
+  swerves: Size = 0,
+) {
+  var placed = Vehicle(@next_id, trip, 0)
+  placed.cells = cells.map(((x, y)) => Cell { x, y })
+  placed.driver.route = route.map(((x, y)) => Cell { x, y })
+  placed.driver.swerves = swerves
+  expect @street.add(placed)
+  @arrived += 1
+  @next_id += 1
+}
+
+// Puts a vehicle into a gridlock, with a scooter that's on `ahead` and has no swerves left. The
+// vehicle can't move for `rest` ticks.
+pub fn trap(edit traffic: Traffic, trip: Trip, cells: [(Int, Int)], ahead: (Int, Int), rest: Size) {
+  traffic.place(trip, cells, [ahead])
+  traffic.street.edit_driver(traffic.street.vehicles.size - 1, (edit driver) => driver.rest = rest)
+  traffic.place(Trip { kind: :scooter, from: trip.to, to: trip.from }, [ahead], [cells[0]], 12)
+}
+
+// Lets a scooter that `trap` placed swerve again, so that the next tick undoes its gridlock.
+pub fn restore_swerves(edit traffic: Traffic, index: Size) {
+  traffic.street.edit_driver(index, (edit driver) => driver.swerves = 0)
 }
 
 test "a vehicle waits at its stop line until it's beckoned, and is counted once it has left" {
@@ -69,16 +113,6 @@ test "scooters are the quickest, and carts the slowest" {
   })
 
   expect ticks[0] < ticks[1] < ticks[2]
-}
-
-// Two buses swing around the same corner of the cow, in opposite directions.
-fn head_on() -> Traffic {
-  var traffic = Traffic(middle)
-  traffic.arrive(Trip { kind: :bus, from: :north, to: :west })
-  traffic.arrive(Trip { kind: :bus, from: :west, to: :east })
-  traffic.beckon(:north)
-  traffic.beckon(:west)
-  traffic
 }
 
 test "two buses that meet nose to nose are gridlocked, and those behind them aren't in the chain" {
@@ -286,36 +320,6 @@ test "a scooter gives way to a cart from its own approach, when they meet in the
   traffic.beckon(:west)
   traffic.run(300)
   expect traffic.cleared == 6
-}
-
-// Puts a vehicle straight into the junction. Its cells and its route are given as (x, y).
-fn Traffic.place(
-  edit self,
-  trip: Trip,
-  cells: [(Int, Int)],
-  route: [(Int, Int)],
-  swerves: Size = 0,
-) {
-  var placed = Vehicle(@next_id, trip, 0)
-  placed.cells = cells.map(((x, y)) => Cell { x, y })
-  placed.driver.route = route.map(((x, y)) => Cell { x, y })
-  placed.driver.swerves = swerves
-  expect @street.add(placed)
-  @arrived += 1
-  @next_id += 1
-}
-
-// Puts a vehicle into a gridlock, with a scooter that's on `ahead` and has no swerves left. The
-// vehicle can't move for `rest` ticks.
-pub fn trap(edit traffic: Traffic, trip: Trip, cells: [(Int, Int)], ahead: (Int, Int), rest: Size) {
-  traffic.place(trip, cells, [ahead])
-  traffic.street.edit_driver(traffic.street.vehicles.size - 1, (edit driver) => driver.rest = rest)
-  traffic.place(Trip { kind: :scooter, from: trip.to, to: trip.from }, [ahead], [cells[0]], 12)
-}
-
-// Lets a scooter that `trap` placed swerve again, so that the next tick undoes its gridlock.
-pub fn restore_swerves(edit traffic: Traffic, index: Size) {
-  traffic.street.edit_driver(index, (edit driver) => driver.swerves = 0)
 }
 
 fn scooters_nose_to_nose(swerves: Size) -> Traffic {

@@ -4,7 +4,7 @@ import extra/tui { Color }
 import ./grid { Cell }
 import ./horns
 import ./street { Spot }
-import ./traffic { any_closed_chain, restore_swerves, trap }
+import ./traffic { any_closed_chain, head_on, restore_swerves, trap }
 import ./vehicle { Kind, Trip, Vehicle }
 
 type Player { state: App, session: ui.Session }
@@ -69,23 +69,15 @@ test "time brings traffic up to the cow" {
   expect player.screen().contains("(--)") and player.screen().count("0 waiting") < 4
 }
 
-// Lets two buses meet nose to nose, with no other traffic.
+// Lets two buses meet nose to nose, with no other traffic, and the rush's clock still at 0.
 fn gridlocked_player() -> Player {
   var player = Player()
   edit traffic = player.state.game.traffic
-  expect traffic.move_cow(Spot { x: 10, y: 10 })
-  for trip in [
-    Trip { kind: :bus, from: :north, to: :west },
-    Trip { kind: :bus, from: :west, to: :east },
-  ] {
-    traffic.arrive(trip)
-    traffic.beckon(trip.from)
-  }
-
-  for now in 0..100 {
+  traffic = head_on()
+  for started in 0..100 {
     shown = player.state.gridlock.links(traffic)
     traffic.tick()
-    player.state.gridlock.note_tick(traffic, shown, started: now, now: now + 1)
+    player.state.gridlock.note_tick(traffic, shown, started, now: started + 1)
   }
 
   player
@@ -1277,23 +1269,14 @@ fn check_signs(frame: Frame, top: Size, state: App) {
   }
 }
 
-// Presses each digit in a copy of the game. Its vehicle backs out, or is pushed off the road,
-// unless a gridlock has only just undone itself.
-fn check_digits(state: App) {
-  for place, index in state.chain().first_items(9) {
+// Presses each of the gridlock's digits, in a copy of the game.
+fn try_each_digit(state: App) {
+  is_dropped = state.gridlock.undone_at is some(undone) and state.game.ticks - undone < 5
+  for number in 1..=min(state.chain().size, 9) {
     var player = Player()
     player.state = state
-    player.press("{place + 1}")
-    if state.gridlock.undone_at is some(undone) and state.game.ticks - undone < 5 {
-      expect player.state.game.traffic == state.game.traffic
-      continue
-    }
-
-    picked = state.game.traffic.street.vehicles[index].driver
-    now = player.state.game.traffic.street.vehicles.first_where(
-      driven => driven.driver.id == picked.id
-    )
-    expect now is none or (now?.driver.is_backing == true and not picked.is_backing)
+    player.press("{number}")
+    app.check_pick(state, player.state, number, is_dropped)
   }
 }
 
@@ -1334,7 +1317,7 @@ test "through a rush of mashed keys, the cow, each vehicle and the gridlock are 
     check_counts(frame.text(), left, top, player.state)
     check_reversing(frame.text(), left, top, player.state.game.traffic.street.vehicles)
     if player.state.chain().size > longest_chain {
-      check_digits(player.state)
+      try_each_digit(player.state)
       longest_chain = player.state.chain().size
     }
   }
