@@ -1,5 +1,17 @@
+import ./game { hush }
 import ./traffic { any_closed_chain, head_on, vehicle_with_id }
 import ./vehicle { Trip }
+
+// Plays on to this tick, with no new traffic but ambulances.
+pub fn run_quietly_until(edit state: App, ticks: Int) {
+  while state.game.ticks < ticks {
+    arrived = state.game.traffic.arrived
+    hush(edit state.game)
+    state.tick()
+    due = state.game.ambulances.count(ambulance => ambulance.arrival() == state.game.ticks)
+    expect state.game.traffic.arrived == arrived + due
+  }
+}
 
 // Returns the id of each vehicle in the highlighted chain, by its number.
 pub fn numbered_ids(state: App) -> List<Int> {

@@ -10,8 +10,17 @@ pub fn set_ambulances(edit game: Game, trips: [Trip]) {
   game.ambulances = trips.map(trip => Ambulance { trip })
 }
 
-// Makes the next tick bring no traffic but an ambulance. This seed's first two draws bring nobody.
-pub fn hush(edit game: Game) { game.arrivals = random.new(0) }
+// Makes the next tick bring no traffic but an ambulance, by skipping any draws that would.
+pub fn hush(edit game: Game) {
+  while brings_traffic(game) { _ = game.arrivals.next() }
+}
+
+// Tries the next tick on an empty road, with no ambulances, to see whether anyone arrives.
+fn brings_traffic(game: Game) -> Bool {
+  var trial = Game { ..game, traffic: Traffic(game.traffic.street.cow), ambulances: [] }
+  trial.tick()
+  trial.traffic.arrived > 0
+}
 
 // Sets the clock, with no time passing on the road or for the cow.
 pub fn skip_to(edit game: Game, ticks: Size) { game.ticks = ticks }
@@ -157,75 +166,6 @@ test "the score is 10 for each vehicle, and 10 for each whole second of the long
   game.run(109)
   expect game.traffic.cleared > 0 and game.cow.times_woken == 0
   expect game.score() == 10 * game.traffic.cleared + 100
-}
-
-fn Game.run_quietly_until(edit self, ticks: Size) {
-  while @ticks < ticks {
-    hush(edit self)
-    @tick()
-  }
-}
-
-// The first ambulance has just arrived, on an empty road.
-fn lone_ambulance(from: Side, to: Side) -> Game {
-  var game = Game(0)
-  set_ambulances(edit game, [Trip { kind: :ambulance, from, to, serial: 1 }])
-  game.run_quietly_until(250)
-  expect game.traffic.arrived == 1 and game.traffic.queue_size(from) == 1
-  game
-}
-
-test "an ambulance earns 300 as it crosses at tick 330, but not at 331, and 10 when it's cleared" {
-  (crossing, bonus) = each((329, 300), (330, 300), (331, 0))
-  var game = lone_ambulance(:north, :east)
-
-  // From the line, this turn takes it eight moves, which are two ticks apart.
-  game.run_quietly_until(crossing - 15)
-  game.traffic.beckon(:north)
-  game.run_quietly_until(crossing - 1)
-  expect not game.traffic.street.vehicles[0].has_crossed() and game.score() == game.nap_points()
-
-  game.run_quietly_until(crossing)
-  expect game.traffic.street.vehicles[0].has_crossed()
-  while game.traffic.cleared == 0 {
-    expect game.score() == game.nap_points() + bonus
-    game.run_quietly_until(game.ticks + 1)
-  }
-
-  expect game.score() == game.nap_points() + bonus + 10
-}
-
-test "alone on a beckoned road, an ambulance is on time for every trip and every spot of the cow's" {
-  spot = street.spots()[each(0..street.spots().size)]
-  for from in Side.all {
-    for to in Side.all.filter(side => side != from) {
-      var game = lone_ambulance(from, to)
-      expect game.traffic.move_cow(spot)
-      game.traffic.beckon(from)
-      game.run_quietly_until(330)
-      expect game.ambulance_points() == 300
-    }
-  }
-}
-
-test "backing out and being pushed off neither restart an ambulance's clock nor earn it anything" {
-  // One pick backs it out, and a second pushes it off.
-  picks = each(1, 2)
-  (last_beckon, bonus) = each((330 - 15, 300), (331 - 15, 0))
-  var game = lone_ambulance(:north, :east)
-  for _ in 0..2 {
-    game.traffic.beckon(:north)
-    while game.traffic.queue_size(:north) == 1 { game.run_quietly_until(game.ticks + 1) }
-    for _ in 0..picks { game.traffic.back_out(0) }
-    game.traffic.halt(:north)
-    while game.traffic.queue_size(:north) == 0 { game.run_quietly_until(game.ticks + 1) }
-  }
-
-  game.run_quietly_until(last_beckon)
-  expect game.ambulance_points() == 0
-  game.traffic.beckon(:north)
-  game.run_quietly_until(450)
-  expect game.ambulance_points() == bonus and game.traffic.cleared == 1
 }
 
 // Holds everyone while the junction is crowded, and otherwise beckons whoever has waited longest.

@@ -477,13 +477,7 @@ test "the result stays up until another rush is asked for, and the best score is
   expect player.state.game.traffic == fresh.traffic
 }
 
-// Plays on with no new traffic but ambulances.
-fn Player.run_quietly_until(edit self, ticks: Int) {
-  while @state.game.ticks < ticks {
-    game.hush(edit @state.game)
-    @state.tick()
-  }
-}
+fn Player.run_quietly_until(edit self, ticks: Int) { app.run_quietly_until(edit @state, ticks) }
 
 // Reads the panel's line about the latest ambulance. It's empty if there's none.
 fn news_of(text: Str) -> Text {
