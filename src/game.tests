@@ -197,9 +197,30 @@ fn wave_ambulance_on(edit game: Game) {
   }
 }
 
+const reaction_ticks = 12
+
+// This officer watches the road and not the screen. The count starts when a chain closes, which is
+// five ticks before a player could see it, and goes on for as long as any chain is closed. So a
+// pick may be from one that isn't shown yet. That's fair for comparing two ways of waving or two
+// spots, but a player couldn't always get the same score.
+type Officer { locked_ticks: Int = 0 }
+
+// Backs a vehicle out if it's time to, and says whether it did. Call this after each tick.
+fn Officer.react(edit self, edit flow: Traffic) -> Bool {
+  chain = any_closed_chain(flow) else {
+    @locked_ticks = 0
+    return false
+  }
+
+  @locked_ticks += 1
+  if @locked_ticks <= reaction_ticks { return false }
+  flow.back_out(chain[0])
+  true
+}
+
 // Plays at about a person's speed.
 fn played(seed: Int, is_careful: Bool, heeds_ambulances: Bool = false) -> Game {
-  var game = Game(seed), locked_ticks = 0
+  var game = Game(seed), officer = Officer {}
   while not game.is_over() {
     if game.ticks % 8 == 0 {
       if is_careful {
@@ -211,9 +232,7 @@ fn played(seed: Int, is_careful: Bool, heeds_ambulances: Bool = false) -> Game {
     }
 
     game.tick()
-    chain = any_closed_chain(game.traffic)
-    locked_ticks = if chain is none { 0 } else { locked_ticks + 1 }
-    if locked_ticks > 12 and chain is some(members) { game.traffic.back_out(members[0]) }
+    _ = officer.react(edit game.traffic)
   }
 
   game
@@ -238,17 +257,12 @@ test "care pays: it beats waving everyone in, and can keep the cow asleep all th
 fn gridlocks_around(spot: Spot) -> Int {
   var gridlocks = 0
   for seed in 0..20 {
-    var source = Game(seed), flow = Traffic(spot), locked_ticks = 0
+    var source = Game(seed), flow = Traffic(spot), officer = Officer {}
     for tick in 0..rush_ticks {
       if tick % 5 == 0 { flow.arrive(source.next_trip()) }
       if tick % 8 == 0 { wave_with_care(edit flow) }
       flow.tick()
-      chain = any_closed_chain(flow)
-      locked_ticks = if chain is none { 0 } else { locked_ticks + 1 }
-      if locked_ticks > 12 and chain is some(members) {
-        flow.back_out(members[0])
-        gridlocks += 1
-      }
+      if officer.react(edit flow) { gridlocks += 1 }
     }
   }
 
