@@ -1,37 +1,38 @@
 // A Session runs the view with no terminal.
 import random
-import extra/tui { Color }
 import ./grid { Cell }
 import ./horns
+import ./signal { Signal }
 import ./street { Spot }
-import ./traffic { any_closed_chain, head_on, restore_swerves, trap }
+import ./traffic { Traffic, any_closed_chain, head_on, restore_swerves, trap }
 import ./vehicle { Kind, Trip, Vehicle }
+import ./view_tests/screen { Screen, Tile, bar, clock, honk }
 
 type Player { state: App, session: ui.Session }
 
 // Starts a game by typing `keys` at the instructions.
 fn Player.new(keys: Str = "\r") -> Player {
   var player = Player { state: App(1), session: ui.Session((80, 24)) }
-  _ = player.screen()
+  player.draw()
   player.press(keys)
   player
 }
 
-fn Player.frame(edit self) -> Frame {
+fn Player.draw(edit self) -> ignorable Frame {
   @session.render((edit provider) => with ui.View = edit provider { show(edit @state) })
 }
 
-fn Player.screen(edit self) -> Text { @frame().text() }
+fn Player.screen(edit self) -> Screen { Screen(@draw()) }
 
 fn Player.press(edit self, keys: Str) {
   @session.send_keys(keys, uses_alt: false)
-  _ = @screen()
+  @draw()
 }
 
 fn Player.run(edit self, ticks: Int) {
   for _ in 0..ticks {
     @session.advance(tick)
-    _ = @screen()
+    @draw()
   }
 }
 
@@ -87,9 +88,9 @@ test "a gridlock is announced, and its vehicles are numbered" {
   var calm = Player(), player = gridlocked_player()
   expect not calm.screen().contains("GRIDLOCK")
 
-  text = player.screen()
-  expect text.contains("GRIDLOCK") and text.contains("2→←1XXXX") and text.count("XX") == 6
-  expect text.contains("north bus waits on 2") and text.contains("west bus waits on 1")
+  screen = player.screen()
+  expect screen.contains("GRIDLOCK") and screen.contains("2→←1XXXX") and screen.count("XX") == 6
+  expect screen.contains("north bus waits on 2") and screen.contains("west bus waits on 1")
 }
 
 test "a number backs out the vehicle that shows it" {
@@ -145,14 +146,6 @@ fn Player.run_until(edit self, ticks: Int) {
   expect @state.game.ticks == ticks
 }
 
-// Says whether the screen marks a gridlock, which the board and the panel have to agree on.
-fn Player.sees_gridlock(edit self) -> Bool {
-  frame = @frame()
-  is_red = tiles_of(frame, 0, 0).any((_, tile) => tile.background == palette.red)
-  expect frame.text().contains("GRIDLOCK") == is_red
-  is_red
-}
-
 fn Player.has_closed_chain(self) -> Bool { any_closed_chain(@state.game.traffic) is not none }
 
 test "in rush 1, three chains undo themselves unseen, and a gridlock is declared at tick 520" {
@@ -161,12 +154,12 @@ test "in rush 1, three chains undo themselves unseen, and a gridlock is declared
     was_closed = player.has_closed_chain()
     player.run_until(tick)
     if player.has_closed_chain() != was_closed { changes.push(tick) }
-    expect player.sees_gridlock() == (tick == 520)
+    expect player.screen().shows_gridlock() == (tick == 520)
   }
 
   expect changes == [449, 451, 467, 471, 512, 514, 515]
-  text = player.screen()
-  expect text.contains("south scooter waits on") and text.contains("west scooter waits on")
+  screen = player.screen()
+  expect screen.contains("south scooter waits on") and screen.contains("west scooter waits on")
 }
 
 test "in rush 4, a highlight goes as soon as its chain has undone itself" {
@@ -174,7 +167,7 @@ test "in rush 4, a highlight goes as soon as its chain has undone itself" {
   for tick in 169..=178 {
     player.run_until(tick)
     expect player.has_closed_chain() == (170 <= tick <= 177)
-    expect player.sees_gridlock() == (175 <= tick <= 177)
+    expect player.screen().shows_gridlock() == (175 <= tick <= 177)
     for words in ["east scooter waits on", "west cart waits on"] {
       expect player.screen().contains(words) == (175 <= tick <= 177)
     }
@@ -186,14 +179,14 @@ test "in rush 8, the digits and Tab do nothing until the gridlock is declared" {
   player.run_until(74)
   before = player.state.game.traffic
   player.press(each("1", "2", "\t"))
-  expect player.has_closed_chain() and not player.sees_gridlock()
+  expect player.has_closed_chain() and not player.screen().shows_gridlock()
   expect player.state.game.traffic == before and player.screen().count("  GO") == 4
 
   player.run_until(75)
   expect player.screen().contains("1  south cart waits on 2")
   expect player.screen().contains("2  north bus waits on 1")
   player.press("1")
-  expect player.state.game.traffic.is_backing_into(:south) and not player.sees_gridlock()
+  expect player.state.game.traffic.is_backing_into(:south) and not player.screen().shows_gridlock()
   expect player.screen().contains("South WAIT") and player.screen().count("  GO") == 3
 }
 
@@ -205,7 +198,7 @@ test "paused time doesn't count toward declaring a gridlock" {
   player.press("\r")
   for tick in 72..=75 {
     player.run_until(tick)
-    expect player.sees_gridlock() == (tick == 75)
+    expect player.screen().shows_gridlock() == (tick == 75)
   }
 }
 
@@ -221,37 +214,15 @@ test "an approach that's kept waiting is seen to honk" {
   expect has_honked
 }
 
-// Reads an approach's yellow bar from the screen. While a driver honks, it has words instead.
-fn bar_of(text: Str, side: Side, left: Size = 0, top: Size = 0) -> Text {
-  (column, row) = match side {
-    :north => (27, 5)
-    :east => (31, 15)
-    :south => (4, 18)
-    :west => (1, 8)
-  }
-
-  sign_row(text, left + column, top + row)
-}
-
-fn sign_row(text: Str, column: Size, row: Size) -> Text {
-  // A frame's text leaves out the spaces at the end of a line.
-  line = text.lines()[row].pad_end(column + 12)
-  line.char_list()[column..].first_items(12).map(c => "{c}").join("")
-}
-
-fn bar(length: Int) -> Text { "■".repeat(length) + "·".repeat(12 - length) }
-
-const honk = " HONK HONK! "
-
 test "it's the sign of the driver's own approach that honks" {
   from = each(Side.all)
   var player = Player()
   player.state.game.traffic.arrive(Trip { kind: :bus, from, to: from.opposite() })
   while player.state.game.traffic.tick() == 0 {}
 
-  text = player.screen()
-  expect text.count("HONK HONK!") == 1
-  expect bar_of(text, from) == honk
+  screen = player.screen()
+  expect screen.count("HONK HONK!") == 1
+  expect screen.sign(from).bar == honk
 }
 
 test "in rush 37, a bus that's driving away behind a cart fills no bar and doesn't honk" {
@@ -265,7 +236,7 @@ test "in rush 37, a bus that's driving away behind a cart fills no bar and doesn
           and driven.cells[0].road() == :south
       })
 
-      expect bar_of(player.screen(), :east) == bar(0)
+      expect player.screen().sign(:east).bar == bar(0)
     }
 
     player.run(1)
@@ -280,18 +251,18 @@ fn Player.first_vehicle(self) -> Vehicle { @state.game.traffic.street.vehicles[0
 test "a bar follows a cart through the junction, and is empty once its nose is on the road out" {
   var player = Player()
   player.state.game.traffic.arrive(Trip { kind: :cart, from: :north, to: :south })
-  while bar_of(player.screen(), :north) != bar(11) { player.state.game.traffic.tick() }
+  while player.screen().sign(:north).bar != bar(11) { player.state.game.traffic.tick() }
 
   player.press("w")
   while player.first_vehicle().cells[0].road() != :south {
     length = player.first_vehicle().driver.temper.impatience * 12 / 180
-    expect length > 0 and bar_of(player.screen(), :north) == bar(length)
+    expect length > 0 and player.screen().sign(:north).bar == bar(length)
     player.state.game.traffic.tick()
   }
 
   expect player.first_vehicle().cells[1].is_in_junction()
   while not player.state.game.traffic.street.vehicles.is_empty() {
-    expect bar_of(player.screen(), :north) == bar(0) and player.state.game.traffic.cleared == 0
+    expect player.screen().sign(:north).bar == bar(0) and player.state.game.traffic.cleared == 0
     expect player.first_vehicle().cells.any(cell => cell.is_on_screen())
     player.state.game.traffic.tick()
   }
@@ -305,12 +276,12 @@ test "a bus that has reversed onto its own road still fills its bar, and honks w
   player.press("1")
   while player.first_vehicle().cells[0].road() != :north { player.state.game.traffic.tick() }
   while player.first_vehicle().driver.is_backing {
-    expect bar_of(player.screen(), :north) == bar(12)
+    expect player.screen().sign(:north).bar == bar(12)
     player.state.game.traffic.tick()
   }
 
   while player.first_vehicle().driver.rest > 0 { player.state.game.traffic.tick() }
-  expect player.state.game.traffic.tick() == 50 and bar_of(player.screen(), :north) == honk
+  expect player.state.game.traffic.tick() == 50 and player.screen().sign(:north).bar == honk
 }
 
 test "an ambulance and its dots have a look of their own, which the legend explains" {
@@ -320,7 +291,7 @@ test "an ambulance and its dots have a look of their own, which the legend expla
   player.state.game.traffic.arrive(Trip { kind: :ambulance, from: :west, to: :east })
   for _ in 0..20 { player.state.game.traffic.tick() }
   expect player.screen().count("++++>>") == 2 and player.screen().contains("* * * ")
-  check_road(tiles_of(player.frame(), 0, 0), player.state)
+  check_road(player.screen(), player.state)
 }
 
 test "the panel follows the clock, the nap and the score" {
@@ -370,13 +341,7 @@ test "in rush 2081, a siren sounds at tick 273, and the instructions warn that i
     }) == (now == 273)
   }
 
-  expect card_text(reader.screen()).contains("under one in the junction")
-}
-
-// Joins the lines of the card that's shown. One that's cut off at either side is left out.
-fn card_text(text: Str) -> Text {
-  lines = text.lines().filter_map(line => line.trim().strip_prefix("│")?.strip_suffix("│"))
-  lines.join(" ").words().list().join(" ")
+  expect reader.screen().card().contains("under one in the junction")
 }
 
 fn ticks_until_honk(kind: Kind, is_in_junction: Bool) -> Int {
@@ -387,14 +352,14 @@ fn ticks_until_honk(kind: Kind, is_in_junction: Bool) -> Int {
 
 test "what the instructions say of patience is what the drivers do" {
   var reader = Player(keys: "")
-  text = card_text(reader.screen())
-  expect text.contains("Every driver loses patience eight times as fast in the junction")
+  card = reader.screen().card()
+  expect card.contains("Every driver loses patience eight times as fast in the junction")
   for kind in Kind.all {
     in_queue = ticks_until_honk(kind, is_in_junction: false)
     expect ticks_until_honk(kind, is_in_junction: true) == in_queue.ceil_div(8)
   }
 
-  expect text.contains("siren comes after five seconds in the queue, or under one in the junction")
+  expect card.contains("siren comes after five seconds in the queue, or under one in the junction")
   expect tick * ticks_until_honk(:ambulance, is_in_junction: false) == 5s
   expect tick * ticks_until_honk(:ambulance, is_in_junction: true) < 1s
 }
@@ -416,7 +381,7 @@ test "a pause stops the clock and the signals" {
 test "the game pauses in a terminal that's too small for it" {
   var player = Player()
   player.session.resize(each((79, 24), (80, 23)))
-  _ = player.screen()  // A real terminal is redrawn as soon as it changes size.
+  player.draw()  // A real terminal is redrawn as soon as it changes size.
   player.run(10)
   expect player.screen().contains("at least 80 by 24") and player.state.game.ticks == 0
 
@@ -427,7 +392,7 @@ test "the game pauses in a terminal that's too small for it" {
 test "Enter doesn't dismiss instructions that the terminal is too small to show" {
   var player = Player(keys: "")
   player.session.resize((60, 10))
-  _ = player.screen()
+  player.draw()
   player.press("\r")
   player.run(5)
   player.session.resize((80, 24))
@@ -440,7 +405,7 @@ test "in a terminal that's too small, Q quits and no other key does anything" {
   printable = List.filled_by(95, i => "{Char(u8(32 + i))}")
   for key in printable + ["\r", "\t", "\x1b", "\x1b[A", "\x1b[B", "\x1b[C", "\x1b[D"] {
     var player = Player { state: start, session: ui.Session((79, 24)) }
-    _ = player.screen()
+    player.draw()
     player.press(key)
     expect player.state.phase == phase and player.state.gridlock == start.gridlock
     expect player.state.game.traffic == start.game.traffic
@@ -460,11 +425,11 @@ test "the result stays up until another rush is asked for, and the best score is
   expect player.state.best_score == score
   player.state.best_score = score + 10
 
-  text = player.screen()
+  screen = player.screen()
   (cleared, nap) = (player.state.game.traffic.cleared, player.state.game.cow.longest_nap)
-  expect has_words(text, "Vehicles cleared {cleared} {10 * cleared}")
-  expect has_words(text, "Longest nap {clock(nap)} {10 * (nap / 10)}")
-  expect has_words(text, "Score {score}") and has_words(text, "Best this sitting {score + 10}")
+  expect screen.has_words("Vehicles cleared {cleared} {10 * cleared}")
+  expect screen.has_words("Longest nap {clock(nap)} {10 * (nap / 10)}")
+  expect screen.has_words("Score {score}") and screen.has_words("Best this sitting {score + 10}")
 
   (key, seed) = each(("r", 1), ("\r", 2))
   player.press(key)
@@ -479,37 +444,16 @@ test "the result stays up until another rush is asked for, and the best score is
 
 fn Player.run_quietly_until(edit self, ticks: Int) { app.run_quietly_until(edit @state, ticks) }
 
-// Reads the panel's line about the latest ambulance. It's empty if there's none.
-fn news_of(text: Str) -> Text {
-  for side in Side.all {
-    (_, some(rest)) = text.cut_text("{side.name} ambulance: ") else continue
-    return "{side.name}: {rest.lines()[0].trim()}"
-  }
-
-  ""
-}
-
-// Returns the approaches whose signs are marked.
-fn marks_of(text: Str, left: Size = 0, top: Size = 0) -> List<Side> {
-  marked = Side.all.filter(side => {
-    (column, row) = [(27, 2), (31, 16), (4, 15), (1, 5)][Int(side)]
-    sign_row(text, left + column, top + row) == "++ AMBULANCE"
-  })
-
-  expect text.count("AMBULANCE") == marked.size
-  marked
-}
-
 test "an ambulance is announced at tick 200 and arrives at 250, with or without a pause" {
   var player = Player()
   player.state.restart(each(0..4))
   trip = player.state.game.ambulances[0].trip
   player.run_until(199)
-  expect news_of(player.screen()) == "" and marks_of(player.screen()) == []
+  expect player.screen().news() == "" and player.screen().marked_sides() == []
 
   player.run_until(200)
-  expect news_of(player.screen()) == "{trip.from.name}: Arrives in 5"
-  expect marks_of(player.screen()) == [trip.from]
+  expect player.screen().news() == "{trip.from.name}: Arrives in 5"
+  expect player.screen().marked_sides() == [trip.from]
   expect player.screen().count("HALT") == 4 and player.screen().count(" waiting") == 4
 
   player.run_until(220)
@@ -521,11 +465,11 @@ test "an ambulance is announced at tick 200 and arrives at 250, with or without 
 
   expect player.state.game.ticks == 220
   player.run_until(249)
-  expect news_of(player.screen()) == "{trip.from.name}: Arrives in 1"
+  expect player.screen().news() == "{trip.from.name}: Arrives in 1"
   waiting = player.state.game.traffic.queue_size(trip.from)
 
   player.run_quietly_until(250)
-  expect news_of(player.screen()) == "{trip.from.name}: Cross within 8"
+  expect player.screen().news() == "{trip.from.name}: Cross within 8"
   expect player.state.game.traffic.queue_size(trip.from) == waiting + 1
   expect player.state.game.traffic.backlog.has(trip)
 }
@@ -535,13 +479,13 @@ test "the panel says On time for three seconds, and goes on counting that ambula
   from = player.state.game.ambulances[0].trip.from
   player.run_quietly_until(251)
   while not player.first_vehicle().has_crossed() {
-    expect marks_of(player.screen()) == [from] and player.screen().contains("0 on time")
+    expect player.screen().marked_sides() == [from] and player.screen().contains("0 on time")
     player.run_quietly_until(player.state.game.ticks + 1)
   }
 
   for tick in 0..=30 {
-    expect news_of(player.screen()) == if tick < 30 { "{from.name}: On time +300" } else { "" }
-    expect marks_of(player.screen()) == [] and player.screen().contains("1 on time")
+    expect player.screen().news() == if tick < 30 { "{from.name}: On time +300" } else { "" }
+    expect player.screen().marked_sides() == [] and player.screen().contains("1 on time")
     player.run_quietly_until(player.state.game.ticks + 1)
   }
 }
@@ -575,7 +519,7 @@ test "a lone ambulance sounds its siren after 50 ticks at a halt, and the sevent
   }
 
   expect sirens == List.filled_by(7, i => (50 + 25 * i, 100 + 50 * i))
-  expect player.first_vehicle().is_at_stop_line() and news_of(player.screen()) == "north: Late"
+  expect player.first_vehicle().is_at_stop_line() and player.screen().news() == "north: Late"
 }
 
 test "a sign is marked until all its ambulances have crossed, and the panel follows the latest" {
@@ -586,11 +530,11 @@ test "a sign is marked until all its ambulances have crossed, and the panel foll
   }
 
   player.run_quietly_until(449)
-  expect news_of(player.screen()) == "north: Late"
+  expect player.screen().news() == "north: Late"
   player.run_quietly_until(450)
-  expect news_of(player.screen()) == "{second.from.name}: Arrives in 5"
+  expect player.screen().news() == "{second.from.name}: Arrives in 5"
   player.run_quietly_until(500)
-  expect news_of(player.screen()) == "{second.from.name}: Cross within 8"
+  expect player.screen().news() == "{second.from.name}: Cross within 8"
 
   player.press("wd")
   var awaited = player.state.game.ambulances.map(ambulance => ambulance.trip)
@@ -600,7 +544,7 @@ test "a sign is marked until all its ambulances have crossed, and the panel foll
       if driven.has_crossed() { awaited.retain(trip => trip != driven.driver.trip) }
     }
 
-    expect Set.of(marks_of(player.screen())) == Set.of(awaited.map(trip => trip.from))
+    expect Set.of(player.screen().marked_sides()) == Set.of(awaited.map(trip => trip.from))
   }
 
   expect awaited.is_empty()
@@ -614,21 +558,22 @@ test "the panel shows a gridlocked ambulance's seconds, and backing it out earns
   player.run_quietly_until(270)
   player.press("wa")
   player.run_quietly_until(290)
-  expect player.sees_gridlock() and player.screen().contains("2  north ambulance waits on 1")
-  expect news_of(player.screen()) == "north: Cross within 4"
-  check_road(tiles_of(player.frame(), 0, 0), player.state)
+  expect player.screen().shows_gridlock()
+    and player.screen().contains("2  north ambulance waits on 1")
+  expect player.screen().news() == "north: Cross within 4"
+  check_road(player.screen(), player.state)
 
   player.press("2")
   expect player.screen().contains("North WAIT")
   player.press(" ")
   player.run_quietly_until(330)
   expect player.state.game.traffic.queue_size(:north) == 1
-  expect news_of(player.screen()) == "north: Late" and marks_of(player.screen()) == [Side.north]
+  expect player.screen().news() == "north: Late" and player.screen().marked_sides() == [Side.north]
 
   player.press("w")
   player.run_quietly_until(400)
   expect player.state.game.traffic.cleared == 2 and player.state.game.ambulance_points() == 0
-  expect news_of(player.screen()) == "" and marks_of(player.screen()) == []
+  expect player.screen().news() == "" and player.screen().marked_sides() == []
 }
 
 // An ambulance and a bus have reversed into each other. Behind the ambulance, its lane is full, and
@@ -659,9 +604,9 @@ test "an ambulance that's pushed off keeps its mark, its deadline and its priori
   player.press("2")
   for now in 300..=330 {
     player.run_quietly_until(now)
-    text = player.screen()
-    expect text.contains(notice) == (now < 330) and marks_of(text) == [Side.north]
-    expect news_of(text)
+    screen = player.screen()
+    expect screen.contains(notice) == (now < 330) and screen.marked_sides() == [Side.north]
+    expect screen.news()
       == if now < 330 { "north: Cross within {33 - now / 10}" } else { "north: Late" }
   }
 
@@ -687,9 +632,9 @@ test "a retry brings the same ambulances, with none on time and no notice left o
   expect player.screen().contains("6 of 6") and player.screen().contains("pushed off")
 
   player.press("r")
-  text = player.screen()
-  expect player.state.game.ambulances == fresh and has_words(text, "Ambulances 0 on time")
-  expect news_of(text) == "" and marks_of(text) == [] and not text.contains("pushed off")
+  screen = player.screen()
+  expect player.state.game.ambulances == fresh and screen.has_words("Ambulances 0 on time")
+  expect screen.news() == "" and screen.marked_sides() == [] and not screen.contains("pushed off")
 }
 
 test "the result counts the ambulances that were on time, in the score and in the best score" {
@@ -715,23 +660,8 @@ test "the result counts the ambulances that were on time, in the score and in th
     "Score 5150",
     "Best this sitting 5150",
   ] {
-    expect has_words(player.screen(), "│ {words} │")
+    expect player.screen().has_words("│ {words} │")
   }
-}
-
-// Reads the word on an approach's sign.
-fn sign_of(text: Str, side: Side) -> Text {
-  (_, some(rest)) = text.cut_text(["↑ North", "→ East ", "↓ South", "← West "][Int(side)]) else {
-    panic("the {side.name} sign is missing")
-  }
-
-  "{rest.first_bytes(5).trim()}"
-}
-
-// Lists the signs clockwise from the north.
-fn Player.signs(edit self) -> Text {
-  text = @screen()
-  Side.all.map(side => sign_of(text, side)).join(" ")
 }
 
 fn Player.is_reversing(self, side: Side) -> Bool { @state.game.traffic.is_backing_into(side) }
@@ -756,7 +686,7 @@ test "in rush 8, the south goes again 20 ticks after its cart has reversed, paus
       player.press("p")
     }
 
-    expect player.signs() == if now < 132 { "GO GO WAIT GO" } else { "GO GO GO GO" }
+    expect player.screen().lamps() == if now < 132 { "GO GO WAIT GO" } else { "GO GO GO GO" }
     expect player.is_reversing(:south) == (now < 112)
     expect player.state.game.traffic.street.vehicles.any(driven => {
       driven.driver.trip.kind is :cart
@@ -780,7 +710,7 @@ test "an approach's key or Space ends a wait, and nothing happens when it would 
   for key in keys.split(',') { player.press(key) }
   for now in pressed..=160 {
     player.run_until(now)
-    expect player.signs() == signs
+    expect player.screen().lamps() == signs
   }
 }
 
@@ -802,7 +732,7 @@ test "in rush 8, a key that's up to five ticks late for a wait leaves the south 
     if now == second { player.press(key) }
     is_halted = halted_at is some(halted) and now >= halted
     south = if is_halted { "HALT" } else if now >= min(first, 132) { "GO" } else { "WAIT" }
-    expect player.signs() == "GO GO {south} GO"
+    expect player.screen().lamps() == "GO GO {south} GO"
   }
 }
 
@@ -811,7 +741,7 @@ test "Space halts an approach that has just gone by itself, and leaves it no gra
   for (now, key, south) in [(132, " ", "HALT"), (133, "s", "GO"), (134, "s", "HALT")] {
     player.run_until(now)
     player.press(key)
-    expect player.signs() == "HALT HALT {south} HALT"
+    expect player.screen().lamps() == "HALT HALT {south} HALT"
   }
 }
 
@@ -823,7 +753,7 @@ test "neither a pause nor another approach's key uses up an approach's grace" {
   player.press("p")
   player.run_until(136)
   player.press("s")
-  expect player.signs() == "HALT GO GO GO"
+  expect player.screen().lamps() == "HALT GO GO GO"
 }
 
 test "in rush 7, a bus that only reverses to make way starts no wait on its approach" {
@@ -833,7 +763,7 @@ test "in rush 7, a bus that only reverses to make way starts no wait on its appr
   player.press("1")
   for now in 209..=284 {
     player.run_until(now)
-    expect player.signs() == if now < 284 { "GO WAIT GO GO" } else { "GO GO GO GO" }
+    expect player.screen().lamps() == if now < 284 { "GO WAIT GO GO" } else { "GO GO GO GO" }
     expect player.is_reversing(:east) == (now < 264)
     has_bus_reversed = has_bus_reversed or player.is_reversing(:south)
   }
@@ -841,38 +771,27 @@ test "in rush 7, a bus that only reverses to make way starts no wait on its appr
   expect has_bus_reversed
 }
 
-// Returns the approaches whose signs show REVERSING.
-fn reversing_of(text: Str, left: Size = 0, top: Size = 0) -> List<Side> {
-  shown = Side.all.filter(side => {
-    (column, row) = [(27, 6), (31, 17), (4, 19), (1, 4)][Int(side)]
-    sign_row(text, left + column, top + row).contains("REVERSING")
-  })
-
-  expect text.count("REVERSING") == shown.size
-  shown
-}
-
 test "in rush 7, a sign shows REVERSING beside all else, for a picked cart or a bus that makes way" {
   is_halted = each(false, true)
   var player = reckless_player(7)
   player.run_until(209)
-  expect reversing_of(player.screen()) == []
+  expect player.screen().reversing_sides() == []
   player.pick("east cart")
   if is_halted { player.press(" ") }
   for now in 209..=if is_halted { 228 } else { 264 } {
     player.run_until(now)
-    text = player.screen()
-    expect reversing_of(text) == match now {
+    screen = player.screen()
+    expect screen.reversing_sides() == match now {
       209..=227 => [Side.east, Side.south].list()
       228..=263 => [Side.east].list()
       else => []
     }
 
-    expect player.signs() == if is_halted { "HALT HALT HALT HALT" } else { "GO WAIT GO GO" }
-    expect marks_of(text) == [Side.south]
-    check_counts(text, 0, 0, player.state)
-    check_bars(text, 0, 0, player.state.game.traffic.street.vehicles)
-    check_road(tiles_of(player.frame(), 0, 0), player.state)
+    expect player.screen().lamps()
+      == if is_halted { "HALT HALT HALT HALT" } else { "GO WAIT GO GO" }
+    expect screen.marked_sides() == [Side.south]
+    check_signs(screen, player.state.game.traffic)
+    check_road(screen, player.state)
   }
 }
 
@@ -905,7 +824,7 @@ test "two approaches wait at once, and each goes 20 ticks after its own vehicle 
   for now in 391..=450 {
     player.run_quietly_until(now)
     expect player.is_reversing(:west) == (now < 400) and player.is_reversing(:north) == (now < 430)
-    expect player.signs() == match now {
+    expect player.screen().lamps() == match now {
       391..=419 => "WAIT GO GO WAIT"
       420..=449 => "WAIT GO GO GO"
       else => "GO GO GO GO"
@@ -927,7 +846,7 @@ test "a second pick from the same approach starts its wait afresh" {
     player.run_quietly_until(now)
     if now == 410 { player.pick("south bus") }
     expect player.is_reversing(:south) == (now < 400 or 410 <= now < 460)
-    expect player.signs() == if now < 480 { "GO GO WAIT GO" } else { "GO GO GO GO" }
+    expect player.screen().lamps() == if now < 480 { "GO GO WAIT GO" } else { "GO GO GO GO" }
   }
 }
 
@@ -942,7 +861,7 @@ test "if the picked vehicle is pushed off, the wait runs from the pick" {
   expect player.screen().contains("The east cart was pushed off")
   for now in 500..=520 {
     player.run_quietly_until(now)
-    expect player.signs() == if now < 520 { "GO WAIT GO GO" } else { "GO GO GO GO" }
+    expect player.screen().lamps() == if now < 520 { "GO WAIT GO GO" } else { "GO GO GO GO" }
   }
 }
 
@@ -958,7 +877,7 @@ test "no wait is left over for a retry or the next rush" {
   player.press(each("r", "\r"))
   for now in 0..=100 {
     player.run_until(now)
-    expect player.signs() == "HALT HALT HALT HALT"
+    expect player.screen().lamps() == "HALT HALT HALT HALT"
   }
 }
 
@@ -971,7 +890,7 @@ test "no grace is left over for a retry or the next rush" {
 
   player.press(each("r", "\r"))
   for south in ["HALT", "GO", "HALT"] {
-    expect player.signs() == "HALT HALT {south} HALT"
+    expect player.screen().lamps() == "HALT HALT {south} HALT"
     player.press("s")
   }
 }
@@ -994,14 +913,15 @@ test "in rush 196, the digits do nothing for five ticks of play after another ch
     if now is 329 | 333 { player.press("1") }
     expect player.screen().contains("1  west bus waits on 2")
     expect player.screen().contains("2  south bus waits on 1")
-    expect player.signs() == "GO GO GO GO" and not Side.all.any(side => player.is_reversing(side))
+    expect player.screen().lamps() == "GO GO GO GO"
+      and not Side.all.any(side => player.is_reversing(side))
   }
 
   player.run_until(334)
   bus = player.state.chain()[0]
   player.pick("west bus")
   expect player.state.game.traffic.street.vehicles[bus].driver.is_backing
-  expect player.signs() == "GO GO GO WAIT"
+  expect player.screen().lamps() == "GO GO GO WAIT"
 }
 
 test "in rush 196, Tab moves the numbers as soon as another chain takes over" {
@@ -1012,7 +932,7 @@ test "in rush 196, Tab moves the numbers as soon as another chain takes over" {
 
   player.run_until(334)
   player.pick("south bus")
-  expect player.signs() == "GO GO WAIT GO"
+  expect player.screen().lamps() == "GO GO WAIT GO"
 }
 
 test "in rush 196, a pick doesn't delay the next one" {
@@ -1024,7 +944,7 @@ test "in rush 196, a pick doesn't delay the next one" {
   player.run_until(each(284, 285))
   expect player.screen().contains("2  south bus waits on 1")
   player.press("2")
-  expect player.is_reversing(:south) and player.signs() == "GO GO WAIT WAIT"
+  expect player.is_reversing(:south) and player.screen().lamps() == "GO GO WAIT WAIT"
 }
 
 test "the digits' five ticks run from when a gridlock undid itself, if the next is declared later" {
@@ -1037,7 +957,7 @@ test "the digits' five ticks run from when a gridlock undid itself, if the next 
   trap(edit player.state.game.traffic, cart, [(7, 11), (7, 10)], ahead: (7, 12), rest: 0)
   for now in 397..=404 {
     player.run_quietly_until(now)
-    expect player.sees_gridlock() == (now < 400 or now >= 402)
+    expect player.screen().shows_gridlock() == (now < 400 or now >= 402)
     if now == 399 { restore_swerves(edit player.state.game.traffic, 1) }
   }
 
@@ -1048,7 +968,7 @@ test "the digits' five ticks run from when a gridlock undid itself, if the next 
   player.run_quietly_until(405)
   expect not player.is_reversing(:west)
   player.pick("west cart")
-  expect player.is_reversing(:west) and player.signs() == "GO GO GO WAIT"
+  expect player.is_reversing(:west) and player.screen().lamps() == "GO GO GO WAIT"
 }
 
 test "the digits' delay isn't left over for a retry or the next rush" {
@@ -1072,31 +992,11 @@ test "a card is shown whole, with nothing beside it" {
   var player = gridlocked_player()
   player.state.phase = each(app.Phase.instructions, app.Phase.paused, app.Phase.over)
   player.session.resize(each((80, 24), (120, 40)))
-  lines = player.screen().lines().map(line => "{line.trim()}")
+  lines = player.screen().text.lines().map(line => "{line.trim()}")
   top = lines.find_where(line => line.starts_with("╭") and line.ends_with("╮"))
   bottom = lines.find_where(line => line.starts_with("╰") and line.ends_with("╯"))
   (some(first), some(last)) = (top, bottom) else panic("an edge is cut off, or isn't alone")
   expect lines[first + 1..last].all(line => line.starts_with("│") and line.ends_with("│"))
-}
-
-// What the two columns of a map cell show.
-data Tile { text: Text, background: Color }
-
-// Reads the road back from a screen whose map has its top left corner at this column and row.
-fn tiles_of(frame: Frame, left: Size, top: Size) -> Map<Cell, Tile> {
-  lines = frame.runs()
-  var tiles = Map<Cell, Tile>()
-  for y in 0..22 {
-    line = lines[top + y].flat_map(run => run.text.char_list().map(c => (c, run.style.background)))
-    for x in 0..22 {
-      if not Cell { x, y }.is_paved() { continue }
-      ((first, background), (second, other)) = (line[left + 2 * x], line[left + 2 * x + 1])
-      expect background == other
-      tiles[Cell { x, y }] = Tile { text: "{first}{second}", background }
-    }
-  }
-
-  tiles
 }
 
 // The front of a gridlocked vehicle has its number, and an arrow to the cell that it needs.
@@ -1127,7 +1027,8 @@ fn tile_for(driven: Vehicle, is_front: Bool, place: Size?) -> Tile {
 }
 
 // Accounts for every cell of the road, so that nothing is missing, misplaced or drawn twice.
-fn check_road(take tiles: Map<Cell, Tile>, state: App) {
+fn check_road(screen: Screen, state: App) {
+  var tiles = screen.road()
   road = state.game.traffic.street
   cow = List.filled_by(6, i => {
     cell = Cell { x: road.cow.x + i % 3, y: road.cow.y + i / 3 }
@@ -1182,21 +1083,14 @@ fn marking(cell: Cell, state: App) -> Str {
   if passing.is_empty() { "  " } else { "· " }
 }
 
-fn clock(ticks: Int) -> Text { "{ticks / 600}:{(ticks / 10 % 60).zero_pad(2)}" }
-
-// Says whether a line of the screen has these words together, however they're spaced.
-fn has_words(text: Str, words: Str) -> Bool {
-  text.lines().any(line => " {line.words().list().join(" ")} ".contains(" {words} "))
+fn check_scores(screen: Screen, rush: game.Game) {
+  expect screen.has_words("Cleared {rush.traffic.cleared}")
+    and screen.has_words("Score {rush.score()}")
+  expect screen.has_words("This nap {clock(rush.cow.nap)}")
+  expect screen.has_words("Longest nap {clock(rush.cow.longest_nap)}")
 }
 
-fn check_scores(text: Str, rush: game.Game) {
-  expect has_words(text, "Cleared {rush.traffic.cleared}")
-    and has_words(text, "Score {rush.score()}")
-  expect has_words(text, "This nap {clock(rush.cow.nap)}")
-  expect has_words(text, "Longest nap {clock(rush.cow.longest_nap)}")
-}
-
-fn check_ambulances(text: Str, left: Size, top: Size, rush: game.Game) {
+fn check_ambulances(screen: Screen, rush: game.Game) {
   var news = "", awaited = Set<Side>(), on_time = 0
   for index, ambulance in rush.ambulances {
     (arrival, now) = (250 * (index + 1), rush.ticks)
@@ -1216,51 +1110,37 @@ fn check_ambulances(text: Str, left: Size, top: Size, rush: game.Game) {
     if news != "" { news = "{ambulance.trip.from.name}: {news}" }
   }
 
-  expect news_of(text) == news and Set.of(marks_of(text, left, top)) == awaited
-  expect has_words(text, "Ambulances {on_time} on time")
+  expect screen.news() == news and Set.of(screen.marked_sides()) == awaited
+  expect screen.has_words("Ambulances {on_time} on time")
+}
+
+fn check_signs(screen: Screen, flow: Traffic) {
+  for side in Side.all {
+    sign = screen.sign(side)
+    expect sign.lamp == lamp_for(flow.signal(side))
+    expect sign.queue == "{flow.queue_size(side)} waiting"
+    expect sign.bar == bar_for(side, flow.street.vehicles)
+  }
+
+  backing = flow.street.vehicles.filter(driven => driven.driver.is_backing)
+  expect Set.of(screen.reversing_sides()) == Set.of(backing.map(driven => driven.driver.trip.from))
+}
+
+table lamp_for(shown: Signal) -> Tile {
+  :halt    => Tile { text: "HALT", background: palette.red }
+  :wait(_) => Tile { text: "WAIT", background: palette.yellow }
+  :go(_)   => Tile { text: " GO ", background: palette.green }
 }
 
 // A bar is as long as its drivers' greatest impatience, leaving out those on their road out.
-fn check_bars(text: Str, left: Size, top: Size, vehicles: [Vehicle]) {
-  for side in Side.all {
-    own = vehicles.filter(driven => driven.driver.trip.from == side)
-    lengths = own
-      .filter(driven => driven.cells.all(cell => cell.road() is none or cell.road() == side))
-      .map(driven => driven.driver.temper.impatience * 12 / horns.patience(driven.driver.trip.kind))
-    is_honking = own.any(driven => driven.driver.temper.is_honking())
-    expect bar_of(text, side, left, top)
-      == if is_honking { honk } else { bar(min(lengths.max() else 0, 12)) }
-  }
-}
+fn bar_for(side: Side, vehicles: [Vehicle]) -> Text {
+  own = vehicles.filter(driven => driven.driver.trip.from == side)
+  if own.any(driven => driven.driver.temper.is_honking()) { return honk }
 
-fn check_counts(text: Str, left: Size, top: Size, state: App) {
-  for side in Side.all {
-    (column, row) = [(27, 4), (31, 14), (4, 17), (1, 7)][Int(side)]
-    expect sign_row(text, left + column, top + row).trim()
-      == "{state.game.traffic.queue_size(side)} waiting"
-  }
-}
-
-fn check_reversing(text: Str, left: Size, top: Size, vehicles: [Vehicle]) {
-  backing = vehicles.filter(driven => driven.driver.is_backing)
-  expect Set.of(reversing_of(text, left, top))
-    == Set.of(backing.map(driven => driven.driver.trip.from))
-}
-
-// Each sign has the word and the color for its approach's signal.
-fn check_signs(frame: Frame, top: Size, state: App) {
-  (text, lines) = (frame.text(), frame.runs())
-  for side in Side.all {
-    (word, color) = match state.game.traffic.signal(side) {
-      :halt => ("HALT", palette.red)
-      :wait(_) => ("WAIT", palette.yellow)
-      :go(_) => ("GO", palette.green)
-    }
-
-    runs = lines[top + [3, 13, 16, 6][Int(side)]]
-    expect sign_of(text, side) == word
-    expect runs.any(run => run.text.trim() == word and run.style.background == color)
-  }
+  lengths = own
+    .filter(driven => driven.cells.all(cell => cell.road() is none or cell.road() == side))
+    .map(driven => driven.driver.temper.impatience * 12 / horns.patience(driven.driver.trip.kind))
+  bar(min(lengths.max() else 0, 12))
 }
 
 // Presses each of the gridlock's digits, in a copy of the game.
@@ -1274,15 +1154,15 @@ fn try_each_digit(state: App) {
   }
 }
 
-fn check_panel(text: Str, state: App) {
+fn check_panel(screen: Screen, state: App) {
   chain = state.chain()
-  expect text.contains("GRIDLOCK") == not chain.is_empty()
-  expect text.count("waits on") == min(chain.size, 4)
-  expect text.count("^__^") == 2
+  expect screen.contains("GRIDLOCK") == not chain.is_empty()
+  expect screen.count("waits on") == min(chain.size, 4)
+  expect screen.count("^__^") == 2
   for place, index in chain.first_items(4) {
     trip = state.game.traffic.street.vehicles[index].driver.trip
     next = if place + 1 == chain.size { 1 } else { place + 2 }
-    expect text.contains(" {place + 1}  {trip.from.name} {trip.kind.name} waits on {next}")
+    expect screen.contains(" {place + 1}  {trip.from.name} {trip.kind.name} waits on {next}")
   }
 }
 
@@ -1291,25 +1171,21 @@ test "through a rush of mashed keys, the cow, each vehicle and the gridlock are 
 
   // Rush 116 is played here because it brings a chain that's too long for the nine digits.
   (rush, seed, long_chain) = each((1, 0, 3), (4, 1, 3), (51, 51, 7), (116, 116, 10))
-  (left, top) = if seed == 1 { (7, 3) } else { (0, 0) }
   var player = Player(), whims = random.new(seed), longest_chain = 0
   player.state.restart(rush)
-  player.session.resize((80 + 2 * left, 24 + 2 * top))
+  player.session.resize(if seed == 1 { (94, 30) } else { (80, 24) })
   keys = ["w", "a", "s", "d", "1", "2", "9", "\t"]
   player.press("wasd")
   while player.state.game.ticks < game.rush_ticks - 1 {
     if whims.below(8) == 0 { player.press(keys[whims.below(keys.size)]) }
     player.state.tick()
 
-    frame = player.frame()
-    check_road(tiles_of(frame, left, top), player.state)
-    check_signs(frame, top, player.state)
-    check_panel(frame.text(), player.state)
-    check_scores(frame.text(), player.state.game)
-    check_ambulances(frame.text(), left, top, player.state.game)
-    check_bars(frame.text(), left, top, player.state.game.traffic.street.vehicles)
-    check_counts(frame.text(), left, top, player.state)
-    check_reversing(frame.text(), left, top, player.state.game.traffic.street.vehicles)
+    screen = player.screen()
+    check_road(screen, player.state)
+    check_signs(screen, player.state.game.traffic)
+    check_panel(screen, player.state)
+    check_scores(screen, player.state.game)
+    check_ambulances(screen, player.state.game)
     if player.state.chain().size > longest_chain {
       try_each_digit(player.state)
       longest_chain = player.state.chain().size
@@ -1328,17 +1204,12 @@ fn Player.play_by_the_clock(edit self, until: Int = 1800) {
   }
 }
 
-fn Player.expect_card(edit self, lines: [Str]) {
-  text = @screen()
-  for line in lines { expect has_words(text, "│ {line} │") }
-}
-
 test "rush 42 scores 3850 by the clock, and the same again after a capital R" {
   set_time_limit(120s)
   var player = Player()
   player.state.restart(42)
   player.play_by_the_clock()
-  player.expect_card([
+  player.screen().expect_card([
     "RUSH HOUR 42 IS OVER",
     "Vehicles cleared 268 2680",
     "Longest nap 0:57 570",
@@ -1348,10 +1219,10 @@ test "rush 42 scores 3850 by the clock, and the same again after a capital R" {
     "She'll be filing a complaint.",
   ])
 
-  first_result = card_text(player.screen())
+  first_result = player.screen().card()
   player.press("R")
   player.play_by_the_clock()
-  expect card_text(player.screen()) == first_result
+  expect player.screen().card() == first_result
 }
 
 test "rush 7 scores 5110 by the clock, which is still the best after rush 8" {
@@ -1359,7 +1230,7 @@ test "rush 7 scores 5110 by the clock, which is still the best after rush 8" {
   var player = Player()
   player.state.restart(7)
   player.play_by_the_clock()
-  player.expect_card([
+  player.screen().expect_card([
     "Vehicles cleared 289 2890",
     "Longest nap 1:42 1020",
     "Ambulances on time 4 of 6 1200",
@@ -1370,7 +1241,7 @@ test "rush 7 scores 5110 by the clock, which is still the best after rush 8" {
 
   player.press("\r")
   player.play_by_the_clock()
-  player.expect_card(["RUSH HOUR 8 IS OVER", "Score 3880", "Best this sitting 5110"])
+  player.screen().expect_card(["RUSH HOUR 8 IS OVER", "Score 3880", "Best this sitting 5110"])
 }
 
 test "in rush 6, the panel lists four of a chain of six, and a digit picks one that isn't listed" {
@@ -1382,8 +1253,8 @@ test "in rush 6, the panel lists four of a chain of six, and a digit picks one t
     ("\t", ["1 west bus", "2 north bus", "3 north bus", "4 east cart"]),
   ] {
     player.press(keys)
-    for words in listed { expect has_words(player.screen(), words) }
-    expect has_words(player.screen(), "and 2 more (Tab renumbers)")
+    for words in listed { expect player.screen().has_words(words) }
+    expect player.screen().has_words("and 2 more (Tab renumbers)")
   }
 
   sixth = player.state.chain()[5]
@@ -1399,7 +1270,8 @@ test "rush 4294967295 scores 240 with everyone halted, and rush 0 comes after it
   var player = Player()
   player.state.restart(4_294_967_295)
   player.run_until(1800)
-  player.expect_card(["RUSH HOUR 4294967295 IS OVER", "Score 240", "She was woken 41 times."])
+  player.screen()
+    .expect_card(["RUSH HOUR 4294967295 IS OVER", "Score 240", "She was woken 41 times."])
 
   player.press("\r")
   expect player.state.phase is :playing and player.state.seed == 0 and player.state.game.ticks == 0
