@@ -1,40 +1,14 @@
-// A Session runs the view with no terminal.
 import random
 import ./grid { Cell }
 import ./horns
 import ./signal { Signal }
 import ./street { Spot }
-import ./traffic { Traffic, any_closed_chain, head_on, restore_swerves, trap }
+import ./traffic { Traffic, restore_swerves, trap }
 import ./vehicle { Kind, Trip, Vehicle }
+import ./view_tests/player {
+  Player, beckoning_player, gridlocked_player, player_with_ambulances, reckless_player,
+}
 import ./view_tests/screen { Screen, Tile, bar, clock, honk }
-
-type Player { state: App, session: ui.Session }
-
-// Starts a game by typing `keys` at the instructions.
-fn Player.new(keys: Str = "\r") -> Player {
-  var player = Player { state: App(1), session: ui.Session((80, 24)) }
-  player.draw()
-  player.press(keys)
-  player
-}
-
-fn Player.draw(edit self) -> ignorable Frame {
-  @session.render((edit provider) => with ui.View = edit provider { show(edit @state) })
-}
-
-fn Player.screen(edit self) -> Screen { Screen(@draw()) }
-
-fn Player.press(edit self, keys: Str) {
-  @session.send_keys(keys, uses_alt: false)
-  @draw()
-}
-
-fn Player.run(edit self, ticks: Int) {
-  for _ in 0..ticks {
-    @session.advance(tick)
-    @draw()
-  }
-}
 
 test "an arrow or a letter beckons its own approach, and then halts it" {
   (key, sign) = each(
@@ -68,20 +42,6 @@ test "time brings traffic up to the cow" {
   player.run(100)
   expect player.state.game.ticks == 100
   expect player.screen().contains("(--)") and player.screen().count("0 waiting") < 4
-}
-
-// Lets two buses meet nose to nose, with no other traffic, and the rush's clock still at 0.
-fn gridlocked_player() -> Player {
-  var player = Player()
-  edit traffic = player.state.game.traffic
-  traffic = head_on()
-  for started in 0..100 {
-    shown = player.state.gridlock.links(traffic)
-    traffic.tick()
-    player.state.gridlock.note_tick(traffic, shown, started, now: started + 1)
-  }
-
-  player
 }
 
 test "a gridlock is announced, and its vehicles are numbered" {
@@ -132,21 +92,6 @@ test "the notice names as many vehicles as fit on its line, and counts the rest"
   expect pushed_off_notice(trips)
     == "Pushed off, and queuing again: north scooter, east scooter and 2 more"
 }
-
-// Starts this rush with every approach beckoned.
-fn reckless_player(rush: Int) -> Player {
-  var player = Player()
-  player.state.restart(rush)
-  player.press("wasd")
-  player
-}
-
-fn Player.run_until(edit self, ticks: Int) {
-  @run(ticks - @state.game.ticks)
-  expect @state.game.ticks == ticks
-}
-
-fn Player.has_closed_chain(self) -> Bool { any_closed_chain(@state.game.traffic) is not none }
 
 test "in rush 1, three chains undo themselves unseen, and a gridlock is declared at tick 520" {
   var player = reckless_player(1), changes = List<Int>()
@@ -245,8 +190,6 @@ test "in rush 37, a bus that's driving away behind a cart fills no bar and doesn
   expect player.state.game.ticks == 221 and player.state.game.cow.din == 0
   expect not player.screen().contains("HONK")
 }
-
-fn Player.first_vehicle(self) -> Vehicle { @state.game.traffic.street.vehicles[0] }
 
 test "a bar follows a cart through the junction, and is empty once its nose is on the road out" {
   var player = Player()
@@ -442,8 +385,6 @@ test "the result stays up until another rush is asked for, and the best score is
   expect player.state.game.traffic == fresh.traffic
 }
 
-fn Player.run_quietly_until(edit self, ticks: Int) { app.run_quietly_until(edit @state, ticks) }
-
 test "an ambulance is announced at tick 200 and arrives at 250, with or without a pause" {
   var player = Player()
   player.state.restart(each(0..4))
@@ -492,13 +433,6 @@ test "the panel says On time for three seconds, and goes on counting that ambula
 
 fn ambulance_trip(serial: Size, from: Side, to: Side) -> Trip {
   Trip { kind: :ambulance, from, to, serial }
-}
-
-// Starts a rush that brings just these ambulances.
-fn player_with_ambulances(trips: [Trip]) -> Player {
-  var player = Player()
-  game.set_ambulances(edit player.state.game, trips)
-  player
 }
 
 test "a lone ambulance sounds its siren after 50 ticks at a halt, and the seventh wakes the cow" {
@@ -664,8 +598,6 @@ test "the result counts the ambulances that were on time, in the score and in th
   }
 }
 
-fn Player.is_reversing(self, side: Side) -> Bool { @state.game.traffic.is_backing_into(side) }
-
 // Picks the south cart in rush 8's first gridlock, at tick 87.
 fn waiting_player() -> Player {
   var player = reckless_player(8)
@@ -793,20 +725,6 @@ test "in rush 7, a sign shows REVERSING beside all else, for a picked cart or a 
     check_signs(screen, player.state.game.traffic)
     check_road(screen, player.state)
   }
-}
-
-// Beckons every approach, on an empty road with no ambulances to come.
-fn beckoning_player(now: Size) -> Player {
-  var player = player_with_ambulances([])
-  game.skip_to(edit player.state.game, now)
-  player.press("wasd")
-  player
-}
-
-// Presses 1, which has to be this vehicle's number.
-fn Player.pick(edit self, name: Str) {
-  expect @screen().contains("1  {name} waits on 2")
-  @press("1")
 }
 
 test "two approaches wait at once, and each goes 20 ticks after its own vehicle has reversed" {
@@ -1193,15 +1111,6 @@ test "through a rush of mashed keys, the cow, each vehicle and the gridlock are 
   }
 
   expect longest_chain >= long_chain and player.state.game.cow.times_woken > 0
-}
-
-// Beckons all four approaches at tick 0, presses 1 at every 20th tick, and presses nothing else.
-fn Player.play_by_the_clock(edit self, until: Int = 1800) {
-  @press("wasd")
-  for now in 0..until {
-    if now % 20 == 0 { @press("1") }
-    @run_until(now + 1)
-  }
 }
 
 test "rush 42 scores 3850 by the clock, and the same again after a capital R" {
