@@ -1,14 +1,12 @@
-import random
-import ./grid { Cell }
 import ./horns
-import ./signal { Signal }
 import ./street { Spot }
-import ./traffic { Traffic, restore_swerves, trap }
-import ./vehicle { Kind, Trip, Vehicle }
+import ./traffic { restore_swerves, trap }
+import ./vehicle { Kind }
+import ./view_tests/model { check_road, check_signs }
 import ./view_tests/player {
   Player, beckoning_player, gridlocked_player, player_with_ambulances, reckless_player,
 }
-import ./view_tests/screen { Screen, Tile, bar, clock, honk }
+import ./view_tests/screen { bar, clock, honk }
 
 test "an arrow or a letter beckons its own approach, and then halts it" {
   (key, sign) = each(
@@ -915,202 +913,6 @@ test "a card is shown whole, with nothing beside it" {
   bottom = lines.find_where(line => line.starts_with("╰") and line.ends_with("╯"))
   (some(first), some(last)) = (top, bottom) else panic("an edge is cut off, or isn't alone")
   expect lines[first + 1..last].all(line => line.starts_with("│") and line.ends_with("│"))
-}
-
-// The front of a gridlocked vehicle has its number, and an arrow to the cell that it needs.
-fn numbered(driven: Vehicle, number: Int) -> Text {
-  (front, next) = (driven.cells[0], driven.driver.route[0])
-  digit = if number <= 9 { "{number}" } else { "+" }
-  if next.x < front.x { return "←{digit}" }
-  if next.x > front.x { return "{digit}→" }
-  if next.y < front.y { "{digit}↑" } else { "{digit}↓" }
-}
-
-// Returns how a vehicle's cell should look. `place` is its place in the gridlock, if it has one.
-fn tile_for(driven: Vehicle, is_front: Bool, place: Size?) -> Tile {
-  kind = driven.driver.trip.kind
-  if place is some(n) {
-    body = if kind is :ambulance { "++" } else { "XX" }
-    return Tile {
-      text: if is_front { numbered(driven, n + 1) } else { body },
-      background: palette.red,
-    }
-  }
-
-  paint = board.paintwork(kind).background
-  if not is_front { return Tile { text: board.body(kind), background: paint } }
-  if driven.driver.is_backing { return Tile { text: "!!", background: palette.white } }
-  background = if driven.driver.temper.is_honking() { palette.yellow } else { paint }
-  Tile { text: board.nose(kind, driven.heading()), background }
-}
-
-// Accounts for every cell of the road, so that nothing is missing, misplaced or drawn twice.
-fn check_road(screen: Screen, state: App) {
-  var tiles = screen.road()
-  road = state.game.traffic.street
-  cow = List.filled_by(6, i => {
-    cell = Cell { x: road.cow.x + i % 3, y: road.cow.y + i / 3 }
-    tiles.swap_remove(cell) else panic("the cow is on the road")
-  })
-
-  expect cow.all(tile => tile.background == palette.white)
-  expect cow[0].text + cow[1].text == "^__^"
-  expect cow[3].text + cow[4].text == "({board.eyes(state.game.cow.mood())})"
-
-  chain = state.chain()
-  for index, driven in road.vehicles {
-    for i, cell in driven.cells {
-      if not cell.is_on_screen() { continue }
-      expect tiles.swap_remove(cell) == tile_for(driven, is_front: i == 0, chain.find(index))
-    }
-  }
-
-  // The rest has only markings.
-  for cell, tile in tiles {
-    expect tile.background == palette.asphalt
-    if cell.is_in_junction() {
-      expect tile.text == marking(cell, state)
-    } else {
-      expect ["  ", "▔▔", " ▕", "▁▁", "▏ "].any(line => tile.text == line)
-    }
-  }
-}
-
-// An empty cell of the junction shows a halt's bar, or else the outline of the cow's next spot, or
-// else a dot if it's on the route of someone who has reached their stop line. An ambulance's dot
-// hides any other.
-fn marking(cell: Cell, state: App) -> Str {
-  flow = state.game.traffic
-  (side, bar) = match (cell.x, cell.y) {
-    (11 | 12, 7) => (Side.north, "▔▔")
-    (14, 11 | 12) => (Side.east, " ▕")
-    (9 | 10, 14) => (Side.south, "▁▁")
-    (7, 9 | 10) => (Side.west, "▏ ")
-    else => (Side.north, "")
-  }
-
-  if bar != "" and not flow.is_beckoned(side) { return bar }
-  if state.game.cow.target is some(spot) and spot.covers(cell) {
-    return [["┌ ", "  ", " ┐"], ["└ ", "  ", " ┘"]][cell.y - spot.y][cell.x - spot.x]
-  }
-
-  passing = flow.street.vehicles.filter(
-    driven => (driven.is_at_stop_line() or not driven.is_queued()) and driven.driver.route.has(cell)
-  )
-  if passing.any(driven => driven.driver.trip.kind is :ambulance) { return "* " }
-  if passing.is_empty() { "  " } else { "· " }
-}
-
-fn check_scores(screen: Screen, rush: game.Game) {
-  expect screen.has_words("Cleared {rush.traffic.cleared}")
-    and screen.has_words("Score {rush.score()}")
-  expect screen.has_words("This nap {clock(rush.cow.nap)}")
-  expect screen.has_words("Longest nap {clock(rush.cow.longest_nap)}")
-}
-
-fn check_ambulances(screen: Screen, rush: game.Game) {
-  var news = "", awaited = Set<Side>(), on_time = 0
-  for index, ambulance in rush.ambulances {
-    (arrival, now) = (250 * (index + 1), rush.ticks)
-    if now < arrival - 50 { break }
-    if ambulance.crossed_at is some(crossed) {
-      if crossed <= arrival + 80 { on_time += 1 }
-      news = if crossed <= arrival + 80 and now - crossed < 30 { "On time +300" } else { "" }
-    } else {
-      awaited.add(ambulance.trip.from)
-      news = match now - arrival {
-        -50..=-1 => "Arrives in {(arrival - now + 9) / 10}"
-        0..=79 => "Cross within {8 - (now - arrival) / 10}"
-        else => "Late"
-      }
-    }
-
-    if news != "" { news = "{ambulance.trip.from.name}: {news}" }
-  }
-
-  expect screen.news() == news and Set.of(screen.marked_sides()) == awaited
-  expect screen.has_words("Ambulances {on_time} on time")
-}
-
-fn check_signs(screen: Screen, flow: Traffic) {
-  for side in Side.all {
-    sign = screen.sign(side)
-    expect sign.lamp == lamp_for(flow.signal(side))
-    expect sign.queue == "{flow.queue_size(side)} waiting"
-    expect sign.bar == bar_for(side, flow.street.vehicles)
-  }
-
-  backing = flow.street.vehicles.filter(driven => driven.driver.is_backing)
-  expect Set.of(screen.reversing_sides()) == Set.of(backing.map(driven => driven.driver.trip.from))
-}
-
-table lamp_for(shown: Signal) -> Tile {
-  :halt    => Tile { text: "HALT", background: palette.red }
-  :wait(_) => Tile { text: "WAIT", background: palette.yellow }
-  :go(_)   => Tile { text: " GO ", background: palette.green }
-}
-
-// A bar is as long as its drivers' greatest impatience, leaving out those on their road out.
-fn bar_for(side: Side, vehicles: [Vehicle]) -> Text {
-  own = vehicles.filter(driven => driven.driver.trip.from == side)
-  if own.any(driven => driven.driver.temper.is_honking()) { return honk }
-
-  lengths = own
-    .filter(driven => driven.cells.all(cell => cell.road() is none or cell.road() == side))
-    .map(driven => driven.driver.temper.impatience * 12 / horns.patience(driven.driver.trip.kind))
-  bar(min(lengths.max() else 0, 12))
-}
-
-// Presses each of the gridlock's digits, in a copy of the game.
-fn try_each_digit(state: App) {
-  is_dropped = state.gridlock.undone_at is some(undone) and state.game.ticks - undone < 5
-  for number in 1..=min(state.chain().size, 9) {
-    var player = Player()
-    player.state = state
-    player.press("{number}")
-    app.check_pick(state, player.state, number, is_dropped)
-  }
-}
-
-fn check_panel(screen: Screen, state: App) {
-  chain = state.chain()
-  expect screen.contains("GRIDLOCK") == not chain.is_empty()
-  expect screen.count("waits on") == min(chain.size, 4)
-  expect screen.count("^__^") == 2
-  for place, index in chain.first_items(4) {
-    trip = state.game.traffic.street.vehicles[index].driver.trip
-    next = if place + 1 == chain.size { 1 } else { place + 2 }
-    expect screen.contains(" {place + 1}  {trip.from.name} {trip.kind.name} waits on {next}")
-  }
-}
-
-test "through a rush of mashed keys, the cow, each vehicle and the gridlock are drawn where they are" {
-  set_time_limit(120s)
-
-  // Rush 116 is played here because it brings a chain that's too long for the nine digits.
-  (rush, seed, long_chain) = each((1, 0, 3), (4, 1, 3), (51, 51, 7), (116, 116, 10))
-  var player = Player(), whims = random.new(seed), longest_chain = 0
-  player.state.restart(rush)
-  player.session.resize(if seed == 1 { (94, 30) } else { (80, 24) })
-  keys = ["w", "a", "s", "d", "1", "2", "9", "\t"]
-  player.press("wasd")
-  while player.state.game.ticks < game.rush_ticks - 1 {
-    if whims.below(8) == 0 { player.press(keys[whims.below(keys.size)]) }
-    player.state.tick()
-
-    screen = player.screen()
-    check_road(screen, player.state)
-    check_signs(screen, player.state.game.traffic)
-    check_panel(screen, player.state)
-    check_scores(screen, player.state.game)
-    check_ambulances(screen, player.state.game)
-    if player.state.chain().size > longest_chain {
-      try_each_digit(player.state)
-      longest_chain = player.state.chain().size
-    }
-  }
-
-  expect longest_chain >= long_chain and player.state.game.cow.times_woken > 0
 }
 
 test "rush 42 scores 3850 by the clock, and the same again after a capital R" {
