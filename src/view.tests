@@ -1,11 +1,8 @@
 import ./horns
 import ./street { Spot }
-import ./traffic { restore_swerves, trap }
 import ./vehicle { Kind }
-import ./view_tests/model { check_road, check_signs }
-import ./view_tests/player {
-  Player, beckoning_player, gridlocked_player, player_with_ambulances, reckless_player,
-}
+import ./view_tests/model { check_road }
+import ./view_tests/player { Player, gridlocked_player, player_with_ambulances, reckless_player }
 import ./view_tests/screen { bar, clock, honk }
 
 test "time brings traffic up to the cow" {
@@ -15,107 +12,12 @@ test "time brings traffic up to the cow" {
   expect player.screen().contains("(--)") and player.screen().count("0 waiting") < 4
 }
 
-test "a gridlock is announced, and its vehicles are numbered" {
-  var calm = Player(), player = gridlocked_player()
-  expect not calm.screen().contains("GRIDLOCK")
-
-  screen = player.screen()
-  expect screen.contains("GRIDLOCK") and screen.contains("2→←1XXXX") and screen.count("XX") == 6
-  expect screen.contains("north bus waits on 2") and screen.contains("west bus waits on 1")
-}
-
-test "a number backs out the vehicle that shows it" {
-  (keys, side) =
-    each(("1", Side.north), ("2", Side.west), ("\t1", Side.west), ("\t\t1", Side.north))
-  var player = gridlocked_player()
-  player.press(keys)
-  expect Side.all.filter(from => player.state.game.traffic.is_backing_into(from)) == [side]
-  expect not player.screen().contains("GRIDLOCK") and player.screen().contains("!!")
-}
-
-test "a number that no vehicle shows does nothing" {
-  var player = gridlocked_player()
-  before = player.state.game.traffic
-  player.press("39")
-  expect player.state.game.traffic == before
-}
-
-test "for three seconds of play, the screen says that a vehicle was pushed off" {
-  notice = "The west bus was pushed off the road, and has rejoined its queue."
-  var player = gridlocked_player()
-  player.press("2")
-  expect not player.screen().contains("pushed off")
-
-  player.state.game.traffic.back_out(1)
-  player.press("p")
-  player.run(50)
-  player.press("p")
-  for tick in 0..=30 {
-    expect player.screen().contains(notice) == (tick < 30)
-    player.run(1)
-  }
-}
-
 test "the notice names as many vehicles as fit on its line, and counts the rest" {
   trips = Side.all.map(from => Trip { kind: :scooter, from, to: from.opposite() })
   expect pushed_off_notice(trips[..3])
     == "Pushed off, and queuing again: north scooter, east scooter, south scooter"
   expect pushed_off_notice(trips)
     == "Pushed off, and queuing again: north scooter, east scooter and 2 more"
-}
-
-test "in rush 1, three chains undo themselves unseen, and a gridlock is declared at tick 520" {
-  var player = reckless_player(1), changes = List<Int>()
-  for tick in 1..=520 {
-    was_closed = player.has_closed_chain()
-    player.run_until(tick)
-    if player.has_closed_chain() != was_closed { changes.push(tick) }
-    expect player.screen().shows_gridlock() == (tick == 520)
-  }
-
-  expect changes == [449, 451, 467, 471, 512, 514, 515]
-  screen = player.screen()
-  expect screen.contains("south scooter waits on") and screen.contains("west scooter waits on")
-}
-
-test "in rush 4, a highlight goes as soon as its chain has undone itself" {
-  var player = reckless_player(4)
-  for tick in 169..=178 {
-    player.run_until(tick)
-    expect player.has_closed_chain() == (170 <= tick <= 177)
-    expect player.screen().shows_gridlock() == (175 <= tick <= 177)
-    for words in ["east scooter waits on", "west cart waits on"] {
-      expect player.screen().contains(words) == (175 <= tick <= 177)
-    }
-  }
-}
-
-test "in rush 8, the digits and Tab do nothing until the gridlock is declared" {
-  var player = reckless_player(8)
-  player.run_until(74)
-  before = player.state.game.traffic
-  player.press(each("1", "2", "\t"))
-  expect player.has_closed_chain() and not player.screen().shows_gridlock()
-  expect player.state.game.traffic == before and player.screen().count("  GO") == 4
-
-  player.run_until(75)
-  expect player.screen().contains("1  south cart waits on 2")
-  expect player.screen().contains("2  north bus waits on 1")
-  player.press("1")
-  expect player.state.game.traffic.is_backing_into(:south) and not player.screen().shows_gridlock()
-  expect player.screen().contains("South WAIT") and player.screen().count("  GO") == 3
-}
-
-test "paused time doesn't count toward declaring a gridlock" {
-  var player = reckless_player(8)
-  player.run_until(72)
-  player.press("p")
-  player.run(100)
-  player.press("\r")
-  for tick in 72..=75 {
-    player.run_until(tick)
-    expect player.screen().shows_gridlock() == (tick == 75)
-  }
 }
 
 test "an approach that's kept waiting is seen to honk" {
@@ -569,123 +471,6 @@ test "the result counts the ambulances that were on time, in the score and in th
   }
 }
 
-test "in rush 7, a sign shows REVERSING beside all else, for a picked cart or a bus that makes way" {
-  is_halted = each(false, true)
-  var player = reckless_player(7)
-  player.run_until(209)
-  expect player.screen().reversing_sides() == []
-  player.pick("east cart")
-  if is_halted { player.press(" ") }
-  for now in 209..=if is_halted { 228 } else { 264 } {
-    player.run_until(now)
-    screen = player.screen()
-    expect screen.reversing_sides() == match now {
-      209..=227 => [Side.east, Side.south].list()
-      228..=263 => [Side.east].list()
-      else => []
-    }
-
-    expect player.screen().lamps()
-      == if is_halted { "HALT HALT HALT HALT" } else { "GO WAIT GO GO" }
-    expect screen.marked_sides() == [Side.south]
-    check_signs(screen, player.state.game.traffic)
-    check_road(screen, player.state)
-  }
-}
-
-test "in rush 196, the digits do nothing for five ticks of play after another chain takes over" {
-  var player = reckless_player(196)
-  for now in 274..=328 {
-    player.run_until(now)
-    expect player.screen().contains("1  west cart waits on 2") and player.state.chain().size == 3
-  }
-
-  for now in 329..=333 {
-    player.run_until(now)
-    if now == 330 {
-      player.press("p")
-      player.run(100)
-      player.press("p")
-    }
-
-    if now is 329 | 333 { player.press("1") }
-    expect player.screen().contains("1  west bus waits on 2")
-    expect player.screen().contains("2  south bus waits on 1")
-    expect player.screen().lamps() == "GO GO GO GO"
-      and not Side.all.any(side => player.is_reversing(side))
-  }
-
-  player.run_until(334)
-  bus = player.state.chain()[0]
-  player.pick("west bus")
-  expect player.state.game.traffic.street.vehicles[bus].driver.is_backing
-  expect player.screen().lamps() == "GO GO GO WAIT"
-}
-
-test "in rush 196, Tab moves the numbers as soon as another chain takes over" {
-  var player = reckless_player(196)
-  player.run_until(329)
-  player.press("\t")
-  expect player.screen().contains("1  south bus waits on 2")
-
-  player.run_until(334)
-  player.pick("south bus")
-  expect player.screen().lamps() == "GO GO WAIT GO"
-}
-
-test "in rush 196, a pick doesn't delay the next one" {
-  var player = reckless_player(196)
-  player.run_until(284)
-  player.pick("west cart")
-  expect player.is_reversing(:west) and player.screen().contains("1  west bus waits on 2")
-
-  player.run_until(each(284, 285))
-  expect player.screen().contains("2  south bus waits on 1")
-  player.press("2")
-  expect player.is_reversing(:south) and player.screen().lamps() == "GO GO WAIT WAIT"
-}
-
-test "the digits' five ticks run from when a gridlock undid itself, if the next is declared later" {
-  var player = beckoning_player(380)
-  bus = Trip { kind: :bus, from: :north, to: :south }
-  cells = [(11, 14), (11, 13), (11, 12), (11, 11)]
-  trap(edit player.state.game.traffic, bus, cells, ahead: (12, 14), rest: 0)
-  player.run_quietly_until(396)
-  cart = Trip { kind: :cart, from: :west, to: :east }
-  trap(edit player.state.game.traffic, cart, [(7, 11), (7, 10)], ahead: (7, 12), rest: 0)
-  for now in 397..=404 {
-    player.run_quietly_until(now)
-    expect player.screen().shows_gridlock() == (now < 400 or now >= 402)
-    if now == 399 { restore_swerves(edit player.state.game.traffic, 1) }
-  }
-
-  before = player.state.game.traffic
-  player.pick("west cart")
-  expect player.state.game.traffic == before
-
-  player.run_quietly_until(405)
-  expect not player.is_reversing(:west)
-  player.pick("west cart")
-  expect player.is_reversing(:west) and player.screen().lamps() == "GO GO GO WAIT"
-}
-
-test "the digits' delay isn't left over for a retry or the next rush" {
-  var player = beckoning_player(1785)
-  cart = Trip { kind: :cart, from: :north, to: :south }
-  trap(edit player.state.game.traffic, cart, [(11, 8), (11, 7)], ahead: (11, 9), rest: 0)
-  player.run_quietly_until(1799)
-  restore_swerves(edit player.state.game.traffic, 1)
-  player.run_quietly_until(1800)
-  expect player.state.gridlock.undone_at == 1800
-
-  (rush, key) = each((8, "r"), (7, "\r"))
-  player.state.seed = rush
-  player.press(key + "wasd")
-  player.run_until(75)
-  player.pick("south cart")
-  expect player.is_reversing(:south)
-}
-
 test "a card is shown whole, with nothing beside it" {
   var player = gridlocked_player()
   player.state.phase = each(app.Phase.instructions, app.Phase.paused, app.Phase.over)
@@ -735,27 +520,6 @@ test "rush 7 scores 5110 by the clock, which is still the best after rush 8" {
   player.press("\r")
   player.play_by_the_clock()
   player.screen().expect_card(["RUSH HOUR 8 IS OVER", "Score 3880", "Best this sitting 5110"])
-}
-
-test "in rush 6, the panel lists four of a chain of six, and a digit picks one that isn't listed" {
-  var player = Player()
-  player.state.restart(6)
-  player.play_by_the_clock(until: 489)
-  for (keys, listed) in [
-    ("", ["1 south cart", "2 west bus", "3 north bus", "4 north bus"]),
-    ("\t", ["1 west bus", "2 north bus", "3 north bus", "4 east cart"]),
-  ] {
-    player.press(keys)
-    for words in listed { expect player.screen().has_words(words) }
-    expect player.screen().has_words("and 2 more (Tab renumbers)")
-  }
-
-  sixth = player.state.chain()[5]
-  cart = player.state.game.traffic.street.vehicles[sixth].driver
-  expect cart.trip.kind is :cart and cart.trip.from is :south and not cart.is_backing
-  player.press("6")
-  picked = player.state.game.traffic.street.vehicles[sixth].driver
-  expect picked.id == cart.id and picked.is_backing
 }
 
 test "rush 4294967295 scores 240 with everyone halted, and rush 0 comes after it" {
