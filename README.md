@@ -63,7 +63,7 @@ These play whole rush hours with a careless officer, and check each tick against
 - src/rules.tests checks each move, that vehicles keep to their dots, each vehicle that's cleared, the chain's numbers, and each ambulance's arrival, priority and bonus. It notes when each whole chain closed, and checks after every tick and key that one is highlighted just when one has lasted half a second. It tries a digit at each tick that shows a gridlock. It also checks that the junction can be emptied within a minute, with the cow still or free to move.
 - src/noise.tests works out who has crossed, who should honk, what the cow should hear and when she should wake, and checks that she lies down somewhere else.
 - src/signal.tests works out when each approach should be halted, waiting or going, and checks after every tick and key, including keys that come just after a wait.
-- src/view.tests reads each cell of the road back from the screen, with the yellow bars, the signs' words, colors, counts, marks and REVERSING, and the panel's scores, countdown and list of the chain.
+- src/view_tests/whole_rush.tests reads each cell of the road back from the screen, with the yellow bars, the signs' words, colors, counts, marks and REVERSING, and the panel's scores, countdown and list of the chain.
 
 Other tests cover the routes, swerving and reversing, how the traffic builds and which approach is busiest, her choice of a worse spot, that ambulances change no other arrival, the pushed-off notice, the keys, Esc with another key straight after it, what the instructions say of patience, the pause and the result. They also check that careful play which heeds the ambulances beats waving everyone in, and that each spot she moves to brings a careful officer more gridlocks than her first. That each later move is worse than the last is only checked by her own count.
 
