@@ -52,4 +52,4 @@ These are the ones that neither SPEC.md nor README.md gives. A tick is a tenth o
 - REVERSING has a row of its own on each sign, so it hides no road and nothing else that the sign says. A card hides the whole of the rows that it's on.
 - Paused time counts toward nothing. The game pauses in a terminal that's too small, and takes no key there but Q.
 - Esc acts, and then the next key, however close they are. So Alt with a letter counts as Esc and that letter. But three or more quick keys that spell one of the terminal's own codes, as Esc [ A does, are read as that code.
-- At the result, Enter starts the rush hour with the next number, and R repeats this one. The best score lasts until the program ends, and nothing is saved.
+- Rush 0 comes after rush 4294967295. The best score lasts until the program ends, and nothing is saved.

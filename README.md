@@ -1,85 +1,131 @@
 # Let the Cow Sleep
 
-A terminal game. A cow is dozing in a junction, and you're the traffic officer. Wave scooters, carts and buses around her through a three-minute rush hour. Drivers who wait too long honk, and enough noise sends her somewhere worse. You score 10 for each vehicle cleared, 10 for each second of her longest nap, and 300 for each ambulance that's on time.
+This is a game for the terminal. A cow is dozing in a junction, and you're the traffic officer. Wave scooters, carts and buses around her through a three-minute rush hour. Drivers who wait too long honk, and enough noise sends her somewhere worse. You score 10 for each vehicle cleared, 10 for each second of her longest nap, and 300 for each ambulance that's on time.
+
+## Build it and try it
+You need the Stet toolchain, and a terminal of at least 80 columns by 24 rows. Run these commands in this folder:
 
     stet build
-    tmp/main              # plays a random rush hour
-    tmp/main --seed 42    # plays rush hour 42, which always brings the same traffic
+    tmp/main --seed 8
 
-It needs a terminal of at least 80 by 24.
+That plays rush hour 8, which always brings the same traffic. A rush's number can be from 0 to 4294967295, and without `--seed` the game picks one at random.
 
+Press Enter to start, and then straight away press W, A, S and D to beckon all four approaches. Eight seconds into the rush, a cart and a bus are stuck nose to nose:
+
+       &%&                ▏            ▼▼▼▼▼▼     LET THE COW SLEEP
+      %&&%&                             CHAI            z Z
+        ┃      &%&        ##                         ^__^  _________
+              %&&%&       \/   ↑ North  GO           (--)\/  @@   @ \
+                ┃         []   2 waiting             (__)\___@_______)~
+                          []   ■■■■■·······       Fast asleep.
+     ← West   GO          []\/                    Noise        ····················
+     2 waiting            \/·
+     ············         XX·                     Time left    2:52
+                    ^__^z XX·                     Cleared      0
+    =>##=>  ▁▁  ▁▁  (--)@)XX· · ·                 This nap     0:08
+                  \/· · 1→←2·     ▔▔  ▔▔  ▔▔  ▔▔  Longest nap  0:08
+                  · · · XX· ·                     Ambulances   0 on time
+                  ·   o>· · \/     → East   GO    Score        80
+                  · · <o· · ·      0 waiting
+                         ▕         ············    GRIDLOCK!
+        ↓ South  GO                               Press a number to back one out.
+        0 waiting        ▕                         1  south cart waits on 2
+        ■■■·········                      &%&      2  north bus waits on 1
+                         ▕        &%&    %&&%&
+      ▼▼▼▼▼▼▼▼▼                  %&&%&     ┃
+       MANGOES           ▕         ┃
+
+Press 1 to back the cart out. The south's sign says WAIT, and the cart reverses toward its stop line. Press Q twice when you want to quit.
+
+## How to play
 | Key | What it does |
 |-|-|
+| Enter | Starts the rush hour, once you've read the instructions |
 | ↑ → ↓ ← or W D S A | Beckons the approach on that side, or halts it if it says GO (but see WAIT) |
 | Space | Halts every approach, even one that says WAIT |
-| 1 to 9 | Backs out the vehicle with that number in a gridlock, and makes its approach WAIT |
-| Tab | Moves the numbers along the chain, for one that's longer than nine |
-| P, Esc or Q | Pauses. Then Enter, P or Esc resumes, and Q quits |
+| 1 to 9 | Backs out the vehicle with that number in a gridlock |
+| Tab | Moves the numbers along the gridlock, which helps if it has more than nine vehicles |
+| P, Esc or Q | Pauses. Then Enter, P or Esc resumes |
+| Enter, at the result | Starts the rush hour with the next number |
+| R, at the result | Plays the same rush hour again |
+| Q, at the instructions, a pause or the result | Quits |
 
-Dots show where each driver means to go, and the yellow bars show who's about to honk. Scooters dart through gaps, carts keep left the long way round, and buses swing wide. A gridlock turns red once it has lasted half a second, and a driver who has crossed is content. It pays to keep the junction down to two or three carts and buses at a time.
+Dots show where each driver means to go, and the yellow bars show who's about to honk. Scooters dart through gaps, carts keep left the long way round, and buses swing wide. A driver who has crossed the junction is content, and won't honk. It pays to keep the junction down to two or three carts and buses at a time.
+
+### Gridlocks
+A gridlock is a closed chain of vehicles, each blocked by the next, that has lasted half a second. Its vehicles turn red and get numbers, so that you can pick one to back out.
 
 If the gridlock that's shown undoes itself, the digits do nothing for half a second of play, so that one which was meant for it can't back a vehicle out of the next. Your own pick brings no such delay.
 
-## WAIT
+### WAIT
 Backing a vehicle out stops its approach, whose sign says WAIT in yellow. It goes again by itself once none of its vehicles has been reversing for two seconds, and its key beckons it sooner. Those two seconds start afresh if another of its vehicles is picked or has to reverse.
 
 For half a second of play after an approach goes by itself, the first press of its key leaves it at GO, in case you meant to end the WAIT. A second press halts it, and Space halts it at once. A GO that came from your own key has no such grace.
 
 Your own halts last until you end them. An approach that says HALT stays that way when one of its vehicles is picked, and Space turns a WAIT into a HALT.
 
-## REVERSING
+### REVERSING
 A sign also shows REVERSING while any of its approach's vehicles is reversing, whether you picked it or it's only making way. Its queue stands until the reversing ends, even if the sign says GO, so there's no need to press its key again. GO, WAIT and HALT mean what they always do.
 
-## Ambulances
+### Ambulances
 A rush brings six ambulances (`++++>>`, with `*` for dots), one every 25 seconds. Five seconds before each arrives, its approach's sign is marked and the panel starts counting down. Get its nose out of the junction within eight seconds of its arrival, and it earns 300. A late one costs nothing, and either is worth the usual 10 once it's cleared.
 
 An ambulance joins the inner lane ahead of those who are waiting for room, but jumps nobody who's on the road, so get that lane moving before it comes. It obeys halts and gets gridlocked like anyone else, and backing it out doesn't restart its clock. Every driver loses patience eight times as fast in the junction, so an ambulance's siren comes after five seconds in the queue, or under one in the junction. It's twice as loud as a bus.
 
 ## What's proved
-These are numbered as the rules in NOTES.md are. A tick is a tenth of a second of play.
+`stet prove --thorough` proves the following of the game's logic, for every rush and every way of playing. The game moves in ticks, ten to the second.
 
-For all of them, what the screen shows, which key does what, and that a pause stops the ticks are only tested. Halts and waits (3, 10, 11 and 14) are proved for the traffic's own steps, such as moving the vehicles or backing one out. That no other part of the game beckons an approach for you is only tested.
+- **Nothing collides.** No vehicle is ever on the cow or on another vehicle, and no route goes through her.
+- **No vehicle vanishes.** As many have arrived as are waiting for room, on the road or cleared.
+- **Stop lines hold.** Nobody crosses the line of an approach that's at HALT or WAIT. Neither moving the traffic nor backing a vehicle out ends a HALT.
+- **A gridlock is real, and none is missed.** The game counts the ticks for which each vehicle has been blocked by the same other one. It declares a gridlock exactly when some closed chain has a count of five or more for every vehicle, and what it declares is such a chain.
+- **A digit picks the vehicle that has its number.** It changes nothing if no vehicle has that number, or in the five ticks after a gridlock undoes itself. A pick starts no such delay.
+- **You can always make progress.** Suppose that you halt every approach, and the cow stays asleep. Until the junction is empty, every pick brings that nearer, and so does every tick in which no chain is closed. No tick sets you back. If a tick gains nothing, every closed chain is a tick nearer to being declared a gridlock, and no delay of the digits starts.
+- **A WAIT ends on time.** Backing a vehicle out starts a WAIT on its own approach, unless that's halted, and changes no other signal. Left alone, the WAIT turns to GO after exactly 20 ticks in a row in which none of that approach's vehicles reverses.
+- **A late key is forgiven.** An approach that goes by itself has five ticks of grace. Waving at an approach halts it only if it's at GO with no grace left. Otherwise it leaves the approach at GO, and ends any grace.
+- **Only impatient drivers are heard.** Each horn comes from a driver who's on the screen, is standing still, has run out of patience and hasn't crossed. An approach's bar measures the most impatient of its drivers who haven't crossed.
+- **Only noise wakes the cow.** She hears just the horns that were sounded, and wakes exactly when the noise reaches her limit. She sleeps again only on the spot that she picked.
+- **Ambulances keep to their plan.** Six are planned, 25 seconds apart, and the plan never changes. Each arrives at its planned time and on its planned trip, and no other comes. The countdowns run to its arrival and to its deadline.
+- **The score adds up.** It has 10 for each vehicle that's counted as cleared, 10 for each whole second of her longest unbroken sleep, and 300 for each ambulance whose nose was out of the junction within eight seconds. A bonus is never taken back.
+- **Another rush starts afresh.** A retry or the next rush begins with every approach halted, and no delay of the digits. The best score is kept, and only a finished rush that beats it replaces it.
 
-1. No vehicle is ever on the cow, or on another vehicle, and no vehicle's route goes through her. Which six cells she covers is only tested.
-2. A chain is called a gridlock only if it's closed: each vehicle in it has left its queue, and needs a cell that the next is on. Each must also have waited on that same vehicle for five ticks, and whenever there's such a chain, one is called. A vehicle's count of those ticks starts at 0, goes up by one each tick, and is dropped when it stops waiting on that vehicle. No key adds to it. A digit does nothing unless the called chain has that number. That the numbers stay put, and that the counts add up to half a second for a whole chain, are only tested.
-3. Nobody crosses a halted stop line, and a halt lasts until that approach is beckoned. That a beckoned queue goes is only tested.
-4. With everyone halted and the cow asleep, backing a vehicle out of each gridlock empties the junction, whichever ones you pick. Each pick brings it nearer to empty, and so does each tick with no closed chain. No tick sets it back, and one that gains nothing brings each closed chain nearer to being called, and doesn't delay the digits. How long that takes is only tested, and so is emptying it while she walks.
-5. The cow hears just the horns that were sounded, and each is from a driver on the screen who's standing, and whose patience has run out. She wakes exactly when the noise reaches her limit, and sleeps again only on the spot that she picked. That an impatient driver does honk, how long drivers put up with waiting, how loud they are, and that her spot is a new and worse one are only tested.
-6. As many vehicles have arrived as are waiting, on the road or cleared. Her longest nap is her longest unbroken run of sleep, and the score is worked out from that, the number cleared and the ambulances that were on time. A finished rush replaces the best score only by beating it. That a vehicle is counted just as it leaves the screen is only tested.
-7. A driver whose nose is on the road out starts no honk. An approach's bar measures the most impatient of its drivers who haven't crossed. That a driver who has crossed stays so, and that a honk which has begun ends as usual, are only tested.
-8. An ambulance has crossed at the first tick that ends with its nose on its road out. The score has 300 for each one that crossed within eight seconds of its planned arrival, and no bonus for any other. A bonus is never taken back. That it's still the same ambulance after backing out or being pushed off is only tested.
-9. A rush starts with six ambulances planned, 25 seconds apart, and that plan never changes. Each arrives at its planned tick, on its planned trip, and no ambulance comes at any other tick or on any other trip. The countdowns run to that arrival and to its deadline. That each arrives only once, and its priority in the queue, are only tested.
-10. Backing a vehicle out starts a fresh wait on its own approach, unless that's halted, and changes no other signal. The wait starts afresh at each tick that begins or ends with one of that approach's vehicles reversing. Unless the approach is beckoned or halted first, it turns to GO after exactly 20 ticks in a row with no such reversing. That a new rush has no wait is only tested.
-11. Nobody crosses the stop line of an approach that's waiting, even in the tick that ends its wait.
-12. REVERSING is only tested.
-13. The digits' delay starts just when a tick breaks the chain that's called. For five ticks from then, a digit changes nothing. At any other time, it picks just the vehicle with that number to be backed out. A pick starts no delay, and a retry or the next rush begins with none. That the picked vehicle then reverses, or is pushed off, is only tested.
-14. An approach that goes by itself has five ticks of grace, and each tick takes one off. Its key halts it just when it's going with no grace left, and otherwise leaves it going with none. A retry or the next rush begins with every approach halted.
-
-## What's checked at run time
-The proofs are about calls that return. Indexes and arithmetic that the compiler can't prove safe are checked as the game runs, and so are a few assumptions, such as that a queued vehicle always has a route and that a route is joined up. Tests cover those two for every trip and every spot of the cow's.
+The proofs don't rule out a crash. Indexes and arithmetic that the compiler can't prove safe are checked as the game runs. So are a few assumptions, such as that a queued vehicle always has a route and that a route is joined up. Tests cover those two for every trip and every spot of the cow's.
 
 ## What's only tested
-These play whole rush hours with a careless officer, and check each tick against a separate, plain reading of the rules:
-- src/rules.tests checks each move, that vehicles keep to their dots, each vehicle that's cleared, the chain's numbers, and each ambulance's arrival, priority and bonus. It notes when each whole chain closed, and checks after every tick and key that one is highlighted just when one has lasted half a second. It tries a digit at each tick that shows a gridlock. It also checks that the junction can be emptied within a minute, with the cow still or free to move.
-- src/noise.tests works out who has crossed, who should honk, what the cow should hear and when she should wake, and checks that she lies down somewhere else.
-- src/signal.tests works out when each approach should be halted, waiting or going, and checks after every tick and key, including keys that come just after a wait.
-- src/view_tests/whole_rush.tests reads each cell of the road back from the screen, with the yellow bars, the signs' words, colors, counts, marks and REVERSING, and the panel's scores, countdown and list of the chain.
+`stet test --thorough --scripts` runs the tests. Several of them play whole rush hours, and check every tick against a separate, plain model of the rules. These things are tested, and not proved:
 
-Other tests cover the routes, swerving and reversing, how the traffic builds and which approach is busiest, her choice of a worse spot, that ambulances change no other arrival, the pushed-off notice, the keys, Esc with another key straight after it, what the instructions say of patience, the pause and the result. They also check that careful play which heeds the ambulances beats waving everyone in, and that each spot she moves to brings a careful officer more gridlocks than her first. That each later move is worse than the last is only checked by her own count.
+- **The screen and the keys.** Tests read back the road, the signs and their REVERSING, the panel, the pushed-off notice and the result. They check which key does what, that a pause stops the clock, and that the instructions are right about patience.
+- **The traffic.** Tests check how it builds and which approach is busiest, how vehicles choose routes, swerve and reverse, and that each is counted as cleared just as it leaves the screen.
+- **The signals.** Tests check that a beckoned queue goes, and that nothing but your key or the end of a WAIT ever beckons an approach.
+- **Gridlocks.** Tests check that the vehicles' counts come to half a second for the whole chain, that its numbers stay put, and that the picked vehicle then reverses or is pushed off. They check that the junction can be emptied within a minute, even if the cow gets up.
+- **Horns.** Tests check that an impatient driver does honk, how soon and how loudly, that a honk which has begun ends as usual, and that a driver who has crossed never comes back.
+- **The cow.** Tests check which six cells she covers, and that she moves to a new and worse spot. Each spot that she moves to brings a careful officer more gridlocks than her first. That each later move is worse than the last is checked only by her own measure.
+- **Ambulances.** Tests check that each arrives only once, has priority in the queue, changes no other arrival, and is still the same ambulance after backing out or being pushed off.
+- **The game's balance.** Tests check that careful play which heeds the ambulances beats waving everyone in.
 
 ## Where things are
+SPEC.md is the owner's brief. NOTES.md has the rules that must always hold, and the finer ones that this page leaves out.
+
 | In src/ | What it has |
 |-|-|
 | grid, vehicle, street | The map, and who is on each cell |
-| routes, chains | Finding a way across, and finding a closed chain |
-| signal | What an approach's sign says, and how its wait and its grace run down |
-| watch | How long each vehicle has waited on the next |
+| routes | How each kind of driver finds a way across |
+| traffic, backing, horns | How drivers move, reverse and honk |
+| signal | HALT, WAIT and GO, and how a key, a pick or a tick changes them |
+| blockers, chains | Who is blocked by whom, and finding a closed chain |
+| watch | How long each vehicle has been blocked by the next |
 | gridlock | The gridlock that's shown, its numbers, and when a digit may pick from it |
 | pushes | Who has just been pushed off the road |
-| traffic, backing, horns | How drivers move, reverse and honk |
-| blockers | Who is blocked by whom, and the closed chains that they make |
-| course, proofs/ | Terms and lemmas for the proofs. None of it runs |
-| ambulances | When and where the ambulances come, and which are on time |
+| ambulances | When and where they come, and which are on time |
 | cow, game | Her naps and walks, and the rush hour's clock and score |
 | app, view, main | The interface's state, its keys, and the terminal |
 | board, panel, cards, palette | Drawing |
+| course, proofs/ | Terms and lemmas for the proofs. None of it runs |
+
+A module's tests are at its end, or beside it in a .tests file. These others span several modules:
+
+| Tests | What they have |
+|-|-|
+| src/rules.tests, noise.tests, signal.tests | Whole rushes, checked against models of the moves and gridlocks, the horns and the signals |
+| src/view_tests/ | What the player sees, with a file for each subject. They share `player`, which presses keys, `screen`, which reads the screen back, and `model`, which says what it should show |
+| test/run.stet | A few keys, typed into the built program on a real terminal |
