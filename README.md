@@ -73,7 +73,7 @@ A rush brings six ambulances (`++++>>`, with `*` for dots), one every 25 seconds
 An ambulance joins the inner lane ahead of those who are waiting for room, but jumps nobody who's on the road, so get that lane moving before it comes. It obeys halts and gets gridlocked like anyone else, and backing it out doesn't restart its clock. Every driver loses patience eight times as fast in the junction, so an ambulance's siren comes after five seconds in the queue, or under one in the junction. It's twice as loud as a bus.
 
 ## What's proved
-`stet prove --thorough` proves the following of the game's logic, for every rush and every way of playing. The game moves in ticks, ten to the second.
+`stet prove --thorough` proves the following of the game's logic, for every rush and every way of playing. The proofs stop short of the screen and the keys, which are only tested. The game moves in ticks, ten to the second.
 
 - **Nothing collides.** No vehicle is ever on the cow or on another vehicle, and no route goes through her.
 - **No vehicle vanishes.** As many have arrived as are waiting for room, on the road or cleared.
